@@ -1,0 +1,15 @@
+# Notes
+
+## Open questions
+- **How few donors are too few?** The spec doesn't say. A column needs 10 observed values, and the caller can change that. A column with no gaps is never reported, however few values it has.
+- **In what form does the user supply random numbers?** As a `random.Rng`, which they can seed from any source.
+- **What can a cell hold?** A finite number or a text label, and each column holds one kind.
+
+## Rules that must always hold
+1. A cell that I observed never changes.
+2. A cell that I called inapplicable stays blank.
+3. Every filled value was observed in the same column, and I can see which row it came from.
+4. A column with too few donors is reported and left unfilled. Every other gap is filled.
+5. Gaps never make me look more certain: the pooled variance is at least the average variance of my analyses, and I'm told how much of it the gaps caused.
+6. Filled values follow the other columns, so a 95% interval holds the truth about 95% of the time, if what I observed explains which values are missing.
+7. The same table, options and random numbers give the same completed tables.
