@@ -1,0 +1,104 @@
+// The table that a caller passes in, with its two kinds of blank.
+
+// A missing cell has a value that nobody knows. An inapplicable one has no value to know, like the
+// salary of someone without a job.
+pub type Cell = number(F64) | label(Text) | missing | inapplicable
+
+pub fn Cell.has_value(self) -> Bool {
+  claim result == (self is not :missing and self is not :inapplicable)
+
+  self is :number(_) | :label(_)
+}
+
+// A column holds numbers or labels, but not both.
+pub data Column {
+  name: Text,
+  cells: List<Cell>,
+  // Turn this off for a column that says nothing about the others, such as a serial number.
+  is_predictor: Bool = true,
+}
+
+// Why a table can't be built, or a column can't be read. Rows count from 0.
+pub type TableError =
+  | duplicate_name(Text)
+  | wrong_size(column: Text, size: Int, expected: Int)
+  | not_finite(column: Text, row: Int)
+  | not_a_number(column: Text, row: Int)
+  | not_a_label(column: Text, row: Int)
+  | not_blank(column: Text, row: Int)
+
+pub TableError is Shown {
+  fn text(self) -> Text {
+    match self {
+      :duplicate_name(name) => "two columns are named {name}"
+      :wrong_size(column, size, expected) => "{column} has {size} rows instead of {expected}"
+      :not_finite(column, row) => "row {row} of {column} isn't finite"
+      :not_a_number(column, row) => "row {row} of {column} has a label instead of a number"
+      :not_a_label(column, row) => "row {row} of {column} has a number instead of a label"
+      :not_blank(column, row) => "row {row} of {column} has a value, so it can't be inapplicable"
+    }
+  }
+}
+
+// Makes a column of numbers, in which each none is missing.
+pub fn Column.numbers(name: Str, values: [F64?]) -> Column {
+  Column {
+    name,
+    cells: values.map(value => if value is some(x) { Cell.number(x) } else { :missing }),
+  }
+}
+
+// Makes a column of categories that have no order, in which each none is missing.
+pub fn Column.labels(name: Str, values: [Text?]) -> Column {
+  Column {
+    name,
+    cells: values.map(value => if value is some(x) { Cell.label(x) } else { :missing }),
+  }
+}
+
+// Returns the column with the chosen rows marked inapplicable. It fails if one of them has a value,
+// since either the value or the choice is then a mistake.
+pub fn Column.inapplicable_where(take self, is_chosen: fn(Int) -> Bool) -> Column fails TableError {
+  for row in 0..@cells.size {
+    if not is_chosen(row) { continue }
+    if @cells[row].has_value() { fail :not_blank(@name, row) }
+    @cells[row] = :inapplicable
+  }
+
+  self
+}
+
+// Columns that have the same size and different names.
+pub type Table { pub readonly columns: List<Column>, pub readonly row_count: Size }
+  claim every column in @columns { column.cells.size == @row_count }
+
+pub fn Table.new(take columns: List<Column>) -> Table fails TableError {
+  claim if succeeds { identical(result.columns, old columns) }
+
+  row_count = columns.first()?.cells.size else 0
+  var names = Set<Text>()
+  for column in columns {
+    if names.has(column.name) { fail :duplicate_name(column.name) }
+    names.add(column.name)
+    if column.cells.size != row_count {
+      fail :wrong_size(column.name, column.cells.size, row_count)
+    }
+
+    check_cells(column)
+  }
+
+  Table { columns, row_count }
+}
+
+// A column's first value decides its kind. A NaN is refused, as it could mean either kind of blank.
+fn check_cells(column: Column) fails TableError {
+  has_labels = column.cells.first_where(cell => cell.has_value()) is some(:label(_))
+  for row, cell in column.cells {
+    match cell {
+      :number(_) if has_labels => fail :not_a_label(column.name, row)
+      :number(x) => if not x.is_finite() { fail :not_finite(column.name, row) }
+      :label(_) => if not has_labels { fail :not_a_number(column.name, row) }
+      :missing | :inapplicable => {}
+    }
+  }
+}
