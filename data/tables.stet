@@ -26,6 +26,8 @@ pub type TableError =
   | not_a_number(column: Text, row: Int)
   | not_a_label(column: Text, row: Int)
   | not_blank(column: Text, row: Int)
+  | no_such_column(Text)
+  | unfilled(Text)
 
 pub TableError is Shown {
   fn text(self) -> Text {
@@ -36,6 +38,8 @@ pub TableError is Shown {
       :not_a_number(column, row) => "row {row} of {column} has a label instead of a number"
       :not_a_label(column, row) => "row {row} of {column} has a number instead of a label"
       :not_blank(column, row) => "row {row} of {column} has a value, so it can't be inapplicable"
+      :no_such_column(name) => "no column is named {name}"
+      :unfilled(column) => "{column} still has gaps, because it had too few donors"
     }
   }
 }
@@ -66,6 +70,34 @@ pub fn Column.inapplicable_where(take self, is_chosen: fn(Int) -> Bool) -> Colum
   }
 
   self
+}
+
+// Returns the rows that can lend their value.
+pub fn donor_rows(cells: [Cell]) -> List<Size> {
+  claim result.size == cells.count(cell => cell.has_value())
+  claim every row in result { row < cells.size and cells[row].has_value() }
+
+  var rows = List<Size>()
+  for row, cell in cells {
+    if cell.has_value() { rows.push(row) }
+  }
+
+  rows
+}
+
+// Returns the rows that need a value.
+pub fn gap_rows(cells: [Cell]) -> List<Size> {
+  claim every row in result { row < cells.size and cells[row] is :missing }
+  claim every row, cell in cells {
+    if cell is :missing { result.has(row) }
+  }
+
+  var rows = List<Size>()
+  for row, cell in cells {
+    if cell is :missing { rows.push(row) }
+  }
+
+  rows
 }
 
 // Columns that have the same size and different names.

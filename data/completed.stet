@@ -1,0 +1,95 @@
+// Completed tables. They store no values of their own, but share the original cells and record a
+// donor row for each gap. So a value can't be invented, and twenty tables cost little memory.
+
+import ./tables { Cell, Column, TableError }
+
+pub type CompletedColumn {
+  // The column as it was passed in, with its gaps.
+  pub readonly original: Frozen<Column>,
+  // For each row, the row whose value it borrowed, or none if it wasn't filled.
+  pub readonly donors: List<Size?>,
+}
+  claim @donors.size == @original.cells.size
+  claim every row, donor in @donors {
+    if donor is some(from) { can_borrow(@original.cells, row, from) }
+  }
+
+// Only a gap borrows, and only from a cell that was observed.
+pub spec fn can_borrow(cells: [Cell], row: Int, donor: Int) -> Bool {
+  0 <= row < cells.size
+    and cells[row] is :missing
+    and 0 <= donor < cells.size
+    and cells[donor].has_value()
+}
+
+// Returns a column in which nothing is filled yet.
+pub fn start(take original: Frozen<Column>) -> CompletedColumn {
+  donors = List<Size?>.filled(original.cells.size, none)
+  CompletedColumn { original, donors }
+}
+
+// Gives the row `gaps[i]` the value of the row `donors[i]`.
+pub fn assign(edit column: CompletedColumn, gaps: [Size], donors: [Size]) {
+  proved require donors.size == gaps.size
+  proved require every i in 0..gaps.size { can_borrow(column.original.cells, gaps[i], donors[i]) }
+
+  claim identical(column.original, old column.original)
+  claim every row in gaps { column.donors[row] is not none }
+
+  for i, row in gaps { column.donors[row] = donors[i] }
+}
+
+pub fn CompletedColumn.name(self) -> Str { @original.name }
+
+// Returns a row's cell after filling.
+pub fn CompletedColumn.cell(self, row: Int) -> read Cell {
+  require 0 <= row < @donors.size
+
+  @original.cells[@donors[row] else row]
+}
+
+// Returns every cell after filling. Only a column that had too few donors has missing ones.
+pub fn CompletedColumn.cells(self) -> List<Cell> {
+  claim result.size == @donors.size
+  claim every row, cell in result { identical(cell, @cell(row)) }
+
+  List.filled_by(@donors.size, row => copy @cell(row))
+}
+
+// Returns each row's number, or none where it's inapplicable. It fails if the column was left
+// unfilled, so that an analysis can't drop those rows by accident.
+pub fn CompletedColumn.numbers(self) -> List<F64?> fails TableError {
+  var values = List<F64?>()
+  for row in 0..@donors.size {
+    match @cell(row) {
+      :number(x) => values.push(x)
+      :inapplicable => values.push(none)
+      :label(_) => fail :not_a_number(@name(), row)
+      :missing => fail :unfilled(@name())
+    }
+  }
+
+  values
+}
+
+// Like `numbers`, for a column of labels.
+pub fn CompletedColumn.labels(self) -> List<Text?> fails TableError {
+  var values = List<Text?>()
+  for row in 0..@donors.size {
+    match @cell(row) {
+      :label(label) => values.push(label)
+      :inapplicable => values.push(none)
+      :number(_) => fail :not_a_label(@name(), row)
+      :missing => fail :unfilled(@name())
+    }
+  }
+
+  values
+}
+
+// One way of filling a table's gaps. Its columns and rows are in their original order.
+pub data Completed { columns: List<CompletedColumn> }
+
+pub fn Completed.column(self, name: Str) -> read CompletedColumn fails TableError {
+  @columns.first_where(column => column.name() == name) else fail :no_such_column(name)
+}

@@ -1,0 +1,105 @@
+// What a caller can rely on for any table.
+
+import impute { Cell, Column, Imputation, Options, Shortage, Table }
+import random
+
+fn fill(columns: List<Column>, options: Options = Options {}, seed: Int = 1) -> Imputation {
+  var rng = random.new(seed)
+  impute.fill(Table.new(columns), edit rng, options)
+}
+
+// The numbers from 0, of which only the first `observed` are known.
+fn counting(name: Str, observed: Int, size: Size) -> Column {
+  Column.numbers(name, List.filled_by(size, row => if row < observed {
+    some(F64(row))
+  } else {
+    none
+  }))
+}
+
+test "a gap borrows an observed value, and its donor is recorded" {
+  pay = Column.numbers("pay", [none, 7.5, none]).inapplicable_where(row => row == 2)
+  town = Column.labels("town", [none, none, "Ely"]).inapplicable_where(row => row == 0)
+  completed = fill([pay, town], Options { min_donors: 1 }).tables[0]
+  expect completed.column("pay").numbers() == [7.5, 7.5, none]
+  expect completed.column("pay").donors == [1, none, none]
+  expect completed.column("town").labels() == [none, "Ely", "Ely"]
+  expect completed.column("town").donors == [none, 2, none]
+
+  expect completed.column("age") fails :no_such_column("age")
+  expect completed.column("pay").labels() fails :not_a_label("pay", 0)
+  expect completed.column("town").numbers() fails :not_a_number("town", 1)
+}
+
+test "nine donors are too few, and ten are enough" {
+  imputation = fill([counting("nine", 9, 12), counting("ten", 10, 12), counting("empty", 0, 12)])
+  expect imputation.unfilled == [
+    Shortage { column: "nine", donors: 9, gaps: 3 },
+    Shortage { column: "empty", donors: 0, gaps: 12 },
+  ]
+
+  expect "{imputation.unfilled[0]}" == "nine was left unfilled, with 9 donors for 3 gaps"
+  expect imputation.tables.size == 20
+  for completed in imputation.tables {
+    expect completed.column("nine").cells() == counting("nine", 9, 12).cells
+    expect completed.column("nine").numbers() fails :unfilled("nine")
+    expect not completed.column("ten").numbers().has(none)
+  }
+}
+
+test "a short column with no gaps isn't reported" {
+  expect fill([counting("a", 2, 5).inapplicable_where(row => row >= 2)]).unfilled.is_empty()
+}
+
+fn donors_for(seed: Int) -> List<List<Size?>> {
+  imputation = fill([counting("a", 20, 40), counting("b", 30, 40)], seed: seed)
+  imputation.tables.map(completed => copy completed.columns[0].donors)
+}
+
+test "the random numbers decide the tables, which differ from each other" {
+  expect donors_for(1) == donors_for(1)
+  expect Set.of(donors_for(1) + donors_for(2)).size == 40
+}
+
+type Finite = F64 where it.is_finite()
+type Entry = wild(Finite) | small(u8) | missing | inapplicable
+type Few = Int where 1 <= it <= 4
+
+fn to_cell(entry: Entry, has_labels: Bool) -> Cell {
+  match entry {
+    :wild(x) => if has_labels { :label("{x}") } else { :number(x) }
+    :small(n) => if has_labels { :label("{n % 4}") } else { :number(F64(n % 4)) }
+    :missing => :missing
+    :inapplicable => :inapplicable
+  }
+}
+
+test "any table is completed by the rules" (
+  rows: List<[Entry; 4]>,
+  has_labels: [Bool; 4],
+  min_donors: Few,
+  seed: Int,
+) {
+  columns = List.filled_by(4, at => {
+    Column { name: "c{at}", cells: rows.map(row => to_cell(row[at], has_labels[at])) }
+  })
+
+  imputation = fill(columns, Options { tables: 2, min_donors }, seed)
+  for column in columns {
+    is_short = column.cells.count(cell => cell is :number(_) | :label(_)) < min_donors
+    is_reported = imputation.unfilled.any(shortage => shortage.column == column.name)
+    expect is_reported == (is_short and column.cells.has(:missing))
+
+    for completed in imputation.tables {
+      after = completed.column(column.name)
+      for row, cell in column.cells {
+        if cell is :missing and not is_short {
+          expect after.donors[row] is some(donor) and after.cell(row) == column.cells[donor]
+          expect after.cell(row) is :number(_) | :label(_)
+        } else {
+          expect after.cell(row) == cell and after.donors[row] is none
+        }
+      }
+    }
+  }
+}
