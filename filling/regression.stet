@@ -1,0 +1,108 @@
+// Bayesian linear regression with a flat prior, as in Rubin's Multiple Imputation for Nonresponse
+// in Surveys (1987), section 5.3.
+
+import math
+import random { Rng }
+import ./predictors { Term }
+
+// A term is left out if the ones before it explain all but this share of its variance.
+const collinearity_tolerance = 1e-10
+
+// Donors are predicted by the best fit, and gaps by a random draw from the fits that are plausible.
+// That's how doubt about the regression itself reaches the completed tables.
+pub data Predictions { donors: List<F64>, gaps: List<F64> }
+
+// Predicts how far each row is from the mean of `target`, which has the donors' values. With
+// nothing to predict from, every prediction is 0.
+pub fn predict(terms: [Term], target: [F64], gap_count: Size, edit rng: Rng) -> Predictions {
+  require not target.is_empty()
+
+  size = F64(target.size)
+  mean = math.sum(target) / size
+  centered = target.map(y => y - mean)
+  fit = least_squares(terms, centered)
+
+  var donors = List.filled(target.size, 0.0)
+  if fit.chosen.is_empty() {
+    return Predictions { donors, gaps: List.filled(gap_count, 0.0) }
+  }
+
+  for i, slope in solve_transposed(fit.factor, fit.effects) {
+    add_multiple(edit donors, slope, terms[fit.chosen[i]].donors)
+  }
+
+  squared_error = math.sum_of_pairs(centered, donors, (y, guess) => (y - guess) * (y - guess))
+  noise = (squared_error / chi_squared(target.size - 1 - fit.chosen.size, edit rng)).sqrt()
+  drawn_effects = fit.effects.map(effect => effect + noise * rng.normal())
+  var gaps = List.filled(gap_count, noise * rng.normal() / size.sqrt())
+  for i, slope in solve_transposed(fit.factor, drawn_effects) {
+    add_multiple(edit gaps, slope, terms[fit.chosen[i]].gaps)
+  }
+
+  Predictions { donors, gaps }
+}
+
+// If X has the chosen terms as its columns, `factor` has the rows of the lower triangular L for
+// which L L' = X'X, and `effects` is L' times the best slopes.
+type Fit { chosen: List<Int> = [], factor: List<List<F64>> = [], effects: List<F64> = [] }
+
+// Builds a Cholesky factor one term at a time. It stops at one coefficient for every two donors,
+// counting the intercept, since a fit with as many as there are donors would look perfect. So the
+// terms that are most correlated with the target go first.
+fn least_squares(terms: [Term], target: [F64]) -> Fit {
+  moments = terms.map(term => math.dot(term.donors, target))
+  var fit = Fit {}
+  for at in moments.sorted_indexes((a, b) => a.abs() > b.abs()) {
+    if fit.chosen.size + 1 >= target.size / 2 { break }
+    var row =
+      solve(fit.factor, fit.chosen.map(other => math.dot(terms[other].donors, terms[at].donors)))
+    unexplained = 1.0 - math.dot(row, row)
+    if unexplained < collinearity_tolerance { continue }
+
+    fit.effects.push((moments[at] - math.dot(row, fit.effects)) / unexplained.sqrt())
+    row.push(unexplained.sqrt())
+    fit.factor.push(row)
+    fit.chosen.push(at)
+  }
+
+  fit
+}
+
+// Solves L x = values.
+fn solve(factor: [List<F64>], take values: List<F64>) -> List<F64> {
+  for i, row in factor {
+    values[i] = (values[i] - math.dot(row[..i], values[..i])) / row[i]
+  }
+
+  values
+}
+
+// Solves L' x = values.
+fn solve_transposed(factor: [List<F64>], take values: List<F64>) -> List<F64> {
+  for i, row in reverse factor {
+    x = values[i] / row[i]
+    values[i] = x
+    add_multiple(edit values[..i], -x, row[..i])
+  }
+
+  values
+}
+
+fn add_multiple(edit totals: [F64], multiple: F64, values: [F64]) {
+  require totals.size == values.size
+
+  for i, x in values { totals[i] += multiple * x }
+}
+
+// Draws from the chi-squared distribution, by Marsaglia and Tsang's method for the gamma (2000).
+// Each pass succeeds at least 95% of the time.
+fn chi_squared(degrees_of_freedom: Int, edit rng: Rng) -> F64 {
+  require degrees_of_freedom >= 2
+
+  d = F64(degrees_of_freedom) / 2.0 - 1.0 / 3.0
+  loop {
+    z = rng.normal()
+    v = (1.0 + z / (9.0 * d).sqrt()).powi(3)
+    if v > 0.0 and rng.float().ln() < z * z / 2.0 + d * (1.0 - v + v.ln()) { return 2.0 * d * v }
+  }
+}
