@@ -1,0 +1,40 @@
+fn picks(donors: [F64], gap: F64, count: Size, neighbors: Int, seed: Int = 1) -> List<Int> {
+  var rng = random.new(seed)
+  pick_donors(Predictions { donors, gaps: List.filled(count, gap) }, neighbors, edit rng)
+}
+
+test "the nearest donors are equally likely, in the middle and past either end" {
+  (gap, nearest) = each((4.0, [0, 3, 4]), (-9.0, [1, 3, 4]), (99.0, [0, 2, 5]))
+  picked = picks([5.0, 0.0, 9.0, 3.0, 2.0, 8.0], gap, 3000, 3)
+  expect picked.all(donor => nearest.has(donor))
+  for donor in nearest { expect 900 < picked.count(pick => pick == donor) < 1100 }
+}
+
+type Neighbors = Int where 1 <= it <= 8
+
+test "a pick is as near as sorting every distance says" (
+  donors: List<i8>,
+  gap: i8,
+  neighbors: Neighbors,
+) {
+  if donors.is_empty() { return }
+  distances = donors.map(donor => (Int(donor) - Int(gap)).abs())
+  limit = distances.sorted()[min(neighbors, donors.size) - 1]
+  for pick in picks(donors.map(donor => F64(donor)), F64(gap), 20, neighbors) {
+    expect distances[pick] <= limit
+  }
+}
+
+test "tied donors have the same chance, even when there are more of them than neighbors" {
+  picked = List.filled_by(4000, seed => picks(List.filled(10, 1.0), 1.0, 1, 2, seed)[0])
+  for donor in 0..10 { expect 330 < picked.count(pick => pick == donor) < 470 }
+}
+
+test "tied donors are resampled for each call" {
+  shares = List.filled_by(400, seed => {
+    F64(picks(List.filled(10, 1.0), 1.0, 500, 5, seed).count(pick => pick < 5)) / 500.0
+  })
+
+  // A share of 10 donors has a variance of 0.25 / 10. Without resampling, this would be 0.25 / 500.
+  expect (shares.sum(share => (share - 0.5).powi(2)) / 400.0).is_near(0.025, 0.005)
+}
