@@ -33,7 +33,10 @@ pub fn fill(input: Table, edit rng: Rng, options: Options = Options {}) -> Imput
   // Each table has its own stream, so the result doesn't depend on how the threads run.
   seed = rng.next()
   Imputation {
-    tables: parallel.filled_by(options.tables, i => chain.complete(plans, random.stream(seed, i))),
+    tables: parallel.filled_by(
+      options.tables,
+      i => chain.complete(plans, options, random.stream(seed, i)),
+    ),
     unfilled: plans.filter_map(plan => plan.shortage()),
   }
 }

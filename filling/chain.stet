@@ -1,16 +1,43 @@
-// Makes one completed table.
+// Makes one completed table, by predicting each incomplete column from the others in turn.
 
 import random { Rng }
 import ../data/completed { Completed }
-import ./planning { Plan }
+import ./matching
+import ./planning { Options, Plan }
+import ./predictors { Predictors }
+import ./regression
 
-pub fn complete(plans: [Plan], take rng: Rng) -> Completed {
+pub fn complete(plans: [Plan], options: Options, take rng: Rng) -> Completed {
+  picks = run(plans, options, edit rng)
   var columns = plans.map(plan => completed.start(plan.column))
   for at, plan in plans {
     if not plan.is_filled() { continue }
-    donors = plan.gaps.map(_ => plan.donors[rng.below(plan.donors.size)])
-    completed.assign(edit columns[at], plan.gaps, donors)
+    completed.assign(edit columns[at], plan.gaps, picks[at].map(pick => plan.donors[pick]))
   }
 
   Completed { columns }
+}
+
+// Returns each column's picks, which have an index into its plan's donors for each of its gaps.
+fn run(plans: [Plan], options: Options, edit rng: Rng) -> List<List<Int>> {
+  var picks = List.filled(plans.size, List<Int>())
+  var current = Predictors { columns: plans.map(plan => copy plan.inputs) }
+
+  // Round 0 picks donors at random, so that the first regressions have a value for every cell.
+  for round in 0..=options.rounds {
+    for at, plan in plans {
+      if not plan.is_filled() { continue }
+      picks[at] = if round > 0 and plan.target is some(target) {
+        terms = current.terms_for(at, plan.donors, plan.gaps)
+        predictions = regression.predict(terms, target, plan.gaps.size, edit rng)
+        matching.pick_donors(predictions, options.neighbors, edit rng)
+      } else {
+        plan.gaps.map(_ => rng.below(plan.donors.size))
+      }
+
+      for i, pick in picks[at] { current.borrow(at, plan.gaps[i], plan.donors[pick]) }
+    }
+  }
+
+  picks
 }

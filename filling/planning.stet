@@ -1,14 +1,22 @@
 // What's worked out once for each column, and then shared by all of the completed tables.
 
 import ../data/tables { Column }
+import ./encoding
 
 pub type Count = Size where it >= 1
 
 pub data Options {
   // How many completed tables to make.
   tables: Count = 20,
+  // How many times each table's columns are predicted in turn.
+  rounds: Count = 10,
+  // How many of the nearest donors a gap chooses among.
+  neighbors: Count = 5,
   // A column with fewer observed values than this is reported and left unfilled.
   min_donors: Count = 10,
+  // When a column of labels predicts others, this many of its commonest labels are told apart, and
+  // the rest count as one. The work grows with the square of the number that are told apart.
+  predictor_labels: Count = 50,
 }
 
 // A column that was left unfilled, with how many observed and missing cells it has.
@@ -26,13 +34,20 @@ pub type Plan {
   pub readonly donors: List<Size>,
   pub readonly gaps: List<Size>,
   pub readonly has_enough_donors: Bool,
+  // The donors' values, if they're numbers.
+  pub readonly target: List<F64>?,
+  // What the column offers for predicting others. One whose gaps stay open offers nothing.
+  pub readonly inputs: List<List<F64>>,
 }
 
 pub fn Plan.new(column: Column, options: Options) -> Plan {
   donors = tables.donor_rows(column.cells)
   gaps = tables.gap_rows(column.cells)
   has_enough_donors = donors.size >= options.min_donors
-  Plan { column: Frozen.of(column), donors, gaps, has_enough_donors }
+  target = encoding.scaled_numbers(column.cells).map(numbers => donors.map(row => numbers[row]))
+  can_predict = column.is_predictor and (gaps.is_empty() or has_enough_donors)
+  inputs = if can_predict { encoding.inputs(column.cells, options.predictor_labels) } else { [] }
+  Plan { column: Frozen.of(column), donors, gaps, has_enough_donors, target, inputs }
 }
 
 pub fn Plan.is_filled(self) -> Bool { not @gaps.is_empty() and @has_enough_donors }

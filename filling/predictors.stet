@@ -1,6 +1,25 @@
-// A term is one input of a regression, with a number for each row.
+// The table as its regressions see it. A term is one input of a regression.
 
 import math
+
+// Each column's encoded inputs, with its gaps as they're filled so far.
+pub data Predictors { columns: List<List<List<F64>>> }
+
+pub fn Predictors.borrow(edit self, column: Int, gap: Size, donor: Size) {
+  for edit values in @columns[column] { values[gap] = values[donor] }
+}
+
+// Returns the terms that the other columns offer for predicting one column in these rows.
+pub fn Predictors.terms_for(self, column: Int, donors: [Size], gaps: [Size]) -> List<Term> {
+  var terms = List<Term>()
+  for other, inputs in @columns {
+    if other != column {
+      terms.append(inputs.filter_map(values => standardize(values, donors, gaps)))
+    }
+  }
+
+  terms
+}
 
 // A term's values in the donors' rows and in the gaps' rows. They're shifted and scaled so that the
 // donors' values add up to 0 and their squares add up to 1, which makes units irrelevant.

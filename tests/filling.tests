@@ -1,20 +1,11 @@
 // What a caller can rely on for any table.
 
-import impute { Cell, Column, Imputation, Options, Shortage, Table }
-import random
-
-fn fill(columns: List<Column>, options: Options = Options {}, seed: Int = 1) -> Imputation {
-  var rng = random.new(seed)
-  impute.fill(Table.new(columns), edit rng, options)
-}
+import impute { Cell, Column, Options, Shortage }
+import ./helpers { fill, hiding }
 
 // The numbers from 0, of which only the first `observed` are known.
 fn counting(name: Str, observed: Int, size: Size) -> Column {
-  Column.numbers(name, List.filled_by(size, row => if row < observed {
-    some(F64(row))
-  } else {
-    none
-  }))
+  hiding(name, List.filled_by(size, row => F64(row)), row => row >= observed)
 }
 
 test "a gap borrows an observed value, and its donor is recorded" {

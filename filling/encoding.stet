@@ -1,0 +1,43 @@
+// Turns a column's cells into the numbers that regressions work on.
+
+import math
+import ../data/tables { Cell }
+
+// Returns what a column offers as a predictor, as lists that have a number for each row: its own
+// numbers, an indicator for each common label, and an indicator for being inapplicable. What they
+// hold for a gap means nothing, and has to be replaced by what they hold for its donor.
+pub fn inputs(cells: [Cell], label_limit: Size) -> List<List<F64>> {
+  var lists = List<List<F64>>()
+  if scaled_numbers(cells) is some(numbers) { lists.push(numbers) }
+  for common in repeated_labels(cells).first_items(label_limit) {
+    lists.push(indicator(cells, cell => cell is :label(label) and label == common))
+  }
+
+  if cells.has(:inapplicable) { lists.push(indicator(cells, cell => cell is :inapplicable)) }
+  lists
+}
+
+// Returns each row's number, or none if the column has no numbers. They're scaled to lie between -1
+// and 1, so that no sum of squares overflows. A blank gets the mean, which moves no slope.
+pub fn scaled_numbers(cells: [Cell]) -> List<F64>? {
+  observed = cells.filter_map(cell => if cell is :number(x) { some(x) } else { none })
+  (_, exponent) = (try observed.map(x => x.abs()).max()).frexp()
+  mean = math.sum_of(observed, x => x.ldexp(-exponent)) / F64(observed.size)
+  cells.map(cell => if cell is :number(x) { x.ldexp(-exponent) } else { mean })
+}
+
+// Returns the labels that were observed more than once, commonest first. An indicator for a single
+// row would only fit that row's noise.
+fn repeated_labels(cells: [Cell]) -> List<Text> {
+  var counts = Map<Text, Int>()
+  for cell in cells {
+    if cell is :label(label) { counts.increment(label) }
+  }
+
+  repeated = counts.entry_list().filter(entry => entry.value > 1)
+  repeated.sorted_by(entry => -entry.value).map(entry => entry.key)
+}
+
+fn indicator(cells: [Cell], holds: fn(Cell) -> Bool) -> List<F64> {
+  cells.map(cell => if holds(cell) { 1.0 } else { 0.0 })
+}

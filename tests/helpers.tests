@@ -1,0 +1,22 @@
+import impute { Column, Completed, Imputation, Options, Table }
+import random
+
+pub fn fill(columns: List<Column>, options: Options = Options {}, seed: Int = 1) -> Imputation {
+  var rng = random.new(seed)
+  impute.fill(Table.new(columns), edit rng, options)
+}
+
+// Makes a column of these values, with some of its rows missing.
+pub fn hiding(name: Str, values: [F64], is_hidden: fn(Int) -> Bool) -> Column {
+  Column.numbers(name, List.filled_by(values.size, row => if is_hidden(row) {
+    none
+  } else {
+    some(values[row])
+  }))
+}
+
+pub fn whole(name: Str, values: [F64]) -> Column { hiding(name, values, _ => false) }
+
+pub fn values_of(completed: Completed, name: Str) -> List<F64> {
+  completed.column(name).numbers().map(value => value else panic("no cell is inapplicable"))
+}

@@ -1,0 +1,82 @@
+// Filled numbers follow the other columns.
+
+import impute { Column, Imputation, Options }
+import random
+import ./helpers { fill, hiding, values_of, whole }
+
+const rows = 300
+const quick = Options { tables: 3 }
+
+fn noise(seed: Int) -> List<F64> {
+  var rng = random.new(seed)
+  List.filled_by(rows, _ => rng.normal())
+}
+
+// The values, with a tenth as much noise added.
+fn near(values: [F64], seed: Int) -> List<F64> {
+  errors = noise(seed)
+  List.filled_by(rows, row => values[row] + 0.1 * errors[row])
+}
+
+// The worst table's root mean squared error in y's gaps. With a spread of 1, guessing scores 1.4.
+fn error(imputation: Imputation, truth: [F64]) -> F64 {
+  errors = imputation.tables.map(completed => {
+    filled = values_of(completed, "y")
+    gaps = completed.column("y").donors.count(donor => donor is not none)
+    (List.filled_by(rows, row => (filled[row] - truth[row]).powi(2)).sum() / F64(gaps)).sqrt()
+  })
+
+  errors.max() else panic("there's at least one table")
+}
+
+fn with_gaps(y: [F64]) -> Column { hiding("y", y, row => row % 4 == 0) }
+
+test "a complete column guides the filling, unless it's not a predictor" {
+  x = noise(1)
+  y = near(x, 2)
+  expect error(fill([whole("x", x), with_gaps(y)], quick), y) < 0.3
+  expect error(fill([Column { ..whole("x", x), is_predictor: false }, with_gaps(y)], quick), y)
+    > 1.0
+}
+
+test "columns that are missing together come to agree over the rounds" {
+  z = noise(1)
+  x = near(z, 2)
+  y = near(x, 3)
+  columns = [with_gaps(y), hiding("x", x, row => row % 4 == 0), whole("z", z)]
+  expect error(fill(columns, Options { ..quick, rounds: 1 }), y) > 1.0
+  expect error(fill(columns, quick), y) < 0.3
+}
+
+test "units and offsets don't matter, however extreme" {
+  (scale, offset) = each((1e307, 0.0), (1e-310, 0.0), (1.0, 1.7e12))
+  x = noise(1)
+  y = near(x, 2)
+  expect error(fill([whole("x", x.map(v => v * scale + offset)), with_gaps(y)], quick), y) < 0.3
+
+  scaled = fill([whole("x", x), with_gaps(y.map(v => v * scale + offset))], quick)
+  for row, donor in scaled.tables[0].column("y").donors {
+    expect y[donor else row].is_near(y[row], 1.5)
+  }
+}
+
+test "labels predict numbers, without being put in order" {
+  groups = Column.labels("group", List.filled_by(rows, row => some("group {row % 3}")))
+  y = near(List.filled_by(rows, row => [0.0, 9.0, 2.0][row % 3]), 1)
+  expect error(fill([groups, with_gaps(y)], quick), y) < 0.3
+}
+
+test "being inapplicable predicts too, and doesn't disturb the other rows" {
+  x = noise(1)
+  y = near(List.filled_by(rows, row => if row % 3 == 0 { 20.0 } else { x[row] }), 2)
+  partial = hiding("x", x, row => row % 3 == 0).inapplicable_where(row => row % 3 == 0)
+  expect error(fill([partial, with_gaps(y)], quick), y) < 0.3
+}
+
+test "an unfilled column has no say in the others" {
+  x = noise(1)
+  columns: List<Column> = [whole("x", x), with_gaps(near(x, 2))]
+  with_sparse = fill(columns + [hiding("sparse", noise(3), row => row >= 9)], quick)
+  expect with_sparse.tables[0].column("y").donors
+    == fill(columns, quick).tables[0].column("y").donors
+}
