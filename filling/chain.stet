@@ -2,6 +2,7 @@
 
 import random { Rng }
 import ../data/completed { Completed }
+import ./categories
 import ./matching
 import ./planning { Options, Plan }
 import ./predictors { Predictors }
@@ -27,12 +28,10 @@ fn run(plans: [Plan], options: Options, edit rng: Rng) -> List<List<Int>> {
   for round in 0..=options.rounds {
     for at, plan in plans {
       if not plan.is_filled() { continue }
-      picks[at] = if round > 0 and plan.target is some(target) {
-        terms = current.terms_for(at, plan.donors, plan.gaps)
-        predictions = regression.predict(terms, target, plan.gaps.size, edit rng)
-        matching.pick_donors(predictions, options.neighbors, edit rng)
-      } else {
+      picks[at] = if round == 0 {
         plan.gaps.map(_ => rng.below(plan.donors.size))
+      } else {
+        pick_donors(plan, at, current, options.neighbors, edit rng)
       }
 
       for i, pick in picks[at] { current.borrow(at, plan.gaps[i], plan.donors[pick]) }
@@ -40,4 +39,29 @@ fn run(plans: [Plan], options: Options, edit rng: Rng) -> List<List<Int>> {
   }
 
   picks
+}
+
+fn pick_donors(
+  plan: Plan,
+  column: Int,
+  current: Predictors,
+  neighbors: Int,
+  edit rng: Rng,
+) -> List<Int> {
+  match plan.target {
+    :numbers(values) => {
+      terms = current.terms_for(column, plan.donors, plan.gaps)
+      predictions = regression.predict(terms, values, plan.gaps.size, edit rng)
+      matching.pick_donors(predictions, neighbors, edit rng)
+    }
+    :labels(groups) => categories.pick_donors(
+      groups,
+      plan.gaps.size,
+      neighbors,
+      edit rng,
+      (donors, gaps) => {
+        current.terms_for(column, donors.map(i => plan.donors[i]), gaps.map(i => plan.gaps[i]))
+      },
+    )
+  }
 }

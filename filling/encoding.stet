@@ -2,6 +2,21 @@
 
 import math
 import ../data/tables { Cell }
+import ./categories { Group }
+
+// What a column's regressions predict: each donor's number, or which donors have each label.
+pub type Target = numbers(List<F64>) | labels(List<Group>)
+
+pub fn target(cells: [Cell], donors: [Size]) -> Target {
+  if scaled_numbers(cells) is some(numbers) { return :numbers(donors.map(row => numbers[row])) }
+
+  var groups = Map<Text, Group>()
+  for donor, row in donors {
+    if cells[row] is :label(label) { groups.get_or_insert(label, []).push(donor) }
+  }
+
+  :labels(groups.values())
+}
 
 // Returns what a column offers as a predictor, as lists that have a number for each row: its own
 // numbers, an indicator for each common label, and an indicator for being inapplicable. What they
@@ -19,7 +34,7 @@ pub fn inputs(cells: [Cell], label_limit: Size) -> List<List<F64>> {
 
 // Returns each row's number, or none if the column has no numbers. They're scaled to lie between -1
 // and 1, so that no sum of squares overflows. A blank gets the mean, which moves no slope.
-pub fn scaled_numbers(cells: [Cell]) -> List<F64>? {
+fn scaled_numbers(cells: [Cell]) -> List<F64>? {
   observed = cells.filter_map(cell => if cell is :number(x) { some(x) } else { none })
   (_, exponent) = (try observed.map(x => x.abs()).max()).frexp()
   mean = math.sum_of(observed, x => x.ldexp(-exponent)) / F64(observed.size)

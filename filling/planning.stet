@@ -1,7 +1,7 @@
 // What's worked out once for each column, and then shared by all of the completed tables.
 
 import ../data/tables { Column }
-import ./encoding
+import ./encoding { Target }
 
 pub type Count = Size where it >= 1
 
@@ -34,8 +34,7 @@ pub type Plan {
   pub readonly donors: List<Size>,
   pub readonly gaps: List<Size>,
   pub readonly has_enough_donors: Bool,
-  // The donors' values, if they're numbers.
-  pub readonly target: List<F64>?,
+  pub readonly target: Target,
   // What the column offers for predicting others. One whose gaps stay open offers nothing.
   pub readonly inputs: List<List<F64>>,
 }
@@ -44,7 +43,7 @@ pub fn Plan.new(column: Column, options: Options) -> Plan {
   donors = tables.donor_rows(column.cells)
   gaps = tables.gap_rows(column.cells)
   has_enough_donors = donors.size >= options.min_donors
-  target = encoding.scaled_numbers(column.cells).map(numbers => donors.map(row => numbers[row]))
+  target = encoding.target(column.cells, donors)
   can_predict = column.is_predictor and (gaps.is_empty() or has_enough_donors)
   inputs = if can_predict { encoding.inputs(column.cells, options.predictor_labels) } else { [] }
   Plan { column: Frozen.of(column), donors, gaps, has_enough_donors, target, inputs }

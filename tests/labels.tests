@@ -1,0 +1,44 @@
+// Filled labels follow the other columns.
+
+import impute { Column, Options }
+import random
+import ./helpers { fill, whole }
+
+const rows = 600
+
+// Hides a fifth of the labels, and returns the share of those that come back right.
+fn accuracy(others: List<Column>, truth: [Text]) -> F64 {
+  known = List.filled_by(rows, row => if row % 5 == 0 { none } else { some(truth[row]) })
+  imputation = fill(others + [Column.labels("kind", known)], Options { tables: 1, rounds: 2 })
+  filled = imputation.tables[0].column("kind").labels()
+  right = List.filled_by(rows / 5, i => i * 5).count(row => filled[row] == truth[row])
+  F64(right) / F64(rows / 5)
+}
+
+test "a middle label is told from those on both sides, whichever is seen first" {
+  first = each(0..3)
+  var rng = random.new(1)
+  levels = List.filled_by(rows, row => (row + first) % 3)
+  x = whole("x", levels.map(level => F64(level) + rng.float()))
+  unrelated = whole("unrelated", levels.map(_ => rng.normal()))
+  expect accuracy([x, unrelated], levels.map(level => "level {level}")) > 0.9
+}
+
+test "labels that no single score could order are told apart" {
+  var rng = random.new(each(0..5))
+  places = List.filled_by(rows, _ => rng.below(4))
+  east = whole("east", places.map(place => F64(place % 2) + 0.1 * rng.normal()))
+  north = whole("north", places.map(place => F64(place / 2) + 0.1 * rng.normal()))
+  expect accuracy([east, north], places.map(place => "corner {place}")) > 0.9
+}
+
+test "labels predict labels" {
+  towns = Column.labels("town", List.filled_by(rows, row => some("town {row % 12}")))
+  expect accuracy([towns], List.filled_by(rows, row => "county {row % 6}")) == 1.0
+}
+
+test "a column can have one label, or a different one in every row" {
+  x = whole("x", List.filled_by(rows, row => F64(row)))
+  expect accuracy([x], List.filled_by(rows, _ => Text("same"))) == 1.0
+  expect accuracy([x], List.filled_by(rows, row => "name {row}")) == 0.0
+}
