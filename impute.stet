@@ -8,6 +8,7 @@ import ./data/completed
 import ./data/tables
 import ./filling/chain
 import ./filling/planning { Plan }
+import ./pooling/rubin
 
 pub type Count = planning.Count
 
@@ -19,6 +20,9 @@ pub type Options = planning.Options
 pub type Shortage = planning.Shortage
 pub type Completed = completed.Completed
 pub type CompletedColumn = completed.CompletedColumn
+pub type Estimate = rubin.Estimate
+pub type Pooled = rubin.Pooled
+pub type PoolError = rubin.PoolError
 
 pub type Imputation {
   pub readonly tables: List<Completed>,
@@ -40,3 +44,6 @@ pub fn fill(input: Table, edit rng: Rng, options: Options = Options {}) -> Imput
     unfilled: plans.filter_map(plan => plan.shortage()),
   }
 }
+
+// Pools estimates that you've already made, one from each completed table.
+pub fn pool(estimates: [Estimate]) -> Pooled fails PoolError { rubin.pool(estimates) }

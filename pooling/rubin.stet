@@ -1,0 +1,115 @@
+// Combines the estimates from several completed tables, by Rubin's rules.
+
+import ./student
+
+// What an analysis found in one completed table, as if nothing had been missing.
+pub data Estimate {
+  value: F64,
+  // The square of the standard error.
+  variance: F64,
+  // Such as the number of rows minus the number of coefficients. Leave it out for a large sample.
+  degrees_of_freedom: F64 = F64.infinity(),
+}
+
+pub type PoolError = too_few_estimates | invalid_estimate(Int) | overflow
+
+pub PoolError is Shown {
+  fn text(self) -> Text {
+    match self {
+      :too_few_estimates => "pooling needs estimates from at least two tables"
+      :invalid_estimate(at) =>
+        "the estimate from table {at} needs a finite value, a finite variance "
+          + "that isn't negative, and positive degrees of freedom"
+      :overflow => "the numbers are too far apart for their variance to be a finite number"
+    }
+  }
+}
+
+pub type Pooled {
+  // The mean of the estimates.
+  pub readonly value: F64,
+  // The mean of their variances, which is the doubt that would remain with no gaps.
+  pub readonly within_variance: F64,
+  // How much the estimates vary from one table to the next.
+  pub readonly between_variance: F64,
+  // All of the doubt about `value`. With m tables, it's within + (1 + 1/m) * between.
+  pub readonly variance: F64,
+  // The share of `variance` that the gaps caused, from 0 to 1. Textbooks call it lambda.
+  pub readonly share_from_gaps: F64,
+  pub readonly degrees_of_freedom: F64,
+}
+
+// Pools one estimate from each completed table. If their degrees of freedom differ, the fewest
+// count.
+pub fn pool(estimates: [Estimate]) -> Pooled fails PoolError {
+  if estimates.size < 2 { fail :too_few_estimates }
+  if estimates.find_where(estimate => not is_valid(estimate)) is some(at) {
+    fail :invalid_estimate(at)
+  }
+
+  count = F64(estimates.size)
+  values = estimates.map(estimate => estimate.value)
+  value = average(values)
+  within_variance = average(estimates.map(estimate => estimate.variance))
+  between_variance = sample_variance(values, value)
+  from_gaps = between_variance + between_variance / count
+  variance = within_variance + from_gaps
+  if not variance.is_finite() { fail :overflow }
+
+  share_from_gaps = if from_gaps > 0.0 { from_gaps / variance } else { 0.0 }
+  fewest =
+    estimates.map(estimate => estimate.degrees_of_freedom).min() else panic("there are estimates")
+  degrees_of_freedom = pooled_degrees(share_from_gaps, count, fewest)
+  Pooled { value, within_variance, between_variance, variance, share_from_gaps, degrees_of_freedom }
+}
+
+fn is_valid(estimate: Estimate) -> Bool {
+  estimate.value.is_finite()
+    and estimate.variance.is_finite()
+    and estimate.variance >= 0.0
+    and estimate.degrees_of_freedom > 0.0
+}
+
+// Barnard and Rubin's degrees of freedom (1999). Their formula takes off up to two even if the gaps
+// made no difference, and then the analysis keeps its own.
+fn pooled_degrees(share_from_gaps: F64, count: F64, complete: F64) -> F64 {
+  if share_from_gaps == 0.0 { return complete }
+  from_tables = (count - 1.0) / (share_from_gaps * share_from_gaps)
+  if not complete.is_finite() { return from_tables }
+  from_rows = (complete + 1.0) / (complete + 3.0) * complete * (1.0 - share_from_gaps)
+  1.0 / (1.0 / from_tables + 1.0 / from_rows)
+}
+
+pub fn Pooled.standard_error(self) -> F64 { @variance.sqrt() }
+
+// Returns the low and high ends of a confidence interval, for a level such as 0.95.
+pub fn Pooled.interval(self, level: F64 = 0.95) -> (F64, F64) {
+  require 0.0 < level < 1.0
+
+  if @variance == 0.0 { return (@value, @value) }
+  margin = student.critical_value(1.0 - level, @degrees_of_freedom) * @standard_error()
+  (@value - margin, @value + margin)
+}
+
+// Returns the two-sided p-value for the hypothesis that the true value is `expected`.
+pub fn Pooled.p_value(self, expected: F64 = 0.0) -> F64 {
+  require expected.is_finite()
+
+  if @value == expected { return 1.0 }
+  student.two_sided_tail((@value - expected) / @standard_error(), @degrees_of_freedom)
+}
+
+// Measuring from the lowest value makes the average of equal values exact, so that tables that
+// agree have no variance between them.
+fn average(values: [F64]) -> F64 {
+  require not values.is_empty()
+
+  lowest = values.min() else panic("there are values")
+  lowest + values.sum(x => x - lowest) / F64(values.size)
+}
+
+fn sample_variance(values: [F64], mean: F64) -> F64 {
+  require values.size >= 2
+
+  values.sum(x => (x - mean) * (x - mean)) / F64(values.size - 1)
+}

@@ -1,0 +1,72 @@
+import impute { Estimate, pool }
+
+fn estimates(pairs: [(F64, F64)], degrees_of_freedom: F64 = F64.infinity()) -> List<Estimate> {
+  pairs.map(((value, variance)) => Estimate { value, variance, degrees_of_freedom })
+}
+
+const example = [(10.0, 1.0), (12.0, 2.0), (14.0, 5.0)]
+
+test "Rubin's rules, worked by hand" {
+  pooled = pool(estimates(example))
+  expect pooled.value == 12.0 and pooled.between_variance == 4.0
+  expect pooled.within_variance.is_near(8.0 / 3.0, 1e-12)
+  expect pooled.variance.is_near(8.0, 1e-12)
+  expect pooled.standard_error().is_near(2.828427, 1e-6)
+  expect pooled.share_from_gaps.is_near(2.0 / 3.0, 1e-12)
+  expect pooled.degrees_of_freedom.is_near(4.5, 1e-12)
+}
+
+test "a small sample has fewer degrees of freedom, going by its smallest table" {
+  var small = estimates(example, 50.0)
+  small[1].degrees_of_freedom = 9.0
+
+  // The rows leave 10/12 * 9 * 1/3 = 2.5, and the tables 4.5.
+  expect pool(small).degrees_of_freedom.is_near(2.5 * 4.5 / 7.0, 1e-12)
+}
+
+test "when the tables agree, the result is the ordinary t interval" {
+  pooled = pool(estimates(List.filled(7, (0.1, 4.0)), 10.0))
+  expect pooled.value == 0.1 and pooled.variance == 4.0 and pooled.share_from_gaps == 0.0
+  (low, high) = pooled.interval()
+  expect low.is_near(0.1 - 4.456278, 1e-6) and high.is_near(0.1 + 4.456278, 1e-6)
+  expect pooled.interval(0.99).1.is_near(0.1 + 6.338545, 1e-6)
+  expect pooled.p_value(high).is_near(0.05, 1e-12)
+}
+
+test "an exact answer stays exact" {
+  pooled = pool(estimates([(3.0, 0.0), (3.0, 0.0)]))
+  expect pooled.interval() == (3.0, 3.0) and pooled.share_from_gaps == 0.0
+  expect pooled.p_value(3.0) == 1.0 and pooled.p_value() == 0.0
+}
+
+test "in a census, the gaps cause all of the doubt" {
+  pooled = pool(estimates([(3.0, 0.0), (5.0, 0.0)]))
+  expect pooled.variance == 3.0
+    and pooled.share_from_gaps == 1.0
+    and pooled.degrees_of_freedom == 1.0
+}
+
+test "what can't be pooled is refused" {
+  expect pool(estimates(example[..each(0, 1)])) fails :too_few_estimates
+  expect pool(estimates(example, each(0.0, F64.nan()))) fails :invalid_estimate(0)
+  expect pool(estimates([(1e200, 1.0), (-1e200, 1.0)])) fails :overflow
+
+  bad = each((F64.nan(), 1.0), (1.0, -1.0), (1.0, F64.infinity()), (1.0, F64.nan()))
+  expect pool(estimates([(1.0, 1.0), bad])) fails :invalid_estimate(1)
+}
+
+test "disagreement only widens an interval" (
+  first: (i16, u8),
+  second: (i16, u8),
+  rest: List<(i16, u8)>,
+  rows: u8,
+) {
+  pairs = ([first, second].list() + rest).map(((value, variance)) => (F64(value), F64(variance)))
+  degrees = F64(rows) + 1.0
+  pooled = pool(estimates(pairs, degrees))
+  agreeing = pool(estimates(pairs.map(pair => (pooled.value, pair.1)), degrees))
+  expect pooled.interval().0 <= agreeing.interval().0
+    and pooled.interval().1 >= agreeing.interval().1
+  expect 0.0 <= pooled.degrees_of_freedom <= degrees
+  expect (pooled.share_from_gaps > 0.0) == pairs.any(pair => pair.0 != pairs[0].0)
+}
