@@ -45,5 +45,25 @@ pub fn fill(input: Table, edit rng: Rng, options: Options = Options {}) -> Imput
   }
 }
 
+// Runs an analysis on each completed table, and pools its estimates.
+pub fn Imputation.pool<E>(self, analysis: fn(Completed) -> Estimate fails E) -> Pooled
+    fails E | PoolError {
+  rubin.pool(@tables.map(analysis))
+}
+
+// Like `pool`, for an analysis that makes several estimates, such as a regression's coefficients.
+// It has to return them in the same order for every table.
+pub fn Imputation.pool_each<E>(
+  self,
+  analysis: fn(Completed) -> List<Estimate> fails E,
+) -> List<Pooled> fails E | PoolError {
+  rubin.pool_each(@tables.map(analysis))
+}
+
 // Pools estimates that you've already made, one from each completed table.
 pub fn pool(estimates: [Estimate]) -> Pooled fails PoolError { rubin.pool(estimates) }
+
+// Estimates a mean from a simple random sample, leaving out the inapplicable rows, which are none.
+pub fn mean(values: [F64?]) -> Estimate fails PoolError {
+  rubin.mean(values.filter_map(value => value))
+}

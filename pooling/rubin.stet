@@ -11,7 +11,12 @@ pub data Estimate {
   degrees_of_freedom: F64 = F64.infinity(),
 }
 
-pub type PoolError = too_few_estimates | invalid_estimate(Int) | overflow
+pub type PoolError =
+  | too_few_estimates
+  | invalid_estimate(Int)
+  | uneven_estimates(Int)
+  | too_few_values
+  | variance_not_finite
 
 pub PoolError is Shown {
   fn text(self) -> Text {
@@ -20,9 +25,20 @@ pub PoolError is Shown {
       :invalid_estimate(at) =>
         "the estimate from table {at} needs a finite value, a finite variance "
           + "that isn't negative, and positive degrees of freedom"
-      :overflow => "the numbers are too far apart for their variance to be a finite number"
+      :uneven_estimates(at) => "tables 0 and {at} gave different numbers of estimates"
+      :too_few_values => "a mean needs at least two values"
+      :variance_not_finite => "the variance of these numbers isn't finite"
     }
   }
+}
+
+// Estimates the mean of a simple random sample.
+pub fn mean(values: [F64]) -> Estimate fails PoolError {
+  if values.size < 2 { fail :too_few_values }
+  value = average(values)
+  variance = sample_variance(values, value) / F64(values.size)
+  if not variance.is_finite() { fail :variance_not_finite }
+  Estimate { value, variance, degrees_of_freedom: F64(values.size - 1) }
 }
 
 pub type Pooled {
@@ -54,13 +70,23 @@ pub fn pool(estimates: [Estimate]) -> Pooled fails PoolError {
   between_variance = sample_variance(values, value)
   from_gaps = between_variance + between_variance / count
   variance = within_variance + from_gaps
-  if not variance.is_finite() { fail :overflow }
+  if not variance.is_finite() { fail :variance_not_finite }
 
   share_from_gaps = if from_gaps > 0.0 { from_gaps / variance } else { 0.0 }
   fewest =
     estimates.map(estimate => estimate.degrees_of_freedom).min() else panic("there are estimates")
   degrees_of_freedom = pooled_degrees(share_from_gaps, count, fewest)
   Pooled { value, within_variance, between_variance, variance, share_from_gaps, degrees_of_freedom }
+}
+
+// Pools every table's first estimate, then every table's second, and so on.
+pub fn pool_each(by_table: [List<Estimate>]) -> List<Pooled> fails PoolError {
+  count = by_table.first()?.size else fail :too_few_estimates
+  if by_table.find_where(estimates => estimates.size != count) is some(at) {
+    fail :uneven_estimates(at)
+  }
+
+  List.filled_by(count, at => pool(by_table.map(estimates => estimates[at])))
 }
 
 fn is_valid(estimate: Estimate) -> Bool {
@@ -108,8 +134,8 @@ fn average(values: [F64]) -> F64 {
   lowest + values.sum(x => x - lowest) / F64(values.size)
 }
 
-fn sample_variance(values: [F64], mean: F64) -> F64 {
+fn sample_variance(values: [F64], center: F64) -> F64 {
   require values.size >= 2
 
-  values.sum(x => (x - mean) * (x - mean)) / F64(values.size - 1)
+  values.sum(x => (x - center) * (x - center)) / F64(values.size - 1)
 }

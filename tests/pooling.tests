@@ -49,7 +49,7 @@ test "in a census, the gaps cause all of the doubt" {
 test "what can't be pooled is refused" {
   expect pool(estimates(example[..each(0, 1)])) fails :too_few_estimates
   expect pool(estimates(example, each(0.0, F64.nan()))) fails :invalid_estimate(0)
-  expect pool(estimates([(1e200, 1.0), (-1e200, 1.0)])) fails :overflow
+  expect pool(estimates([(1e200, 1.0), (-1e200, 1.0)])) fails :variance_not_finite
 
   bad = each((F64.nan(), 1.0), (1.0, -1.0), (1.0, F64.infinity()), (1.0, F64.nan()))
   expect pool(estimates([(1.0, 1.0), bad])) fails :invalid_estimate(1)

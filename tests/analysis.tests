@@ -1,0 +1,93 @@
+// From a table with gaps to a pooled answer.
+
+import impute { Column, Estimate, Options, PoolError, Pooled, TableError }
+import random { Rng }
+import ./helpers { fill, hiding, whole }
+
+fn pooled_mean(columns: List<Column>, options: Options = Options {}, seed: Int = 1) -> Pooled {
+  fill(columns, options, seed).pool(completed => impute.mean(completed.column("y").numbers()))
+}
+
+test "inapplicable cells add no doubt" {
+  pooled =
+    pooled_mean([Column.numbers("y", [1.0, none, 4.0, 7.0]).inapplicable_where(row => row == 1)])
+  expect pooled.value == 4.0 and pooled.variance == 3.0 and pooled.degrees_of_freedom == 2.0
+  expect pooled.share_from_gaps == 0.0
+}
+
+test "an analysis that can't be made fails" {
+  expect pooled_mean([Column.numbers("y", [1.0, none, 4.0])]) fails TableError.unfilled("y")
+  expect pooled_mean([whole("y", [1.0])]) fails PoolError.too_few_values
+  expect pooled_mean([whole("y", [1e200, -1e200])]) fails PoolError.variance_not_finite
+  expect pooled_mean([whole("y", [1.0, 2.0])], Options {
+    tables: 1,
+  }) fails PoolError.too_few_estimates
+}
+
+test "several estimates are pooled side by side" {
+  imputation = fill([whole("a", [1.0, 3.0]), whole("b", [10.0, 30.0])])
+  means = imputation.pool_each(
+    completed => completed.columns.map(column => impute.mean(column.numbers()))
+  )
+  expect means.map(pooled => pooled.value) == [2.0, 20.0]
+
+  var calls = 0
+  expect imputation.pool_each(_ => {
+    calls += 1
+    List.filled(calls, Estimate { value: 0.0, variance: 1.0 })
+  }) fails PoolError.uneven_estimates(1)
+}
+
+// In each kind of study, the true mean of y is 0.
+type Study = no_predictor | two_groups | lost_when_x_is_high | two_incomplete_columns
+
+fn sample(study: Study, edit rng: Rng) -> List<Column> {
+  x = List.filled_by(120, _ => if study is :two_groups {
+    rng.normal().sign()
+  } else {
+    rng.normal()
+  })
+
+  y = x.map(value => value + rng.normal())
+  if study is :no_predictor { return [hiding("y", y, _ => rng.chance(0.6))] }
+
+  var columns: List<Column> = [
+    whole("x", x),
+    hiding("y", y, row => rng.chance(if x[row] > 0.0 { 0.6 } else { 0.1 })),
+  ]
+  if study is :two_incomplete_columns {
+    z = y.map(value => value + rng.normal())
+    columns.push(hiding("z", z, _ => rng.chance(0.3)))
+  }
+
+  columns
+}
+
+const trials = 400
+
+fn coverage<E>(study: Study, analyze: fn(List<Column>, Int) -> Pooled fails E) -> F64 fails E {
+  var rng = random.new(7), hits = 0
+  for trial in 0..trials {
+    (low, high) = analyze(sample(study, edit rng), trial).interval()
+    if low <= 0.0 <= high { hits += 1 }
+  }
+
+  F64(hits) / F64(trials)
+}
+
+test "95% intervals hold the truth about 95% of the time" {
+  set_time_limit(120s)
+  options = Options { tables: 8, rounds: 3 }
+  expect 0.92
+    <= coverage(each(Study.all), (columns, seed) => pooled_mean(columns, options, seed))
+    <= 0.98
+}
+
+test "dropping the incomplete rows does far worse on the same studies" {
+  share = coverage(:lost_when_x_is_high, (columns, _) => {
+    y = columns[1]
+    pooled_mean([y.inapplicable_where(row => y.cells[row] is :missing)], Options { tables: 2 })
+  })
+
+  expect share < 0.6
+}
