@@ -8,7 +8,8 @@ import ./planning { Options, Plan }
 import ./predictors { Predictors }
 import ./regression
 
-pub fn complete(plans: [Plan], options: Options, take rng: Rng) -> Completed {
+pub fn complete(plans: [Plan], options: Options, stream: Rng) -> Completed {
+  var rng = copy stream
   picks = run(plans, options, edit rng)
   var columns = plans.map(plan => completed.start(plan.column))
   for at, plan in plans {
