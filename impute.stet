@@ -5,6 +5,7 @@ pub module
 import parallel
 import random { Rng }
 import ./data/completed
+import ./data/rules
 import ./data/tables
 import ./filling/chain
 import ./filling/planning { Plan }
@@ -32,6 +33,10 @@ pub type Imputation {
 
 // Completes a table several times. All of its random choices come from `rng`.
 pub fn fill(input: Table, edit rng: Rng, options: Options = Options {}) -> Imputation {
+  claim result.tables.size == options.tables
+  claim every output in result.tables { rules.completes(output, input, options.min_donors) }
+  claim rules.reports(result.unfilled, input, options.min_donors)
+
   plans = input.columns.map(column => Plan.new(column, options))
 
   // Each table has its own stream, so the result doesn't depend on how the threads run.

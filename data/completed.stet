@@ -59,6 +59,17 @@ pub fn CompletedColumn.cells(self) -> List<Cell> {
 // Returns each row's number, or none where it's inapplicable. It fails if the column was left
 // unfilled, so that an analysis can't drop those rows by accident.
 pub fn CompletedColumn.numbers(self) -> List<F64?> fails TableError {
+  claim fails == any row in 0..@donors.size { @cell(row) is :missing | :label(_) }
+  claim if succeeds {
+    result.size == @donors.size and every row, value in result {
+      if value is some(x) {
+        identical(@cell(row), Cell.number(x))
+      } else {
+        @cell(row) is :inapplicable
+      }
+    }
+  }
+
   var values = List<F64?>()
   for row in 0..@donors.size {
     match @cell(row) {
@@ -74,6 +85,17 @@ pub fn CompletedColumn.numbers(self) -> List<F64?> fails TableError {
 
 // Like `numbers`, for a column of labels.
 pub fn CompletedColumn.labels(self) -> List<Text?> fails TableError {
+  claim fails == any row in 0..@donors.size { @cell(row) is :missing | :number(_) }
+  claim if succeeds {
+    result.size == @donors.size and every row, value in result {
+      if value is some(text) {
+        @cell(row) is :label(label) and label == text
+      } else {
+        @cell(row) is :inapplicable
+      }
+    }
+  }
+
   var values = List<Text?>()
   for row in 0..@donors.size {
     match @cell(row) {
@@ -91,5 +113,10 @@ pub fn CompletedColumn.labels(self) -> List<Text?> fails TableError {
 pub data Completed { columns: List<CompletedColumn> }
 
 pub fn Completed.column(self, name: Str) -> read CompletedColumn fails TableError {
+  claim succeeds == @columns.any(column => column.name() == name)
+  claim if succeeds {
+    result.name() == name and @columns.any(column => identical(column, result))
+  }
+
   @columns.first_where(column => column.name() == name) else fail :no_such_column(name)
 }

@@ -87,6 +87,7 @@ pub fn donor_rows(cells: [Cell]) -> List<Size> {
 
 // Returns the rows that need a value.
 pub fn gap_rows(cells: [Cell]) -> List<Size> {
+  claim result.size == cells.count(cell => cell is :missing)
   claim every row in result { row < cells.size and cells[row] is :missing }
   claim every row, cell in cells {
     if cell is :missing { result.has(row) }

@@ -1,7 +1,7 @@
 // Makes one completed table, by predicting each incomplete column from the others in turn.
 
 import random { Rng }
-import ../data/completed { Completed }
+import ../data/completed { Completed, CompletedColumn }
 import ./categories
 import ./matching
 import ./planning { Options, Plan }
@@ -9,15 +9,32 @@ import ./predictors { Predictors }
 import ./regression
 
 pub fn complete(plans: [Plan], options: Options, stream: Rng) -> Completed {
+  claim result.columns.size == plans.size
+  claim every at, column in result.columns { follows(column, plans[at]) }
+
   var rng = copy stream
   picks = run(plans, options, edit rng)
-  var columns = plans.map(plan => completed.start(plan.column))
-  for at, plan in plans {
-    if not plan.is_filled() { continue }
-    completed.assign(edit columns[at], plan.gaps, picks[at].map(pick => plan.donors[pick]))
+  Completed { columns: List.filled_by(plans.size, at => complete_column(plans[at], picks[at])) }
+}
+
+// The regressions only choose among a plan's donors, so no slip in them can break these claims.
+fn complete_column(plan: Plan, picks: [Int]) -> CompletedColumn {
+  require picks.size == plan.gaps.size or not plan.is_filled()
+
+  claim follows(result, plan)
+
+  var column = completed.start(plan.column)
+  if plan.is_filled() {
+    completed.assign(edit column, plan.gaps, picks.map(pick => plan.donors[pick]))
   }
 
-  Completed { columns }
+  column
+}
+
+pub spec fn follows(column: CompletedColumn, plan: Plan) -> Bool {
+  identical(column.original, plan.column) and every row, cell in column.original.cells {
+    (column.donors[row] is not none) == (cell is :missing and plan.has_enough_donors)
+  }
 }
 
 // Returns each column's picks, which have an index into its plan's donors for each of its gaps.

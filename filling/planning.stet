@@ -1,5 +1,6 @@
 // What's worked out once for each column, and then shared by all of the completed tables.
 
+import ../data/rules
 import ../data/tables { Column }
 import ./encoding { Target }
 
@@ -38,8 +39,18 @@ pub type Plan {
   // What the column offers for predicting others. One whose gaps stay open offers nothing.
   pub readonly inputs: List<List<F64>>,
 }
+  claim every row in @donors { row < @column.cells.size and @column.cells[row].has_value() }
+  claim every row in @gaps { row < @column.cells.size and @column.cells[row] is :missing }
+  claim every row, cell in @column.cells {
+    if cell is :missing { @gaps.has(row) }
+  }
 
 pub fn Plan.new(column: Column, options: Options) -> Plan {
+  claim identical(result.column.value, column)
+  claim result.donors.size == rules.observed_count(column)
+  claim result.gaps.size == rules.missing_count(column)
+  claim result.has_enough_donors == (result.donors.size >= options.min_donors)
+
   donors = tables.donor_rows(column.cells)
   gaps = tables.gap_rows(column.cells)
   has_enough_donors = donors.size >= options.min_donors
