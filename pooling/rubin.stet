@@ -54,10 +54,18 @@ pub type Pooled {
   pub readonly share_from_gaps: F64,
   pub readonly degrees_of_freedom: F64,
 }
+  claim @variance.is_finite() and @variance >= @within_variance >= 0.0
+  claim @between_variance >= 0.0 and @variance >= @within_variance + @between_variance
+  claim 0.0 <= @share_from_gaps <= 1.0
 
 // Pools one estimate from each completed table. If their degrees of freedom differ, the fewest
 // count.
 pub fn pool(estimates: [Estimate]) -> Pooled fails PoolError {
+  // Pooling never looks more certain than the most certain of the analyses.
+  claim if succeeds {
+    estimates.any(estimate => result.variance >= estimate.variance)
+  }
+
   if estimates.size < 2 { fail :too_few_estimates }
   if estimates.find_where(estimate => not is_valid(estimate)) is some(at) {
     fail :invalid_estimate(at)
@@ -130,12 +138,30 @@ pub fn Pooled.p_value(self, expected: F64 = 0.0) -> F64 {
 fn average(values: [F64]) -> F64 {
   require not values.is_empty()
 
+  claim if values.all(x => x.is_finite()) { values.any(x => x <= result) }
+
   lowest = values.min() else panic("there are values")
-  lowest + values.sum(x => x - lowest) / F64(values.size)
+  var excess = 0.0
+  for x in values {
+    invariant if values.all(value => value.is_finite()) { excess >= 0.0 }
+
+    excess += x - lowest
+  }
+
+  lowest + excess / F64(values.size)
 }
 
 fn sample_variance(values: [F64], center: F64) -> F64 {
   require values.size >= 2
 
-  values.sum(x => (x - center) * (x - center)) / F64(values.size - 1)
+  claim result >= 0.0 or result.is_nan()
+
+  var squares = 0.0
+  for x in values {
+    invariant squares >= 0.0 or squares.is_nan()
+
+    squares += (x - center) * (x - center)
+  }
+
+  squares / F64(values.size - 1)
 }
