@@ -13,3 +13,13 @@
 5. Gaps never make me look more certain: the pooled variance is at least the average variance of my analyses, and I'm told how much of it the gaps caused.
 6. Filled values follow the other columns, so a 95% interval holds the truth about 95% of the time, if what I observed explains which values are missing.
 7. The same table, options and random numbers give the same completed tables.
+
+## Other rules
+- A table is refused if two columns share a name or differ in size, a column mixes numbers and labels, or a number is infinite or NaN. A cell that has a value can't be marked inapplicable.
+- Labels are compared exactly, and an empty text is a label and not a blank.
+- A column that's left unfilled predicts nothing. Nor does a label that was observed only once.
+- A regression leaves out predictors that are constant or that repeat others. It has at most one coefficient for every two donors, and keeps the most correlated predictors.
+- Donors with equal predictions have equal chances, however many there are. They're resampled for each match, so intervals err on the wide side when predictors take few values.
+- If the estimates' degrees of freedom differ, the fewest count. They're then reduced by Barnard and Rubin's formula, unless every table gave the same value.
+- If every estimate has no variance and finite degrees of freedom, and their values differ, the interval is infinite.
+- An interval's level has to be between 0 and 1, and a p-value's hypothesis has to be finite. Anything else is the caller's bug, and panics.

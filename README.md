@@ -1,3 +1,82 @@
 # impute
 
-Fills a table's gaps several ways, and pools your analyses so that the gaps widen the uncertainty.
+Fills a table's gaps several ways, and pools your analyses so that the gaps widen the uncertainty. Statisticians call this multiple imputation by chained equations, with predictive mean matching and Rubin's rules.
+
+Add it to a Stet program with `stet add PATH_TO_THIS_FOLDER stats/impute`.
+
+```stet
+import random
+import stats/impute { Column, Table }
+
+fn main() {
+  survey = Table.new([
+    Column.numbers("age", [23, 27, 31, none, 38, 41, 44, 47, 52, 55, 58, 61, 63, 70]),
+    Column.numbers("pay", [25, 29, none, 33, 36, 35, none, 42, 47, 44, none, 52, 50, none])
+      .inapplicable_where(row => row == 13),  // This person has retired.
+  ])
+
+  var rng = random.new(1)
+  imputation = impute.fill(survey, edit rng)
+  for shortage in imputation.unfilled { Console.print("{shortage}") }
+
+  pay = imputation.pool(completed => impute.mean(completed.column("pay").numbers()))
+  (low, high) = pay.interval(0.95)
+  Console.print("Mean pay is {pay.value.to_fixed(1)} ({low.to_fixed(1)} to {high.to_fixed(1)})")
+  Console.print("The gaps caused {(100.0 * pay.share_from_gaps).round()}% of its variance")
+}
+```
+
+demo/main.stet is a longer example, which compares filling the gaps with dropping them.
+
+## Using it
+
+**Build a table** from `Column.numbers` and `Column.labels`, where a `none` is missing until `inapplicable_where` says otherwise. Or write `Column { name, cells }`, with each cell a `:number(x)`, `:label(text)`, `:missing` or `:inapplicable`. Rows count from 0.
+
+**Fill it** with `impute.fill(table, edit rng, Options { … })`. The result has the completed `tables`, and lists in `unfilled` the columns that had too few donors.
+
+| Option | Default | Meaning |
+|-|-|-|
+| `tables` | 20 | How many completed tables to make. Pooling needs two or more |
+| `rounds` | 10 | How many times each table's columns are predicted in turn |
+| `neighbors` | 5 | How many of the nearest donors a gap chooses among |
+| `min_donors` | 10 | A column with fewer observed values is left unfilled |
+| `predictor_labels` | 50 | How many of a column's commonest labels are told apart when it predicts others |
+
+**Read a completed table** through its `columns`, or `column(name)`.
+
+| On a column | What you get |
+|-|-|
+| `numbers()`, `labels()` | Each row's value, or `none` where it's inapplicable. They fail on a column that was left unfilled |
+| `cells()`, `cell(row)` | The cells, including any that are still missing |
+| `donors[row]` | The row that a value was borrowed from, or `none` if the cell wasn't filled |
+| `original` | The column as you passed it in |
+
+**Pool any analysis** that returns an `Estimate { value, variance, degrees_of_freedom }`, where the variance is the squared standard error. Use `imputation.pool(analysis)`, or `pool_each` if it returns a list of them, or `impute.pool(estimates)` if you've already made them. `impute.mean` is a ready-made analysis. The result has `value`, `standard_error()`, `interval(level)` and `p_value(expected)`. Its `share_from_gaps` is the share of its `variance` that the missing values caused, and `within_variance` is the rest.
+
+## How it works
+
+Each table starts with donors picked at random. Then each incomplete column is regressed on all of the others, and each gap borrows from one of the rows whose predictions are nearest to its own. The gaps' coefficients are drawn at random, so the tables differ by as much as the data leave in doubt. A column of labels is predicted by splitting its labels in two, again and again. An inapplicable cell neither lends nor borrows, but being inapplicable helps to predict the other columns.
+
+With the defaults, 100,000 rows of 10 incomplete columns take about 10 seconds on four cores, and 330 MB. Time grows with the rows, and with up to the cube of the columns, where each label that's told apart counts as a column.
+
+## What the method assumes
+
+- What you observed explains which values are missing. If high earners keep quiet, and no other column shows who they are, the answer is biased.
+- Relations are roughly linear. Include every column that your analysis uses, and any product or square that it looks for.
+- Gaps have similar donors, since a filled value never lies outside the observed range. In simulations with about 40% of a column missing, 95% intervals held the truth 92% to 99% of the time with 400 rows, and 87% to 97% with 40.
+- No incomplete column merely restates another, like one height in two units. They would only predict each other, so set `is_predictor: false` on one of the two. If they're just very close, use more `rounds`.
+- Your estimate is roughly normal. Pool an odds ratio as its logarithm, for example.
+
+## What's proved
+
+For every table that `fill` returns:
+- Observed cells never change, and inapplicable cells stay blank.
+- Every filled value is the one that was observed in the same column, in the row that's recorded as its donor.
+- A column with gaps and too few donors is reported and left unfilled. No other column is reported, and every other gap is filled.
+- `cells`, `numbers` and `labels` return exactly those cells.
+
+For every pooled result:
+- Its variance is at least its within and between variances together, and at least the smallest variance of the estimates.
+- Its share from the gaps is between 0 and 1.
+
+The rest is only tested: that donors have similar predictions, that the pooled numbers match Rubin's formulas, that intervals hold the truth as often as they should in simulated studies, that the same random numbers give the same tables, and that calls finish without a panic. Indexes in the arithmetic are checked at run time.
