@@ -1,6 +1,6 @@
 // From a table with gaps to a pooled answer.
 
-import impute { Column, Estimate, Options, PoolError, Pooled, TableError }
+import impute { Cell, Column, Estimate, Options, PoolError, Pooled, TableError }
 import random { Rng }
 import ./helpers { fill, hiding, whole }
 
@@ -81,6 +81,34 @@ test "95% intervals hold the truth about 95% of the time" {
   expect 0.92
     <= coverage(each(Study.all), (columns, seed) => pooled_mean(columns, options, seed))
     <= 0.98
+}
+
+test "so do the intervals for a label's share" {
+  set_time_limit(120s)
+  share = coverage(:lost_when_x_is_high, (columns, seed) => {
+    bands = columns[1].cells.map(cell => if cell is :number(y) {
+      Cell.label("{y.floor()}")
+    } else {
+      cell
+    })
+
+    imputation = fill(
+      [columns[0], Column { name: "band", cells: bands }],
+      Options { tables: 8, rounds: 1 },
+      seed,
+    )
+
+    // Half of the population is in a negative band.
+    imputation.pool(completed => {
+      impute.mean(
+        completed.column("band")
+          .labels()
+          .map(band => band.map(text => if text.starts_with("-") { -1.0 } else { 1.0 }))
+      )
+    })
+  })
+
+  expect 0.92 <= share <= 0.98
 }
 
 test "dropping the incomplete rows does far worse on the same studies" {

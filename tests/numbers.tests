@@ -64,6 +64,7 @@ test "labels predict numbers, without being put in order" {
   groups = Column.labels("group", List.filled_by(rows, row => some("group {row % 3}")))
   y = near(List.filled_by(rows, row => [0.0, 9.0, 2.0][row % 3]), 1)
   expect error(fill([groups, with_gaps(y)], quick), y) < 0.3
+  expect error(fill([groups, with_gaps(y)], Options { ..quick, predictor_labels: 1 }), y) > 0.8
 }
 
 test "being inapplicable predicts too, and doesn't disturb the other rows" {
@@ -79,4 +80,13 @@ test "an unfilled column has no say in the others" {
   with_sparse = fill(columns + [hiding("sparse", noise(3), row => row >= 9)], quick)
   expect with_sparse.tables[0].column("y").donors
     == fill(columns, quick).tables[0].column("y").donors
+}
+
+test "a gap borrows from as many of its neighbors as the options say" {
+  (neighbors, nearest) = each((2, [19, 21].list()), (4, [18, 19, 21, 22].list()))
+  x = List.filled_by(40, row => F64(row))
+  imputation =
+    fill([whole("x", x), hiding("y", x, row => row == 20)], Options { tables: 50, neighbors })
+  donors = imputation.tables.filter_map(completed => completed.column("y").donors[20])
+  expect Set.of(donors.map(row => Int(row))) == Set.of(nearest)
 }
