@@ -79,4 +79,4 @@ For every pooled result:
 - Its variance is at least its within and between variances together, and at least the smallest variance of the estimates.
 - Its share from the gaps is between 0 and 1.
 
-The rest is only tested: that donors have similar predictions, that the pooled numbers match Rubin's formulas, that intervals hold the truth as often as they should in simulated studies, that the same random numbers give the same tables, and that calls finish without a panic. Indexes in the arithmetic are checked at run time.
+The rest is only tested: that columns are built from your lists as described, that donors have similar predictions, that the pooled numbers match Rubin's formulas, that intervals hold the truth as often as they should in simulated studies, that the same random numbers give the same tables, and that calls finish without a panic. Indexes in the arithmetic are checked at run time.

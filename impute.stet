@@ -11,16 +11,20 @@ import ./filling/chain
 import ./filling/planning { Plan }
 import ./pooling/rubin
 
-pub type Count = planning.Count
-
+// What goes in.
 pub type Cell = tables.Cell
 pub type Column = tables.Column
 pub type Table = tables.Table
 pub type TableError = tables.TableError
 pub type Options = planning.Options
+pub type Count = planning.Count
+
+// What filling returns.
 pub type Shortage = planning.Shortage
 pub type Completed = completed.Completed
 pub type CompletedColumn = completed.CompletedColumn
+
+// What pooling takes and returns.
 pub type Estimate = rubin.Estimate
 pub type Pooled = rubin.Pooled
 pub type PoolError = rubin.PoolError
