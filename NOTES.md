@@ -4,6 +4,7 @@
 - **How few donors are too few?** The spec doesn't say. A column needs 10 observed values, and the caller can change that. A column with no gaps is never reported, however few values it has.
 - **In what form does the user supply random numbers?** As a `random.Rng`, which they can seed from any source.
 - **What can a cell hold?** A finite number or a text label, and each column holds one kind.
+- **Is rule 6 meant for small tables too?** With 40 rows and most gaps at one end, a slope's interval holds the truth only 90% of the time. Rule 3 forbids values beyond the observed ones, so the slope comes out too flat. Rule 3 wins, and README.md gives the figures.
 
 ## Rules that must always hold
 1. A cell that I observed never changes.
@@ -19,6 +20,7 @@
 - Labels are compared exactly, and an empty text is a label and not a blank.
 - A column that's left unfilled predicts nothing. Nor does a label that was observed only once.
 - A regression leaves out predictors that are constant or that repeat others. It has at most one coefficient for every two donors, and keeps the most correlated predictors.
+- A gap's nearest donors have equal chances, but each table favors some of them at random, and gaps that are close together share those favorites.
 - Donors with equal predictions have equal chances, however many there are. They're resampled for each match, so intervals err on the wide side when predictors take few values.
 - If the estimates' degrees of freedom differ, the fewest count. They're then reduced by Barnard and Rubin's formula, unless every table gave the same value.
 - If every estimate has no variance and finite degrees of freedom, and their values differ, the interval is infinite.

@@ -55,7 +55,7 @@ demo/main.stet is a longer example, which compares filling the gaps with droppin
 
 ## How it works
 
-Each table starts with donors picked at random. Then each incomplete column is regressed on all of the others, and each gap borrows from one of the rows whose predictions are nearest to its own. The gaps' coefficients are drawn at random, so the tables differ by as much as the data leave in doubt. A column of labels is predicted by splitting its labels in two, again and again. An inapplicable cell neither lends nor borrows, but being inapplicable helps to predict the other columns.
+Each table starts with donors picked at random. Then each incomplete column is regressed on all of the others, and each gap borrows from one of the rows whose predictions are nearest to its own. The gaps' coefficients and the donors' weights are drawn at random, so the tables differ by as much as the data leave in doubt. A column of labels is predicted by splitting its labels in two, again and again. An inapplicable cell neither lends nor borrows, but being inapplicable helps to predict the other columns.
 
 With the defaults, 100,000 rows of 10 incomplete columns take about 10 seconds on four cores, and 330 MB. Time grows with the rows, and with up to the cube of the columns, where each label that's told apart counts as a column.
 
@@ -63,9 +63,18 @@ With the defaults, 100,000 rows of 10 incomplete columns take about 10 seconds o
 
 - What you observed explains which values are missing. If high earners keep quiet, and no other column shows who they are, the answer is biased.
 - Relations are roughly linear. Include every column that your analysis uses, and any product or square that it looks for.
-- Gaps have similar donors, since a filled value never lies outside the observed range. In simulations with about 40% of a column missing, 95% intervals held the truth 92% to 99% of the time with 400 rows, and 87% to 97% with 40.
+- Gaps have similar donors, since a filled value never lies outside the observed range. Where donors are scarce, slopes come out too flat, and more `neighbors` make that worse.
 - No incomplete column merely restates another, like one height in two units. They would only predict each other, so set `is_predictor: false` on one of the two. If they're just very close, use more `rounds`.
 - Your estimate is roughly normal. Pool an odds ratio as its logarithm, for example.
+
+This is how often 95% intervals held the truth, with the default options. Each figure comes from 4,000 simulated studies in which y is x plus noise, and both x and the noise are standard normal.
+
+| What's missing | Estimate | 40 rows | 300 rows | 2,000 rows |
+|-|-|-|-|-|
+| y, 60% of the time where x > 0 and 10% elsewhere | Mean of y | 92% | 95% | 96% |
+| The same | Slope of y on x | 90% | 94% | 95% |
+| x, 60% of the time where y > 0 and 10% elsewhere | Slope of y on x | 96% | 94% | 94% |
+| 30% of each, at random | Slope of y on x | 95% | 94% | 94% |
 
 ## What's proved
 

@@ -23,11 +23,23 @@ pub fn pick_donors(predictions: Predictions, neighbors: Int, edit rng: Rng) -> L
   // would pass for the whole population. Resampling them first restores the doubt (Rubin and
   // Schenker's approximate Bayesian bootstrap, 1986).
   resampled = ties.map(tie => ranked[tie.pick(edit rng)].donor)
-  predictions.gaps.map(prediction => {
-    at = nth_nearest(ranked, prediction, rng.below(min(neighbors, ranked.size)))
-    resampled[ties[at].pick(edit rng)]
+
+  // In the same way, gaps that are close together share a few neighbors in every table. If they
+  // always drew on those evenly, the tables would agree too well, most of all about a slope. So
+  // each match weights the donors afresh (Rubin's Bayesian bootstrap, 1981).
+  weights = ranked.map(_ => draw_weight(edit rng))
+  count = min(neighbors, ranked.size)
+
+  // The searches have a pass of their own, which lets their waits for memory overlap.
+  starts = predictions.gaps.map(prediction => start_of_nearest(ranked, prediction, count))
+  starts.map(start => {
+    offset = rng.weighted(weights[start..start + count]) else panic("weights are positive")
+    resampled[ties[start + offset].pick(edit rng)]
   })
 }
+
+// Draws from the exponential distribution. It's never 0, since a gap may have just one neighbor.
+fn draw_weight(edit rng: Rng) -> F64 { F64.epsilon() - (1.0 - rng.float()).ln() }
 
 // A run of ranked candidates that have the same prediction.
 type Tie { start: Int, size: Int }
@@ -46,20 +58,22 @@ fn find_ties(ranked: [Candidate]) -> List<Tie> {
   ties
 }
 
-// Returns the position of the candidate that's nearest to a prediction, after skipping `n`.
-fn nth_nearest(ranked: [Candidate], prediction: F64, n: Int) -> Int {
-  require 0 <= n < ranked.size
+// The `count` candidates that are nearest to a prediction lie side by side. Returns where they
+// start.
+fn start_of_nearest(ranked: [Candidate], prediction: F64, count: Int) -> Int {
+  require 0 <= count <= ranked.size
 
-  var above = ranked.partition_point(candidate => candidate.prediction < prediction)
-  var below = above - 1, nearest = above
-  for _ in 0..=n {
-    is_below_nearer = above == ranked.size
-      or (below >= 0
-        and prediction - ranked[below].prediction < ranked[above].prediction - prediction)
+  claim 0 <= result <= ranked.size - count
 
-    nearest = if is_below_nearer { below } else { above }
-    if is_below_nearer { below -= 1 } else { above += 1 }
+  // Begin with the candidates below it, and move up for each one that a higher one would replace.
+  above = ranked.partition_point(candidate => candidate.prediction < prediction)
+  lowest = max(above - count, 0)
+  var start = lowest
+  for at in lowest..min(above, ranked.size - count) {
+    if ranked[at + count].prediction - prediction <= prediction - ranked[at].prediction {
+      start += 1
+    }
   }
 
-  nearest
+  start
 }

@@ -5,9 +5,19 @@ fn picks(donors: [F64], gap: F64, count: Size, neighbors: Int, seed: Int = 1) ->
 
 test "the nearest donors are equally likely, in the middle and past either end" {
   (gap, nearest) = each((4.0, [0, 3, 4]), (-9.0, [1, 3, 4]), (99.0, [0, 2, 5]))
-  picked = picks([5.0, 0.0, 9.0, 3.0, 2.0, 8.0], gap, 3000, 3)
+  picked = List.filled_by(3000, seed => picks([5.0, 0.0, 9.0, 3.0, 2.0, 8.0], gap, 1, 3, seed)[0])
   expect picked.all(donor => nearest.has(donor))
   for donor in nearest { expect 900 < picked.count(pick => pick == donor) < 1100 }
+}
+
+test "the nearest donors are weighted afresh for each call" {
+  shares = List.filled_by(2000, seed => {
+    F64(picks([0.0, 1.0, 2.0, 3.0, 4.0], 2.0, 500, 5, seed).count(pick => pick == 0)) / 500.0
+  })
+
+  // In the Bayesian bootstrap, one donor in five has a share whose variance is 0.16 / 6. With even
+  // weights, this would be 0.16 / 500.
+  expect (shares.sum(share => (share - 0.2).powi(2)) / 2000.0).is_near(0.027, 0.003)
 }
 
 type Neighbors = Int where 1 <= it <= 8
