@@ -1,6 +1,7 @@
 // What a caller can rely on for any table.
 
-import impute { Cell, Column, Options, Shortage }
+import impute { Cell, Column, Imputation, Options, Shortage, Table }
+import random
 import ./helpers { fill, hiding }
 
 // The numbers from 0, of which only the first `observed` are known.
@@ -42,14 +43,25 @@ test "a short column with no gaps isn't reported" {
   expect fill([counting("a", 2, 5).inapplicable_where(row => row >= 2)]).unfilled.is_empty()
 }
 
-fn donors_for(seed: Int) -> List<List<Size?>> {
-  imputation = fill([counting("a", 20, 40), counting("b", 30, 40)], seed: seed)
+fn first_donors(imputation: Imputation) -> List<List<Size?>> {
   imputation.tables.map(completed => copy completed.columns[0].donors)
+}
+
+fn donors_for(seed: Int) -> List<List<Size?>> {
+  first_donors(fill([counting("a", 20, 40), counting("b", 30, 40)], seed: seed))
 }
 
 test "the random numbers decide the tables, which differ from each other" {
   expect donors_for(1) == donors_for(1)
   expect Set.of(donors_for(1) + donors_for(2)).size == 40
+}
+
+test "two calls in a row use different random numbers, and so do all of their tables" {
+  input = Table.new([counting("a", 20, 40)])
+  var rng = random.new(1)
+  first = impute.fill(input, edit rng, Options { tables: 300 })
+  second = impute.fill(input, edit rng, Options { tables: 300 })
+  expect Set.of(first_donors(first) + first_donors(second)).size == 600
 }
 
 type Finite = F64 where it.is_finite()

@@ -42,3 +42,34 @@ test "a column can have one label, or a different one in every row" {
   expect accuracy([x], List.filled_by(rows, _ => Text("same"))) == 1.0
   expect accuracy([x], List.filled_by(rows, row => "name {row}")) == 0.0
 }
+
+test "a gap takes its label from as many of its neighbors as the options say" {
+  neighbors = each(1..9)
+
+  // Row 0 is the gap, and the nearest `near_count` donors have one label.
+  near_count = each(max(neighbors - 1, 1), neighbors)
+  x = List.filled_by(40, row => if row == 0 {
+    -1e6
+  } else if row <= near_count {
+    F64(row)
+  } else {
+    F64(1000 + row)
+  })
+
+  known = List<Text?>.filled_by(40, row => if row == 0 {
+    none
+  } else if row <= near_count {
+    some("near")
+  } else {
+    some("far")
+  })
+
+  imputation = fill([whole("x", x), Column.labels("kind", known)], Options {
+    tables: 100,
+    rounds: 1,
+    neighbors,
+  })
+
+  reaches_far = imputation.tables.any(completed => completed.column("kind").labels()[0] == "far")
+  expect reaches_far == (neighbors > near_count)
+}

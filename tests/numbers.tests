@@ -82,6 +82,12 @@ test "an unfilled column has no say in the others" {
     == fill(columns, quick).tables[0].column("y").donors
 }
 
+test "a column with no gaps predicts, however few values it has" {
+  y = near(List.filled_by(rows, row => if row < 9 { 20.0 } else { 0.0 }), 2)
+  rare = hiding("rare", noise(1), row => row >= 9).inapplicable_where(row => row >= 9)
+  expect error(fill([rare, with_gaps(y)], quick), y) < 0.3
+}
+
 test "a gap borrows from as many of its neighbors as the options say" {
   (neighbors, nearest) = each((2, [19, 21].list()), (4, [18, 19, 21, 22].list()))
   x = List.filled_by(40, row => F64(row))
