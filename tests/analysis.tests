@@ -1,6 +1,6 @@
 // From a table with gaps to a pooled answer.
 
-import impute { Cell, Column, Estimate, Options, PoolError, Pooled, TableError }
+import impute { Cell, Column, Completed, Estimate, Options, PoolError, Pooled, TableError }
 import random { Rng }
 import ./helpers { fill, hiding, whole }
 
@@ -36,6 +36,27 @@ test "several estimates are pooled side by side" {
     calls += 1
     List.filled(calls, Estimate { value: 0.0, variance: 1.0 })
   }) fails PoolError.uneven_estimates(1)
+}
+
+fn mean_of(completed: Completed, name: Str) -> Estimate {
+  impute.mean(completed.column(name).numbers())
+}
+
+test "every table is analyzed and pooled, however many there are" {
+  tables = each(2, 20, 21, 300)
+  values = List.filled_by(40, row => F64(row).sqrt())
+  columns = [hiding("a", values, row => row % 3 == 0), hiding("b", values, row => row % 4 == 0)]
+  imputation = fill(columns, Options { tables })
+
+  side_by_side =
+    imputation.pool_each(completed => [mean_of(completed, "a"), mean_of(completed, "b")])
+  expect side_by_side.size == 2
+  for at, name in ["a", "b"] {
+    by_hand = impute.pool(imputation.tables.map(completed => mean_of(completed, name)))
+    expect by_hand.share_from_gaps > 0.0
+    expect imputation.pool(completed => mean_of(completed, name)) == by_hand
+    expect side_by_side[at] == by_hand
+  }
 }
 
 // In each kind of study, the true mean of y is 0.

@@ -1,4 +1,5 @@
 import impute { Estimate, pool }
+import random
 
 fn estimates(pairs: [(F64, F64)], degrees_of_freedom: F64 = F64.infinity()) -> List<Estimate> {
   pairs.map(((value, variance)) => Estimate { value, variance, degrees_of_freedom })
@@ -14,6 +15,26 @@ test "Rubin's rules, worked by hand" {
   expect pooled.standard_error().is_near(2.828427, 1e-6)
   expect pooled.share_from_gaps.is_near(2.0 / 3.0, 1e-12)
   expect pooled.degrees_of_freedom.is_near(4.5, 1e-12)
+}
+
+test "any number of estimates is pooled as the textbook says" {
+  count = each(2, 3, 20, 21, 1000)
+  var rng = random.new(count)
+  all = estimates(List.filled_by(count, _ => (rng.normal(), rng.float())))
+
+  m = F64(count)
+  value = all.sum(estimate => estimate.value) / m
+  within = all.sum(estimate => estimate.variance) / m
+  between = all.sum(estimate => (estimate.value - value).powi(2)) / (m - 1.0)
+  increase = (1.0 + 1.0 / m) * between / within
+
+  pooled = pool(all)
+  expect pooled.value.is_near(value, 1e-12)
+  expect pooled.within_variance.is_near(within, 1e-12)
+  expect pooled.between_variance.is_near(between, 1e-12)
+  expect pooled.variance.is_near(within * (1.0 + increase), 1e-12)
+  expect pooled.share_from_gaps.is_near(increase / (1.0 + increase), 1e-12)
+  expect pooled.degrees_of_freedom.is_near((m - 1.0) * (1.0 + 1.0 / increase).powi(2), 1e-9)
 }
 
 test "a small sample has fewer degrees of freedom, going by its smallest table" {
