@@ -46,6 +46,15 @@ pub TableError is Shown {
 
 // Makes a column of numbers, in which each none is missing.
 pub fn Column.numbers(name: Str, values: [F64?]) -> Column {
+  claim result.name == name and result.is_predictor and result.cells.size == values.size
+  claim every row, value in values {
+    if value is some(x) {
+      identical(result.cells[row], Cell.number(x))
+    } else {
+      result.cells[row] is :missing
+    }
+  }
+
   Column {
     name,
     cells: values.map(value => if value is some(x) { Cell.number(x) } else { :missing }),
@@ -54,6 +63,15 @@ pub fn Column.numbers(name: Str, values: [F64?]) -> Column {
 
 // Makes a column of categories that have no order, in which each none is missing.
 pub fn Column.labels(name: Str, values: [Text?]) -> Column {
+  claim result.name == name and result.is_predictor and result.cells.size == values.size
+  claim every row, value in values {
+    if value is some(text) {
+      result.cells[row] is :label(label) and label == text
+    } else {
+      result.cells[row] is :missing
+    }
+  }
+
   Column {
     name,
     cells: values.map(value => if value is some(x) { Cell.label(x) } else { :missing }),
@@ -63,6 +81,21 @@ pub fn Column.labels(name: Str, values: [Text?]) -> Column {
 // Returns the column with the chosen rows marked inapplicable. It fails if one of them has a value,
 // since either the value or the choice is then a mistake.
 pub fn Column.inapplicable_where(take self, is_chosen: fn(Int) -> Bool) -> Column fails TableError {
+  claim fails == any row, cell in old @cells { is_chosen(row) and cell.has_value() }
+  claim if succeeds {
+    result.name == old @name and result.is_predictor == old @is_predictor
+  }
+
+  claim if succeeds {
+    result.cells.size == (old @cells).size and every row, cell in old @cells {
+      if is_chosen(row) {
+        result.cells[row] is :inapplicable
+      } else {
+        identical(result.cells[row], cell)
+      }
+    }
+  }
+
   for row in 0..@cells.size {
     if not is_chosen(row) { continue }
     if @cells[row].has_value() { fail :not_blank(@name, row) }
@@ -104,13 +137,23 @@ pub fn gap_rows(cells: [Cell]) -> List<Size> {
 // Columns that have the same size and different names.
 pub type Table { pub readonly columns: List<Column>, pub readonly row_count: Size }
   claim every column in @columns { column.cells.size == @row_count }
+  claim have_different_names(@columns)
 
 pub fn Table.new(take columns: List<Column>) -> Table fails TableError {
+  claim succeeds
+    == (have_different_names(old columns) and every column in old columns {
+      column.cells.size == (old columns)[0].cells.size and are_valid(column.cells)
+    })
+
   claim if succeeds { identical(result.columns, old columns) }
 
   row_count = columns.first()?.cells.size else 0
   var names = Set<Text>()
-  for column in columns {
+  for at, column in columns {
+    invariant every name: Text {
+      names.has(name) == any earlier in 0..at { columns[earlier].name == name }
+    }
+
     if names.has(column.name) { fail :duplicate_name(column.name) }
     names.add(column.name)
     if column.cells.size != row_count {
@@ -123,8 +166,26 @@ pub fn Table.new(take columns: List<Column>) -> Table fails TableError {
   Table { columns, row_count }
 }
 
+pub spec fn have_different_names(columns: [Column]) -> Bool {
+  every at, column in columns {
+    every earlier in 0..at { columns[earlier].name != column.name }
+  }
+}
+
+// Apart from blanks, the cells are either all labels or all finite numbers.
+pub spec fn are_valid(cells: [Cell]) -> Bool {
+  (every cell in cells {
+    if cell.has_value() { cell is :label(_) }
+  })
+    or every cell in cells {
+      if cell.has_value() { cell is :number(x) and x.is_finite() }
+    }
+}
+
 // A column's first value decides its kind. A NaN is refused, as it could mean either kind of blank.
 fn check_cells(column: Column) fails TableError {
+  claim succeeds == are_valid(column.cells)
+
   has_labels = column.cells.first_where(cell => cell.has_value()) is some(:label(_))
   for row, cell in column.cells {
     match cell {
