@@ -39,9 +39,11 @@ pub type Imputation {
 pub fn fill(input: Table, edit rng: Rng, options: Options = Options {}) -> Imputation {
   claim result.tables.size == options.tables
   claim every output in result.tables { rules.completes(output, input, options.min_donors) }
-  claim rules.reports(result.unfilled, input, options.min_donors)
+  claim rules.reports(result.unfilled, input.columns, options.min_donors)
+  claim rules.has_no_repeats(result.unfilled)
 
   plans = input.columns.map(column => Plan.new(column, options))
+  proof rules.plans_report(plans, input.columns, options.min_donors)
 
   // Each table has its own stream, so the result doesn't depend on how the threads run.
   seed = rng.next()

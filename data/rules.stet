@@ -1,6 +1,6 @@
 // What filling promises. These definitions are only for claims, and are never compiled.
 
-import ../filling/planning { Shortage }
+import ../filling/planning { Plan, Shortage }
 import ./completed { Completed, CompletedColumn }
 import ./tables { Column, Table }
 
@@ -31,16 +31,16 @@ pub spec fn completes_column(after: CompletedColumn, before: Column, min_donors:
     }
 }
 
-// The shortages are those of the columns that have gaps and too few donors, and no others.
-pub spec fn reports(shortages: [Shortage], input: Table, min_donors: Int) -> Bool {
-  (every column in input.columns {
-    if is_short(column, min_donors) {
-      any shortage in shortages { describes(shortage, column) }
-    }
-  })
-    and every shortage in shortages {
-      any column in input.columns { is_short(column, min_donors) and describes(shortage, column) }
-    }
+// There's one shortage for each column that has gaps and too few donors, in the columns' order.
+pub spec fn reports(shortages: [Shortage], columns: [Column], min_donors: Int) -> Bool {
+  short = columns.filter(column => is_short(column, min_donors))
+  shortages.size == short.size and every at, column in short { describes(shortages[at], column) }
+}
+
+pub spec fn has_no_repeats(shortages: [Shortage]) -> Bool {
+  every at, shortage in shortages {
+    every earlier in 0..at { shortages[earlier].column != shortage.column }
+  }
 }
 
 spec fn is_short(column: Column, min_donors: Int) -> Bool {
@@ -51,4 +51,25 @@ spec fn describes(shortage: Shortage, column: Column) -> Bool {
   shortage.column == column.name
     and shortage.donors == observed_count(column)
     and shortage.gaps == missing_count(column)
+}
+
+// If each plan gives the right shortage for its column, then together they give the right report.
+pub proof fn plans_report(plans: [Plan], columns: [Column], min_donors: Int) {
+  require plans.size == columns.size, tables.have_different_names(columns)
+  require every at, column in columns {
+    if plans[at].shortage() is some(shortage) {
+      is_short(column, min_donors) and describes(shortage, column)
+    } else {
+      not is_short(column, min_donors)
+    }
+  }
+
+  spec shortages = plans.filter_map(plan => plan.shortage())
+
+  claim reports(shortages, columns, min_donors)
+  claim has_no_repeats(shortages)
+
+  if plans.size > 0 {
+    plans_report(plans[..plans.size - 1], columns[..columns.size - 1], min_donors)
+  }
 }
