@@ -22,6 +22,7 @@
 - A regression leaves out predictors that are constant or that repeat others. It has at most one coefficient for every two donors, and keeps the most correlated predictors.
 - A gap's nearest donors have equal chances, but each table favors some of them at random, and gaps that are close together share those favorites.
 - Donors with equal predictions have equal chances, however many there are. They're resampled for each match, so intervals err on the wide side when predictors take few values.
+- Pooling is refused with fewer than two estimates, a value or variance that isn't finite, a negative variance, degrees of freedom that aren't positive, or numbers so large that their variances overflow when added up.
 - If the estimates' degrees of freedom differ, the fewest count. They're then reduced by Barnard and Rubin's formula, unless every table gave the same value.
 - If every estimate has no variance and finite degrees of freedom, and their values differ, the interval is infinite.
 - An interval's level has to be between 0 and 1, and a p-value's hypothesis has to be finite. Anything else is the caller's bug, and panics.

@@ -72,7 +72,11 @@ pub fn Imputation.pool_each<E>(
 }
 
 // Pools estimates that you've already made, one from each completed table.
-pub fn pool(estimates: [Estimate]) -> Pooled fails PoolError { rubin.pool(estimates) }
+pub fn pool(estimates: [Estimate]) -> Pooled fails PoolError {
+  claim if succeeds { rubin.keeps_doubt(result, estimates) }
+
+  rubin.pool(estimates)
+}
 
 // Estimates a mean from a simple random sample, leaving out the inapplicable rows, which are none.
 pub fn mean(values: [F64?]) -> Estimate fails PoolError {

@@ -1,7 +1,8 @@
 // A function that takes a closure is only proved for the closures that this package gives it. These
 // look their answers up in a list, which can be any list, so they stand for a caller's own.
 
-import ./impute { Cell, Column, TableError }
+import ./impute { Cell, Column, Completed, Estimate, Imputation, Pooled, TableError }
+import ./pooling/rubin
 
 pub fn mark_any_rows(column: Column, is_chosen: [Bool]) -> Column fails TableError {
   require is_chosen.size == column.cells.size
@@ -14,4 +15,32 @@ pub fn mark_any_rows(column: Column, is_chosen: [Bool]) -> Column fails TableErr
   }
 
   column.inapplicable_where(row => is_chosen[row])
+}
+
+// What an analysis returns for one table. It fails on a table that has no finding.
+pub data Finding<T: Owned> { completed: Completed, answer: T }
+pub data NoFinding {}
+
+fn look_up<T: Owned + Copy>(findings: [Finding<T>], completed: Completed) -> T fails NoFinding {
+  finding = findings.first_where(each => each.completed == completed) else fail NoFinding {}
+  finding.answer
+}
+
+pub fn pool_any_analysis(imputation: Imputation, findings: [Finding<Estimate>]) -> Pooled {
+  claim if succeeds {
+    rubin.keeps_doubt(result, imputation.tables.map(completed => look_up(findings, completed)))
+  }
+
+  imputation.pool(completed => look_up(findings, completed))
+}
+
+pub fn pool_each_of_any_analysis(
+  imputation: Imputation,
+  findings: [Finding<List<Estimate>>],
+) -> List<Pooled> {
+  claim if succeeds {
+    rubin.each_keeps_doubt(result, imputation.tables.map(completed => look_up(findings, completed)))
+  }
+
+  imputation.pool_each(completed => look_up(findings, completed))
 }

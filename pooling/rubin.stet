@@ -57,6 +57,33 @@ pub type Pooled {
   claim @variance.is_finite() and @variance >= @within_variance >= 0.0
   claim @between_variance >= 0.0 and @variance >= @within_variance + @between_variance
   claim 0.0 <= @share_from_gaps <= 1.0
+  // The prover only follows rounding within a range.
+  claim if 1e-50 <= @variance <= 1e50 {
+    (@share_from_gaps - (1.0 - @within_variance / @variance)).abs() <= 1e-14
+  }
+
+// Gaps never make an analysis look more certain than it does in the average table.
+pub spec fn keeps_doubt(pooled: Pooled, estimates: [Estimate]) -> Bool {
+  pooled.variance >= pooled.within_variance
+    and is_average(pooled.within_variance, estimates.map(estimate => estimate.variance))
+}
+
+// It's the plain average, or the nearest value if rounding takes that past all of them.
+spec fn is_average(found: F64, values: [F64]) -> Bool {
+  opaque
+
+  plain = values.sum() / F64(values.size)
+  found == plain
+    or (values.has(found) and values.all(x => x <= found < plain))
+    or (values.has(found) and values.all(x => plain < found <= x))
+}
+
+// The same, for each of several estimates that were made on every table.
+pub spec fn each_keeps_doubt(results: [Pooled], by_table: [List<Estimate>]) -> Bool {
+  (every estimates in by_table { estimates.size == results.size }) and every at, pooled in results {
+    keeps_doubt(pooled, by_table.map(estimates => estimates[at]))
+  }
+}
 
 // Pools one estimate from each completed table. If their degrees of freedom differ, the fewest
 // count.
@@ -66,6 +93,8 @@ pub fn pool(estimates: [Estimate]) -> Pooled fails PoolError {
     estimates.any(estimate => result.variance >= estimate.variance)
   }
 
+  claim if succeeds { keeps_doubt(result, estimates) }
+
   if estimates.size < 2 { fail :too_few_estimates }
   if estimates.find_where(estimate => not is_valid(estimate)) is some(at) {
     fail :invalid_estimate(at)
@@ -74,13 +103,17 @@ pub fn pool(estimates: [Estimate]) -> Pooled fails PoolError {
   count = F64(estimates.size)
   values = estimates.map(estimate => estimate.value)
   value = average(values)
-  within_variance = average(estimates.map(estimate => estimate.variance))
+  within_variance = average_variance(estimates.map(estimate => estimate.variance))
   between_variance = sample_variance(values, value)
   from_gaps = between_variance + between_variance / count
   variance = within_variance + from_gaps
   if not variance.is_finite() { fail :variance_not_finite }
 
-  share_from_gaps = if from_gaps > 0.0 { from_gaps / variance } else { 0.0 }
+  prove within_variance >= 0.0
+  prove from_gaps >= between_variance >= 0.0
+  prove variance >= within_variance + between_variance
+
+  share_from_gaps = share(from_gaps, within_variance)
   fewest =
     estimates.map(estimate => estimate.degrees_of_freedom).min() else panic("there are estimates")
   degrees_of_freedom = pooled_degrees(share_from_gaps, count, fewest)
@@ -89,6 +122,8 @@ pub fn pool(estimates: [Estimate]) -> Pooled fails PoolError {
 
 // Pools every table's first estimate, then every table's second, and so on.
 pub fn pool_each(by_table: [List<Estimate>]) -> List<Pooled> fails PoolError {
+  claim if succeeds { each_keeps_doubt(result, by_table) }
+
   count = by_table.first()?.size else fail :too_few_estimates
   if by_table.find_where(estimates => estimates.size != count) is some(at) {
     fail :uneven_estimates(at)
@@ -102,6 +137,16 @@ fn is_valid(estimate: Estimate) -> Bool {
     and estimate.variance.is_finite()
     and estimate.variance >= 0.0
     and estimate.degrees_of_freedom > 0.0
+}
+
+// Returns the share of `rest + part` that `part` makes up, or 0 if both are 0.
+fn share(part: F64, rest: F64) -> F64 {
+  proved require part >= 0.0 and rest >= 0.0 and (rest + part).is_finite()
+
+  claim 0.0 <= result <= 1.0
+  claim if 1e-50 <= rest + part <= 1e50 { (result - (1.0 - rest / (rest + part))).abs() <= 1e-14 }
+
+  if part > 0.0 { part / (rest + part) } else { 0.0 }
 }
 
 // Barnard and Rubin's degrees of freedom (1999). Their formula takes off up to two even if the gaps
@@ -131,6 +176,21 @@ pub fn Pooled.p_value(self, expected: F64 = 0.0) -> F64 {
 
   if @value == expected { return 1.0 }
   student.two_sided_tail((@value - expected) / @standard_error(), @degrees_of_freedom)
+}
+
+fn average_variance(variances: [F64]) -> F64 fails PoolError {
+  proved require not variances.is_empty() and variances.all(x => x >= 0.0)
+
+  claim if succeeds { is_average(result, variances) }
+  claim if succeeds { variances.any(x => x <= result) }
+
+  total = variances.sum()
+  if not total.is_finite() { fail :variance_not_finite }
+
+  // Rounding can take an average just outside its values, even if they're all equal.
+  lowest = variances.min() else panic("there are estimates")
+  highest = variances.max() else panic("there are estimates")
+  (total / F64(variances.size)).clamp(lowest, highest)
 }
 
 // Measuring from the lowest value makes the average of equal values exact, so that tables that

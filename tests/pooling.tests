@@ -54,6 +54,16 @@ test "when the tables agree, the result is the ordinary t interval" {
   expect pooled.p_value(high).is_near(0.05, 1e-12)
 }
 
+test "rounding doesn't take the variance below the average" {
+  (a, b) = (F64(each(1..10)) / 10.0, F64(each(10..20)) / 10.0)
+  expect pool(estimates([(1.0, a), (1.0, b), (1.0, 0.3)])).variance >= (a + b + 0.3) / 3.0
+}
+
+test "rounding doesn't change a variance that every table agrees on" {
+  variance = F64(each(1..10)) / 10.0
+  expect pool(estimates(List.filled(20, (1.0, variance)))).variance == variance
+}
+
 test "an exact answer stays exact" {
   pooled = pool(estimates([(3.0, 0.0), (3.0, 0.0)]))
   expect pooled.interval() == (3.0, 3.0) and pooled.share_from_gaps == 0.0
@@ -71,6 +81,7 @@ test "what can't be pooled is refused" {
   expect pool(estimates(example[..each(0, 1)])) fails :too_few_estimates
   expect pool(estimates(example, each(0.0, F64.nan()))) fails :invalid_estimate(0)
   expect pool(estimates([(1e200, 1.0), (-1e200, 1.0)])) fails :variance_not_finite
+  expect pool(estimates([(1.0, 1e308), (1.0, 1.5e308)])) fails :variance_not_finite
 
   bad = each((F64.nan(), 1.0), (1.0, -1.0), (1.0, F64.infinity()), (1.0, F64.nan()))
   expect pool(estimates([(1.0, 1.0), bad])) fails :invalid_estimate(1)
