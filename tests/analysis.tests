@@ -36,6 +36,11 @@ test "several estimates are pooled side by side" {
     calls += 1
     List.filled(calls, Estimate { value: 0.0, variance: 1.0 })
   }) fails PoolError.uneven_estimates(1)
+
+  expect imputation.pool_each(_ => {
+    calls -= 1
+    List.filled(calls, Estimate { value: 0.0, variance: 1.0 })
+  }) fails PoolError.uneven_estimates(1)
 }
 
 fn mean_of(completed: Completed, name: Str) -> Estimate {

@@ -75,6 +75,21 @@ test "in a census, the gaps cause all of the doubt" {
   expect pooled.variance == 3.0
     and pooled.share_from_gaps == 1.0
     and pooled.degrees_of_freedom == 1.0
+  expect pooled.interval().1.is_near(4.0 + 12.706205 * 3.0.sqrt(), 1e-5)
+}
+
+test "a small sample whose only doubt is from the gaps rules nothing out" {
+  pooled = pool(estimates([(3.0, 0.0), (5.0, 0.0)], each(0.5, 10.0)))
+  expect pooled.interval() == (-F64.infinity(), F64.infinity()) and pooled.p_value() == 1.0
+}
+
+test "the interval and the p-value count the doubt from the gaps" {
+  // The variance is 1.5 + 1.5, with 4 degrees of freedom, for which the tables give t = 2.776445.
+  pooled = pool(estimates([(1.0, 1.5), (1.0 + 2.0.sqrt(), 1.5)]))
+  margin = 2.776445 * 3.0.sqrt()
+  (low, high) = pooled.interval()
+  expect low.is_near(pooled.value - margin, 1e-6) and high.is_near(pooled.value + margin, 1e-6)
+  expect pooled.p_value(each(low, high)).is_near(0.05, 1e-12)
 }
 
 test "what can't be pooled is refused" {
