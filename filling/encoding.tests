@@ -8,3 +8,7 @@ test "only the commonest of the repeated labels get indicators" {
   expect inputs(cells, 1) == [[0.0, 0.0, 0.0, 1.0, 1.0, 1.0]]
   expect inputs(cells, 50).size == 2
 }
+
+test "an empty label gets an indicator too" {
+  expect inputs([:label(""), :label("once"), :label("")], 50) == [[1.0, 0.0, 1.0]]
+}

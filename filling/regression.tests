@@ -33,6 +33,27 @@ test "with more terms than donors, the useful one is kept and the fit isn't perf
   expect 1e-5 < math.sum_of_pairs(target, guesses, (y, guess) => (y - mean - guess).powi(2)) < 1e-2
 }
 
+fn terms_of(inputs: [List<F64>]) -> List<Term> {
+  rows = List<Size>.filled_by(inputs[0].size, row => row)
+  inputs.filter_map(values => predictors.standardize(values, rows, []))
+}
+
+test "there's a coefficient for every two donors, and the strongest term goes first" {
+  (size, sign) = (each(4, 5, 12, 60), each(1.0, -1.0))
+  var rng = random.new(1)
+  terms = terms_of(List.filled_by(40, _ => List.filled_by(size, _ => rng.float())))
+  fit = least_squares(terms, terms[39].donors.map(x => sign * x))
+  expect fit.chosen[0] == 39
+  expect fit.chosen.size + 1 == size / 2  // The intercept counts too.
+}
+
+test "terms that are close, but not the same, are both kept" {
+  var rng = random.new(1)
+  a = List.filled_by(20, _ => rng.float())
+  terms = terms_of([a, a.map(x => x + 1e-4 * rng.float())])
+  expect least_squares(terms, terms[0].donors).chosen.size == 2
+}
+
 test "three donors are too few to fit a line" {
   var rng = random.new(1)
   predictions = predict_last([[0.1, 0.2, 0.3, 0.4]], [1.0, 2.0, 3.0], edit rng)

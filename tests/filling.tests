@@ -64,6 +64,25 @@ test "two calls in a row use different random numbers, and so do all of their ta
   expect Set.of(first_donors(first) + first_donors(second)).size == 600
 }
 
+test "different seeds give different tables" {
+  options = Options { tables: 1, rounds: 1 }
+  tables = List.filled_by(1000, seed => first_donors(fill([counting("a", 20, 40)], options, seed)))
+  expect Set.of(tables).size == 1000
+}
+
+test "each further round draws the donors again" {
+  tables = List.filled_by(60, at => {
+    first_donors(fill([counting("a", 20, 40)], Options { tables: 1, rounds: at + 1 }))
+  })
+
+  expect Set.of(tables).size == 60
+}
+
+test "the defaults are those in the README" {
+  expect Options {}
+    == Options { tables: 20, rounds: 10, neighbors: 5, min_donors: 10, predictor_labels: 50 }
+}
+
 type Finite = F64 where it.is_finite()
 type Entry = wild(Finite) | small(u8) | missing | inapplicable
 type Few = Int where 1 <= it <= 4

@@ -37,6 +37,12 @@ test "labels predict labels" {
   expect accuracy([towns], List.filled_by(rows, row => "county {row % 6}")) == 1.0
 }
 
+test "labels are compared exactly, and an empty one isn't a blank" {
+  spellings: List<Text> = ["", "a", "A", " a", "é", "e\u{301}"]
+  labels = List.filled_by(rows, row => spellings[row % 6])
+  expect accuracy([Column.labels("twin", labels.map(label => some(label)))], labels) == 1.0
+}
+
 test "a column can have one label, or a different one in every row" {
   x = whole("x", List.filled_by(rows, row => F64(row)))
   expect accuracy([x], List.filled_by(rows, _ => Text("same"))) == 1.0

@@ -39,6 +39,15 @@ test "a complete column guides the filling, unless it's not a predictor" {
     > 1.0
 }
 
+test "an incomplete column that's not a predictor is filled, but guides nothing" {
+  y = noise(1)
+  quiet = Column { ..with_gaps(y), is_predictor: false }
+  expect error(fill([whole("x", near(y, 2)), quiet], quick), y) < 0.3
+
+  x = Column { ..hiding("x", near(y, 2), row => row == 1), is_predictor: false }
+  expect error(fill([x, with_gaps(y)], quick), y) > 1.0
+}
+
 test "columns that are missing together come to agree over the rounds" {
   z = noise(1)
   x = near(z, 2)
@@ -65,6 +74,27 @@ test "labels predict numbers, without being put in order" {
   y = near(List.filled_by(rows, row => [0.0, 9.0, 2.0][row % 3]), 1)
   expect error(fill([groups, with_gaps(y)], quick), y) < 0.3
   expect error(fill([groups, with_gaps(y)], Options { ..quick, predictor_labels: 1 }), y) > 0.8
+}
+
+test "a filled label predicts too, so that a row's filled cells agree" {
+  known = List<Text?>.filled_by(rows, row => if row % 4 == 0 { none } else { "{row % 3}" })
+  means = [0.0, 9.0, 2.0]
+  y = near(List.filled_by(rows, row => means[row % 3]), 1)
+  for completed in fill([Column.labels("group", known), with_gaps(y)], quick).tables {
+    groups = completed.column("group").labels().filter_map(label => label?.to_int())
+    for row, value in values_of(completed, "y") { expect value.is_near(means[groups[row]], 0.5) }
+
+    // Nothing is known about these rows, so every group gets some of them.
+    for group in 0..3 { expect groups.count(other => other == group) > 80 }
+  }
+}
+
+test "more labels are told apart if the options say so" {
+  groups = Column.labels("group", List.filled_by(rows, row => some("group {row / 5}")))
+  means = noise(1)
+  y = List.filled_by(rows, row => means[row / 5])
+  options = Options { tables: 1, rounds: 1, neighbors: 1, predictor_labels: 60 }
+  expect error(fill([groups, with_gaps(y)], options), y) == 0.0
 }
 
 test "being inapplicable predicts too, and doesn't disturb the other rows" {
@@ -95,4 +125,20 @@ test "a gap borrows from as many of its neighbors as the options say" {
     fill([whole("x", x), hiding("y", x, row => row == 20)], Options { tables: 50, neighbors })
   donors = imputation.tables.filter_map(completed => completed.column("y").donors[20])
   expect Set.of(donors.map(row => Int(row))) == Set.of(nearest)
+}
+
+test "so does a gap that lies beyond all of the donors" {
+  neighbors = each(1..9)
+  x = List.filled_by(40, row => F64(row))
+  options = Options { tables: 100, rounds: 1, neighbors }
+  imputation = fill([whole("x", x), hiding("y", x, row => row == 0)], options)
+  donors = imputation.tables.filter_map(completed => completed.column("y").donors[0])
+  expect Set.of(donors.map(row => Int(row))) == Set.of(List.filled_by(neighbors, at => at + 1))
+}
+
+test "each table starts from its own random donors" {
+  // These columns only predict each other, so the gap stays wherever it started.
+  columns = ["x", "y"].map(name => hiding(name, noise(1), row => row == 0))
+  imputation = fill(columns, Options { neighbors: 1 })
+  expect Set.of(imputation.tables.map(completed => completed.column("y").donors[0])).size > 15
 }
