@@ -36,7 +36,7 @@ pub type Imputation {
 }
 
 // Completes a table several times. All of its random choices come from `rng`.
-pub fn fill(input: Table, edit rng: Rng, options: Options = Options {}) -> Imputation {
+pub fn fill(input: Table, edit rng: Rng, options: Options = Options {}) -> Imputation uses nothing {
   claim result.tables.size == options.tables
   claim every output in result.tables { rules.completes(output, input, options.min_donors) }
   claim rules.reports(result.unfilled, input.columns, options.min_donors)

@@ -1,5 +1,7 @@
 import impute { Estimate, pool }
 import random
+import sim
+import tasks
 
 fn estimates(pairs: [(F64, F64)], degrees_of_freedom: F64 = F64.infinity()) -> List<Estimate> {
   pairs.map(((value, variance)) => Estimate { value, variance, degrees_of_freedom })
@@ -100,6 +102,20 @@ test "what can't be pooled is refused" {
 
   bad = each((F64.nan(), 1.0), (1.0, -1.0), (1.0, F64.infinity()), (1.0, F64.nan()))
   expect pool(estimates([(1.0, 1.0), bad])) fails :invalid_estimate(1)
+}
+
+test "a level that's not between 0 and 1 panics" {
+  sim.allow_panics(1)
+  pooled = pool(estimates(example))
+  level = each(0.0, 1.0, 95.0, F64.nan())
+  expect tasks.isolated(() => pooled.interval(level)) fails tasks.StopReport { .. }
+}
+
+test "a hypothesis that's not finite panics" {
+  sim.allow_panics(1)
+  pooled = pool(estimates(example))
+  expected = each(F64.infinity(), F64.nan())
+  expect tasks.isolated(() => pooled.p_value(expected)) fails tasks.StopReport { .. }
 }
 
 test "disagreement only widens an interval" (
