@@ -78,14 +78,35 @@ This is how often 95% intervals held the truth, with the default options. Each f
 
 ## What's proved
 
+The proofs cover calls that finish without a panic.
+
+When you build a table:
+- `Column.numbers` and `Column.labels` keep each value in its row, and make each `none` missing.
+- `inapplicable_where` marks the chosen rows and changes nothing else. It fails exactly when one of them has a value.
+- `Table.new` keeps your columns as they are. It accepts them exactly when their names differ, their sizes match, and each holds only labels or only finite numbers, apart from blanks.
+
 For every table that `fill` returns:
 - Observed cells never change, and inapplicable cells stay blank.
 - Every filled value is the one that was observed in the same column, in the row that's recorded as its donor.
-- A column with gaps and too few donors is reported and left unfilled. No other column is reported, and every other gap is filled.
+- A column with gaps and too few donors is left unfilled, and is reported once, in the columns' order. No other column is reported, and every other gap is filled.
 - `cells`, `numbers` and `labels` return exactly those cells.
 
-For every pooled result:
-- Its variance is at least its within and between variances together, and at least the smallest variance of the estimates.
-- Its share from the gaps is between 0 and 1.
+For every result of `imputation.pool`, `imputation.pool_each` and `impute.pool`:
+- Its `within_variance` is the average variance of the estimates from all of the tables. That's their sum over their count, in floating point, or the nearest of them if rounding takes it past them all.
+- Its `variance` is at least that average plus its `between_variance`, which is never negative.
+- Its `share_from_gaps` is between 0 and 1. If `variance` is between 1e-50 and 1e50, it's within 1e-14 of `1 - within_variance / variance`.
 
-The rest is only tested: that columns are built from your lists as described, that donors have similar predictions, that the pooled numbers match Rubin's formulas, that intervals hold the truth as often as they should in simulated studies, that the same random numbers give the same tables, and that calls finish without a panic. Indexes in the arithmetic are checked at run time.
+`inapplicable_where`, `imputation.pool` and `pool_each` take a closure. They're proved for one that looks its answers up in an arbitrary list (proved.stet), which stands for any closure whose answer depends only on its row or table.
+
+The compiler also checks that `fill` can't reach a clock, a file or another source of random numbers.
+
+## What's only tested
+
+- Donors have similar predictions, and `rounds`, `neighbors`, `predictor_labels` and `is_predictor` do what they say.
+- The same random numbers give the same tables, and a second call with the same generator gives new ones.
+- Pooling accepts valid estimates. Its value, variance between tables, total variance, degrees of freedom, intervals and p-values match the textbook formulas, and so does `impute.mean`.
+- In simulated studies, 95% intervals hold the truth 92% to 98% of the time for a mean and a label's share (120 rows), and 93% to 97% for a slope (300 rows). The table above comes from a separate, larger run.
+- A refusal names the right reason.
+- Calls finish without a panic.
+
+Indexes in the arithmetic, an interval's level and a p-value's hypothesis are checked at run time.
