@@ -142,3 +142,10 @@ test "each table starts from its own random donors" {
   imputation = fill(columns, Options { neighbors: 1 })
   expect Set.of(imputation.tables.map(completed => completed.column("y").donors[0])).size > 15
 }
+
+test "a column that's not a predictor agrees with the one it restates, even if it comes first" {
+  y = noise(1)
+  restated = Column { ..with_gaps(y), name: "restated", is_predictor: false }
+  completed = fill([restated, with_gaps(y)], Options { ..quick, neighbors: 1 }).tables[0]
+  expect completed.column("restated").donors == completed.column("y").donors
+}
