@@ -1,4 +1,5 @@
 import impute { Column, Completed, Imputation, Options, Table }
+import math
 import random
 
 pub fn fill(columns: List<Column>, options: Options = Options {}, seed: Int = 1) -> Imputation {
@@ -19,4 +20,9 @@ pub fn whole(name: Str, values: [F64]) -> Column { hiding(name, values, _ => fal
 
 pub fn values_of(completed: Completed, name: Str) -> List<F64> {
   completed.column(name).numbers().map(value => value else panic("no cell is inapplicable"))
+}
+
+pub fn centered(values: [F64]) -> List<F64> {
+  mean = math.sum(values) / F64(values.size)
+  values.map(value => value - mean)
 }

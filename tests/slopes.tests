@@ -3,7 +3,7 @@
 import impute { Column, Completed, Estimate, Options, Pooled }
 import math
 import random { Rng }
-import ./helpers { fill, hiding, values_of, whole }
+import ./helpers { centered, fill, hiding, values_of, whole }
 
 // The least-squares slope of y on x.
 fn slope(completed: Completed) -> Estimate {
@@ -13,11 +13,6 @@ fn slope(completed: Completed) -> Estimate {
   degrees_of_freedom = F64(xs.size - 2)
   noise = math.sum_of_pairs(xs, ys, (x, y) => (y - value * x).powi(2)) / degrees_of_freedom
   Estimate { value, variance: noise / math.dot(xs, xs), degrees_of_freedom }
-}
-
-fn centered(values: [F64]) -> List<F64> {
-  mean = math.sum(values) / F64(values.size)
-  values.map(value => value - mean)
 }
 
 type Study = y_lost_when_x_is_high | x_lost_when_y_is_high | both_lost_at_random
