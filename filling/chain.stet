@@ -42,9 +42,13 @@ fn run(plans: [Plan], options: Options, edit rng: Rng) -> List<List<Int>> {
   var picks = List.filled(plans.size, List<Int>())
   var current = Predictors { columns: plans.map(plan => copy plan.inputs) }
 
+  // Nothing follows a column that predicts nothing, so it goes last, and sees the final values.
+  order = plans.sorted_indexes((a, b) => not a.inputs.is_empty() and b.inputs.is_empty())
+
   // Round 0 picks donors at random, so that the first regressions have a value for every cell.
   for round in 0..=options.rounds {
-    for at, plan in plans {
+    for at in order {
+      plan = plans[at]
       if not plan.is_filled() { continue }
       picks[at] = if round == 0 {
         plan.gaps.map(_ => rng.below(plan.donors.size))
