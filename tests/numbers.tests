@@ -149,3 +149,10 @@ test "a column that's not a predictor agrees with the one it restates, even if i
   completed = fill([restated, with_gaps(y)], Options { ..quick, neighbors: 1 }).tables[0]
   expect completed.column("restated").donors == completed.column("y").donors
 }
+
+test "one height in two units still follows the rest of its row" {
+  x = noise(1)
+  y = near(x, 2)
+  centimeters = Column { ..with_gaps(y.map(inches => 2.54 * inches)), name: "centimeters" }
+  expect error(fill([whole("x", x), with_gaps(y), centimeters], quick), y) < 0.3
+}
