@@ -9,6 +9,7 @@ import ./data/rules
 import ./data/tables
 import ./filling/chain
 import ./filling/planning { Plan }
+import ./filling/scheduling
 import ./pooling/rubin
 
 // What goes in.
@@ -44,13 +45,14 @@ pub fn fill(input: Table, edit rng: Rng, options: Options = Options {}) -> Imput
 
   plans = input.columns.map(column => Plan.new(column, options))
   proof rules.plans_report(plans, input.columns, options.min_donors)
+  families = scheduling.families(plans)
 
   // Each table has its own stream, so the result doesn't depend on how the threads run.
   seed = rng.next()
   Imputation {
     tables: parallel.filled_by(
       options.tables,
-      i => chain.complete(plans, options, random.stream(seed, i)),
+      i => chain.complete(plans, families, options, random.stream(seed, i)),
     ),
     unfilled: plans.filter_map(plan => plan.shortage()),
   }

@@ -7,13 +7,14 @@ import ./matching
 import ./planning { Options, Plan }
 import ./predictors { Predictors }
 import ./regression
+import ./scheduling { Family, Step }
 
-pub fn complete(plans: [Plan], options: Options, stream: Rng) -> Completed {
+pub fn complete(plans: [Plan], families: [Family], options: Options, stream: Rng) -> Completed {
   claim result.columns.size == plans.size
   claim every at, column in result.columns { follows(column, plans[at]) }
 
   var rng = copy stream
-  picks = run(plans, options, edit rng)
+  picks = run(plans, families, options, edit rng)
   Completed { columns: List.filled_by(plans.size, at => complete_column(plans[at], picks[at])) }
 }
 
@@ -38,25 +39,29 @@ pub spec fn follows(column: CompletedColumn, plan: Plan) -> Bool {
 }
 
 // Returns each column's picks, which have an index into its plan's donors for each of its gaps.
-fn run(plans: [Plan], options: Options, edit rng: Rng) -> List<List<Int>> {
-  var picks = List.filled(plans.size, List<Int>())
-  var current = Predictors { columns: plans.map(plan => copy plan.inputs) }
-
-  // Nothing follows a column that predicts nothing, so it goes last, and sees the final values.
-  order = plans.sorted_indexes((a, b) => not a.inputs.is_empty() and b.inputs.is_empty())
+fn run(plans: [Plan], families: [Family], options: Options, edit rng: Rng) -> List<List<Int>> {
+  var picks = plans.map(plan => List.filled(plan.gaps.size, 0))
+  inputs = plans.map(plan => copy plan.inputs)
+  var current = Predictors { settled: inputs, latest: inputs }
 
   // Round 0 picks donors at random, so that the first regressions have a value for every cell.
   for round in 0..=options.rounds {
-    for at in order {
-      plan = plans[at]
-      if not plan.is_filled() { continue }
-      picks[at] = if round == 0 {
-        plan.gaps.map(_ => rng.below(plan.donors.size))
-      } else {
-        pick_donors(plan, at, current, options.neighbors, edit rng)
+    for family in families {
+      for step in family.steps {
+        plan = plans[step.column]
+        new_picks = if round == 0 {
+          step.gaps.map(_ => rng.below(plan.donors.size))
+        } else {
+          pick_donors(plan, step, current, options.neighbors, edit rng)
+        }
+
+        for i, gap in step.gaps {
+          picks[step.column][gap] = new_picks[i]
+          current.borrow(step.column, plan.gaps[gap], plan.donors[new_picks[i]])
+        }
       }
 
-      for i, pick in picks[at] { current.borrow(at, plan.gaps[i], plan.donors[pick]) }
+      for column in family.columns { current.settle(column, plans[column].gaps) }
     }
   }
 
@@ -65,24 +70,25 @@ fn run(plans: [Plan], options: Options, edit rng: Rng) -> List<List<Int>> {
 
 fn pick_donors(
   plan: Plan,
-  column: Int,
+  step: Step,
   current: Predictors,
   neighbors: Int,
   edit rng: Rng,
 ) -> List<Int> {
+  gap_rows = step.gaps.map(gap => plan.gaps[gap])
   match plan.target {
     :numbers(values) => {
-      terms = current.terms_for(column, plan.donors, plan.gaps)
-      predictions = regression.predict(terms, values, plan.gaps.size, edit rng)
+      terms = current.terms_for(step.ignored, plan.donors, gap_rows)
+      predictions = regression.predict(terms, values, gap_rows.size, edit rng)
       matching.pick_donors(predictions, neighbors, edit rng)
     }
     :labels(groups) => categories.pick_donors(
       groups,
-      plan.gaps.size,
+      gap_rows.size,
       neighbors,
       edit rng,
       (donors, gaps) => {
-        current.terms_for(column, donors.map(i => plan.donors[i]), gaps.map(i => plan.gaps[i]))
+        current.terms_for(step.ignored, donors.map(i => plan.donors[i]), gaps.map(i => gap_rows[i]))
       },
     )
   }

@@ -3,18 +3,33 @@
 import math
 
 // Each column's encoded inputs, with its gaps as they're filled so far.
-pub data Predictors { columns: List<List<List<F64>>> }
-
-pub fn Predictors.borrow(edit self, column: Int, gap: Size, donor: Size) {
-  for edit values in @columns[column] { values[gap] = values[donor] }
+pub data Predictors {
+  // What gaps are predicted from.
+  latest: List<List<List<F64>>>,
+  // What regressions learn from. Halfway through a family of columns, a row's new values needn't
+  // agree with its old ones, so they only arrive here once the family is done.
+  settled: List<List<List<F64>>>,
 }
 
-// Returns the terms that the other columns offer for predicting one column in these rows.
-pub fn Predictors.terms_for(self, column: Int, donors: [Size], gaps: [Size]) -> List<Term> {
+pub fn Predictors.borrow(edit self, column: Int, gap: Size, donor: Size) {
+  for edit values in @latest[column] { values[gap] = values[donor] }
+}
+
+pub fn Predictors.settle(edit self, column: Int, gaps: [Size]) {
+  for input, values in @latest[column] {
+    for gap in gaps { @settled[column][input][gap] = values[gap] }
+  }
+}
+
+// Returns the terms that the columns offer in these rows, apart from the ignored columns.
+pub fn Predictors.terms_for(self, ignored: [Int], donors: [Size], gaps: [Size]) -> List<Term> {
   var terms = List<Term>()
-  for other, inputs in @columns {
-    if other != column {
-      terms.append(inputs.filter_map(values => standardize(values, donors, gaps)))
+  for column, inputs in @latest {
+    if ignored.has(column) { continue }
+    for input, values in inputs {
+      term =
+        standardize(@settled[column][input], donors, gaps.map(row => values[row])) else continue
+      terms.push(term)
     }
   }
 
@@ -25,9 +40,9 @@ pub fn Predictors.terms_for(self, column: Int, donors: [Size], gaps: [Size]) -> 
 // donors' values add up to 0 and their squares add up to 1, which makes units irrelevant.
 pub data Term { donors: List<F64>, gaps: List<F64> }
 
-// Picks out the donors' and the gaps' values, which should be between -1 and 1. Returns none if the
-// donors don't differ, since nothing can be learned from them.
-pub fn standardize(values: [F64], donors: [Size], gaps: [Size]) -> Term? {
+// Makes a term from the donors' rows of `values`, and the gaps' values. They should be between -1
+// and 1. Returns none if the donors don't differ, since nothing can be learned from them.
+pub fn standardize(values: [F64], donors: [Size], take gaps: List<F64>) -> Term? {
   // Subtracting one of the values first makes a constant exactly 0, however its mean would round.
   origin = values[try donors.first()]
   var known = donors.map(row => values[row] - origin)
@@ -37,5 +52,6 @@ pub fn standardize(values: [F64], donors: [Size], gaps: [Size]) -> Term? {
 
   scale = 1.0 / squares.sqrt()
   for edit x in known { x = (x - mean) * scale }
-  Term { donors: known, gaps: gaps.map(row => (values[row] - origin - mean) * scale) }
+  for edit x in gaps { x = (x - origin - mean) * scale }
+  Term { donors: known, gaps }
 }

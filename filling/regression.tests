@@ -1,7 +1,7 @@
 // The first rows are the donors, and the last one is a gap.
 fn predict_last(inputs: [List<F64>], target: [F64], edit rng: Rng) -> Predictions {
   donors = List<Size>.filled_by(target.size, row => row)
-  terms = inputs.filter_map(values => predictors.standardize(values, donors, [target.size]))
+  terms = inputs.filter_map(values => predictors.standardize(values, donors, [values[target.size]]))
   predict(terms, target, 1, edit rng)
 }
 

@@ -48,13 +48,20 @@ test "an incomplete column that's not a predictor is filled, but guides nothing"
   expect error(fill([x, with_gaps(y)], quick), y) > 1.0
 }
 
-test "columns that are missing together come to agree over the rounds" {
+test "columns that are missing together follow the rest of their row" {
   z = noise(1)
   x = near(z, 2)
   y = near(x, 3)
   columns = [with_gaps(y), hiding("x", x, row => row % 4 == 0), whole("z", z)]
+  expect error(fill(columns, Options { ..quick, rounds: each(1, 10) }), y) < 0.3
+}
+
+test "the first guesses wear off over the rounds" {
+  x = noise(1)
+  y = near(x, 2)
+  columns = [with_gaps(y), hiding("x", x, row => row % 2 == 1)]
   expect error(fill(columns, Options { ..quick, rounds: 1 }), y) > 1.0
-  expect error(fill(columns, quick), y) < 0.3
+  expect error(fill(columns, Options { ..quick, rounds: 30 }), y) < 0.3
 }
 
 test "units and offsets don't matter, however extreme" {
@@ -137,9 +144,18 @@ test "so does a gap that lies beyond all of the donors" {
 }
 
 test "each table starts from its own random donors" {
-  // These columns only predict each other, so the gap stays wherever it started.
-  columns = ["x", "y"].map(name => hiding(name, noise(1), row => row == 0))
-  imputation = fill(columns, Options { neighbors: 1 })
+  // Row 0 of y is predicted exactly from the first guess at its total. The two columns are seldom
+  // missing together, and aren't close, so they're filled separately.
+  y = noise(1)
+  var rest = noise(2)
+  rest[0] = 0.0  // This keeps most of the predictions among the donors'.
+  columns = [
+    hiding("y", y, row => row < 5).inapplicable_where(row => row is 3 | 4),
+    hiding("total", List.filled_by(rows, row => y[row] + rest[row]), row => row is 0 | 3 | 4),
+    whole("rest", rest),
+  ]
+
+  imputation = fill(columns, Options { rounds: 1, neighbors: 1 })
   expect Set.of(imputation.tables.map(completed => completed.column("y").donors[0])).size > 15
 }
 

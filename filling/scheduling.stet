@@ -1,0 +1,116 @@
+// Decides which gaps a round predicts from which columns, and in what order.
+//
+// If closely related cells of a row are missing, like a total and its part, and each were predicted
+// from the other, they'd only confirm each other's guesses. What was observed in the row would have
+// no say. So the first is predicted without the second, which then follows it.
+
+import math
+import ./planning { Plan }
+import ./predictors
+
+// Some related columns, and the steps that fill them.
+pub data Family { columns: List<Int>, steps: List<Step> }
+
+// One prediction, for some of a column's gaps.
+pub data Step {
+  column: Int,
+  // Indexes into the gaps of the column's plan.
+  gaps: List<Int>,
+  // The columns that don't predict these gaps. Each one is missing in all of their rows.
+  ignored: List<Int>,
+}
+
+// Two columns that are less correlated than this forget 99% of their first guesses in ten rounds.
+const close_correlation = 0.8
+
+// Each step costs a regression, and a large family's rows can lack its columns in very many ways.
+const steps_per_column = 3
+
+// A column that predicts nothing goes last and alone, since nothing follows it and it has to see
+// the final values.
+pub fn families(plans: [Plan]) -> List<Family> {
+  var groups = List<List<Int>>(), last = List<List<Int>>()
+  for column, plan in plans {
+    if not plan.is_filled() { continue }
+    if plan.inputs.is_empty() {
+      last.push([column])
+    } else {
+      related = groups.filter(group => group.any(other => are_related(plan, plans[other])))
+      groups.retain(group => not related.has(group))
+      groups.push(related.flatten() + [column])
+    }
+  }
+
+  (groups + last).map(columns => family(columns, plans))
+}
+
+fn family(columns: [Int], plans: [Plan]) -> Family {
+  // In this order, rows that dropped out of a study at different times can share their steps.
+  order = columns.sorted_by(column => plans[column].gaps.size)
+  batches = rows_by_ignored(order, plans)
+  var steps = List<Step>()
+  for column in order {
+    for ignored, rows in batches {
+      if ignored[0] != column or rows.is_empty() { continue }
+      gaps = rows.map(row => Int(plans[column].gaps.partition_point(gap => gap < row)))
+      steps.push(Step { column, gaps, ignored })
+    }
+  }
+
+  Family { columns, steps }
+}
+
+// Groups the gaps by what they ignore: their own column, and then the later ones that their row
+// lacks. The commonest patterns go first. If the steps run out, a gap ignores just its own column.
+fn rows_by_ignored(order: [Int], plans: [Plan]) -> Map<List<Int>, List<Size>> {
+  var batches = Map<List<Int>, List<Size>>()
+  for column in order { batches[[column]] = [] }
+
+  for (lacked, rows) in patterns(order, plans) {
+    tails = List.filled_by(lacked.size, at => copy lacked[at..])
+    new_steps = tails.count(tail => not batches.has(tail))
+    has_room = batches.size + new_steps <= steps_per_column * order.size
+    for tail in tails {
+      ignored = if has_room { tail[..] } else { tail[..1] }
+      batches.get_or_insert(ignored, []).extend(rows)
+    }
+  }
+
+  batches
+}
+
+// Returns each set of these columns that some rows lack, along with those rows, commonest first.
+fn patterns(columns: [Int], plans: [Plan]) -> List<(List<Int>, List<Size>)> {
+  var lacked_by_row = Map<Size, List<Int>>()
+  for column in columns {
+    for row in plans[column].gaps { lacked_by_row.get_or_insert(row, []).push(column) }
+  }
+
+  var rows_by_lacked = Map<List<Int>, List<Size>>()
+  for row, lacked in lacked_by_row { rows_by_lacked.get_or_insert(lacked, []).push(row) }
+  rows_by_lacked
+    .map((lacked, rows) => (copy lacked, copy rows))
+    .sorted_by(((_, rows)) => -rows.size)
+}
+
+// A derived column may not be close to any one of its sources, but it's missing when they are.
+fn are_related(a: Plan, b: Plan) -> Bool {
+  is_lost_with(a, b) or is_lost_with(b, a) or are_close(a, b)
+}
+
+fn is_lost_with(plan: Plan, other: Plan) -> Bool {
+  known_share(plan, other.gaps) < known_share(plan, other.donors) / 2.0
+}
+
+fn are_close(plan: Plan, other: Plan) -> Bool {
+  rows = plan.donors.filter(row => is_known(other, row))
+  own = plan.inputs.filter_map(values => predictors.standardize(values, rows, []))
+  others = other.inputs.filter_map(values => predictors.standardize(values, rows, []))
+  own.any(a => others.any(b => math.dot(a.donors, b.donors).abs() > close_correlation))
+}
+
+fn known_share(plan: Plan, rows: [Size]) -> F64 {
+  F64(rows.count(row => is_known(plan, row))) / F64(rows.size)
+}
+
+fn is_known(plan: Plan, row: Size) -> Bool { plan.column.cells[row] is not :missing }

@@ -1,0 +1,49 @@
+import random
+import ../data/tables { Column }
+import ./planning { Options }
+
+fn plans_for(rows: [[u8?; 6]], is_predictor: [Bool; 6] = [true; 6]) -> List<Plan> {
+  List.filled_by(6, at => {
+    column = Column.numbers("{at}", rows.map(row => row[at].map(value => F64(value))))
+    Plan.new(Column { ..column, is_predictor: is_predictor[at] }, Options { min_donors: 2 })
+  })
+}
+
+test "a round fills each gap once, and a guess that was ignored isn't used again" (
+  rows: List<[u8?; 6]>,
+  is_predictor: [Bool; 6],
+) {
+  plans = plans_for(rows, is_predictor)
+  var filled = plans.map(_ => List<Size>())
+  var stale = rows.map(_ => Set<Int>())
+  for each_family in families(plans) {
+    for step in each_family.steps {
+      expect step.ignored.has(step.column)
+      for row in step.gaps.map(gap => plans[step.column].gaps[gap]) {
+        expect stale[row].all(column => step.ignored.has(column))
+        stale[row] = Set.of(step.ignored.filter(column => column != step.column))
+        filled[step.column].push(row)
+      }
+    }
+
+    expect stale.all(columns => columns.is_empty())
+  }
+
+  for column, plan in plans {
+    expect filled[column].sorted() == plan.gaps.filter(_ => plan.is_filled())
+  }
+}
+
+test "with too many patterns, the steps are limited and go to the commonest" {
+  var rng = random.new(1)
+  var rows = List<[u8?; 6]>.filled(2000, [none; 6])
+  for edit row in rows[..1000] {
+    for edit cell in row {
+      if rng.chance(0.5) { cell = u8(rng.below(256)) }
+    }
+  }
+
+  [only] = families(plans_for(rows)) else panic("the columns are missing together")
+  expect only.steps.size == 18
+  expect only.steps.any(step => step.ignored.size == 6 and step.gaps.size >= 1000)
+}
