@@ -145,3 +145,11 @@ test "dropping the incomplete rows does far worse on the same studies" {
 
   expect share < 0.6
 }
+
+test "an unrelated column doesn't inflate the doubt that the gaps caused" {
+  var rng = random.new(1)
+  x = List.filled_by(10_000, _ => rng.normal())
+  y = hiding("y", x.map(_ => rng.normal()), row => row % 5 < 2)
+  pooled = pooled_mean([whole("x", x), y], Options { tables: 100, rounds: 1 })
+  expect 0.3 < pooled.share_from_gaps < 0.6  // Two fifths of the values are missing.
+}
