@@ -153,3 +153,39 @@ test "an unrelated column doesn't inflate the doubt that the gaps caused" {
   pooled = pooled_mean([whole("x", x), y], Options { tables: 100, rounds: 1 })
   expect 0.3 < pooled.share_from_gaps < 0.6  // Two fifths of the values are missing.
 }
+
+// What y really depends on, besides noise.
+type Cause = nothing | x_slightly | x_strongly | group
+
+test "when values are lost at random, filling them is about as precise as dropping them, or better" {
+  set_time_limit(120s)
+  (cause, size, x_has_labels) = (each(Cause.all), each(200, 4000), each(false, true))
+  var rng = random.new(1), filled = 0.0, dropped = 0.0
+  for seed in 0..12 {
+    x = List.filled_by(size, _ => rng.normal())
+    y = List.filled_by(
+      size,
+      row => rng.normal() + match cause {
+        :nothing => 0.0
+        :x_slightly => 0.03 * x[row]
+        :x_strongly => x[row]
+        :group => F64(row % 2)
+      },
+    )
+
+    known = y.map(value => if rng.chance(0.4) { none } else { some(value) })
+    var columns: List<Column> = [whole("x", x), Column.numbers("y", known)]
+    if x_has_labels {
+      columns[0] = Column.labels("x", x.map(value => some("{value.floor()}")))
+    }
+
+    if cause is :group {
+      columns.push(whole("group", List.filled_by(size, row => F64(row % 2))))
+    }
+
+    filled += pooled_mean(columns, Options { rounds: 1 }, seed).variance
+    dropped += impute.mean(known).variance
+  }
+
+  expect filled / dropped < 1.5
+}
