@@ -5,8 +5,9 @@ import ./regression { Predictions }
 
 type Candidate { prediction: F64, donor: Int }
 
-// For each gap, picks one of its nearest `neighbors` donors at random, and returns that donor's
-// index in `predictions.donors`. Donors that tie have the same chance, whatever their order.
+// For each gap, picks one of its nearest donors at random, and returns that donor's index in
+// `predictions.donors`. It chooses among the nearest `neighbors`, and any others that are no
+// further away than its prediction was shifted. Donors that tie have the same chance.
 pub fn pick_donors(predictions: Predictions, neighbors: Int, edit rng: Rng) -> List<Int> {
   require neighbors >= 1, not predictions.donors.is_empty()
 
@@ -27,19 +28,48 @@ pub fn pick_donors(predictions: Predictions, neighbors: Int, edit rng: Rng) -> L
   // In the same way, gaps that are close together share a few neighbors in every table. If they
   // always drew on those evenly, the tables would agree too well, most of all about a slope. So
   // each match weights the donors afresh (Rubin's Bayesian bootstrap, 1981).
-  weights = ranked.map(_ => draw_weight(edit rng))
+  var weight_before: List<F64> = [0.0]
+  for at in 0..ranked.size {
+    weight_before.push(weight_before[at] + draw_weight(edit rng))
+  }
+
   count = min(neighbors, ranked.size)
 
-  // The searches have a pass of their own, which lets their waits for memory overlap.
-  starts = predictions.gaps.map(prediction => start_of_nearest(ranked, prediction, count))
-  starts.map(start => {
-    offset = rng.weighted(weights[start..start + count]) else panic("weights are positive")
+  // Each search has a pass of its own, which lets its waits for memory overlap.
+  gaps = predictions.gaps
+  nearest = gaps.map(prediction => start_of_nearest(ranked, prediction, count))
+
+  // Where the donors' predictions hardly differ, a shift can take a crowd of gaps past all of them.
+  // Unless those gaps could reach back, they'd all borrow from the few donors at the edge.
+  reach_starts = List.filled_by(gaps.size, gap => {
+    low = gaps[gap] - predictions.shifts[gap].abs()
+    ranked.partition_point(candidate => candidate.prediction < low)
+  })
+
+  reach_ends = List.filled_by(gaps.size, gap => {
+    high = gaps[gap] + predictions.shifts[gap].abs()
+    ranked.partition_point(candidate => candidate.prediction <= high)
+  })
+
+  List.filled_by(gaps.size, gap => {
+    start = min(nearest[gap], reach_starts[gap])
+    end = max(nearest[gap] + count, reach_ends[gap])
+    offset = pick_weighted(weight_before[start..end + 1], edit rng)
     resampled[ties[start + offset].pick(edit rng)]
   })
 }
 
-// Draws from the exponential distribution. It's never 0, since a gap may have just one neighbor.
-fn draw_weight(edit rng: Rng) -> F64 { F64.epsilon() - (1.0 - rng.float()).ln() }
+// Picks one of the spans between these running totals, in proportion to its length.
+fn pick_weighted(totals: [F64], edit rng: Rng) -> Int {
+  require totals.size >= 2
+
+  last = totals.size - 1
+  point = totals[0] + rng.float() * (totals[last] - totals[0])
+  totals[1..last].partition_point(total => total <= point)
+}
+
+// Draws from the exponential distribution.
+fn draw_weight(edit rng: Rng) -> F64 { -(1.0 - rng.float()).ln() }
 
 // A run of ranked candidates that have the same prediction.
 type Tie { start: Int, size: Int }

@@ -1,6 +1,12 @@
 fn picks(donors: [F64], gap: F64, count: Size, neighbors: Int, seed: Int = 1) -> List<Int> {
   var rng = random.new(seed)
-  pick_donors(Predictions { donors, gaps: List.filled(count, gap) }, neighbors, edit rng)
+  predictions = Predictions {
+    donors,
+    gaps: List.filled(count, gap),
+    shifts: List.filled(count, 0.0),
+  }
+
+  pick_donors(predictions, neighbors, edit rng)
 }
 
 test "the nearest donors are equally likely, in the middle and past either end" {
@@ -47,4 +53,16 @@ test "tied donors are resampled for each call" {
 
   // A share of 10 donors has a variance of 0.25 / 10. Without resampling, this would be 0.25 / 500.
   expect (shares.sum(share => (share - 0.5).powi(2)) / 400.0).is_near(0.025, 0.005)
+}
+
+test "a gap also chooses among the donors that are within its shift" {
+  var rng = random.new(1)
+  predictions = Predictions {
+    donors: List.filled_by(20, at => F64(at)),
+    gaps: [10.0],
+    shifts: [each(2.5, -2.5)],
+  }
+
+  picked = List.filled_by(200, _ => pick_donors(predictions, 1, edit rng)[0])
+  expect Set.of(picked) == Set.of([8, 9, 10, 11, 12])
 }

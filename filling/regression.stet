@@ -10,7 +10,12 @@ const collinearity_tolerance = 1e-10
 
 // Donors are predicted by the best fit, and gaps by a random draw from the fits that are plausible.
 // That's how doubt about the regression itself reaches the completed tables.
-pub data Predictions { donors: List<F64>, gaps: List<F64> }
+pub data Predictions {
+  donors: List<F64>,
+  gaps: List<F64>,
+  // How far the draw moved each gap's prediction from the best fit's.
+  shifts: List<F64>,
+}
 
 // Predicts how far each row is from the mean of `target`, which has the donors' values. With
 // nothing to predict from, every prediction is 0.
@@ -22,24 +27,26 @@ pub fn predict(terms: [Term], target: [F64], gap_count: Size, edit rng: Rng) -> 
   centered = target.map(y => y - mean)
   fit = least_squares(terms, centered)
 
-  var donors = List.filled(target.size, 0.0)
+  var donors = List.filled(target.size, 0.0), gaps = List.filled(gap_count, 0.0)
   if fit.chosen.is_empty() {
-    return Predictions { donors, gaps: List.filled(gap_count, 0.0) }
+    return Predictions { donors, gaps, shifts: List.filled(gap_count, 0.0) }
   }
 
   for i, slope in solve_transposed(fit.factor, fit.effects) {
     add_multiple(edit donors, slope, terms[fit.chosen[i]].donors)
+    add_multiple(edit gaps, slope, terms[fit.chosen[i]].gaps)
   }
 
   squared_error = math.sum_of_pairs(centered, donors, (y, guess) => (y - guess) * (y - guess))
   noise = (squared_error / chi_squared(target.size - 1 - fit.chosen.size, edit rng)).sqrt()
-  drawn_effects = fit.effects.map(effect => effect + noise * rng.normal())
-  var gaps = List.filled(gap_count, noise * rng.normal() / size.sqrt())
-  for i, slope in solve_transposed(fit.factor, drawn_effects) {
-    add_multiple(edit gaps, slope, terms[fit.chosen[i]].gaps)
+  effect_shifts = fit.effects.map(_ => noise * rng.normal())
+  var shifts = List.filled(gap_count, noise * rng.normal() / size.sqrt())
+  for i, slope in solve_transposed(fit.factor, effect_shifts) {
+    add_multiple(edit shifts, slope, terms[fit.chosen[i]].gaps)
   }
 
-  Predictions { donors, gaps }
+  add_multiple(edit gaps, 1.0, shifts)
+  Predictions { donors, gaps, shifts }
 }
 
 // If X has the chosen terms as its columns, `factor` has the rows of the lower triangular L for

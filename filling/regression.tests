@@ -57,7 +57,7 @@ test "terms that are close, but not the same, are both kept" {
 test "three donors are too few to fit a line" {
   var rng = random.new(1)
   predictions = predict_last([[0.1, 0.2, 0.3, 0.4]], [1.0, 2.0, 3.0], edit rng)
-  expect predictions == Predictions { donors: [0.0, 0.0, 0.0], gaps: [0.0] }
+  expect predictions == Predictions { donors: [0.0, 0.0, 0.0], gaps: [0.0], shifts: [0.0] }
 }
 
 test "a gap's predictions have the textbook posterior" {
