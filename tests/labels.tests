@@ -2,14 +2,18 @@
 
 import impute { Column, Options }
 import random
-import ./helpers { fill, whole }
+import ./helpers { fill, hiding, whole }
 
 const rows = 600
 
+fn with_gaps(truth: [Text]) -> Column {
+  known = List.filled_by(rows, row => if row % 5 == 0 { none } else { some(truth[row]) })
+  Column.labels("kind", known)
+}
+
 // Hides a fifth of the labels, and returns the share of those that come back right.
 fn accuracy(others: List<Column>, truth: [Text]) -> F64 {
-  known = List.filled_by(rows, row => if row % 5 == 0 { none } else { some(truth[row]) })
-  imputation = fill(others + [Column.labels("kind", known)], Options { tables: 1, rounds: 2 })
+  imputation = fill(others + [with_gaps(truth)], Options { tables: 1, rounds: 2 })
   filled = imputation.tables[0].column("kind").labels()
   right = List.filled_by(rows / 5, i => i * 5).count(row => filled[row] == truth[row])
   F64(right) / F64(rows / 5)
@@ -78,4 +82,25 @@ test "a gap takes its label from as many of its neighbors as the options say" {
 
   reaches_far = imputation.tables.any(completed => completed.column("kind").labels()[0] == "far")
   expect reaches_far == (neighbors > near_count)
+}
+
+test "someone whose pay is inapplicable isn't given a job" {
+  var rng = random.new(1)
+  jobs = List.filled_by(rows, _ => rng.below(12))  // Job 0 is having none.
+  ages = jobs.map(_ => F64(rng.between(20, 64)))
+  pay = List.filled_by(rows, row => 3.0 * F64(jobs[row]) + 0.6 * ages[row] + 5.0 * rng.normal())
+  imputation = fill(
+    [
+      whole("age", ages),
+      hiding("pay", pay, row => jobs[row] == 0).inapplicable_where(row => jobs[row] == 0),
+      with_gaps(jobs.map(job => "job {job}")),
+    ],
+    Options { rounds: 1 },
+  )
+
+  for completed in imputation.tables {
+    for row, job in completed.column("kind").labels() {
+      if jobs[row] == 0 { expect job == "job 0" }
+    }
+  }
 }
