@@ -1,6 +1,6 @@
 // Filled labels follow the other columns.
 
-import impute { Column, Options }
+import impute { Cell, Column, Options }
 import random
 import ./helpers { fill, hiding, whole }
 
@@ -101,6 +101,34 @@ test "someone whose pay is inapplicable isn't given a job" {
   for completed in imputation.tables {
     for row, job in completed.column("kind").labels() {
       if jobs[row] == 0 { expect job == "job 0" }
+    }
+  }
+}
+
+// How another column shows that a row has a certain label.
+type Sign = number | label | inapplicable
+
+fn sign_cell(sign: Sign, is_shown: Bool) -> Cell {
+  match sign {
+    :number => :number(if is_shown { 1.0 } else { 0.0 })
+    :label => :label("{is_shown}")
+    :inapplicable => if is_shown { :inapplicable } else { :number(1.0) }
+  }
+}
+
+test "labels that other columns give away come back right, whatever predicts the rest" {
+  (sign, shown_count, label_count) = (each(Sign.all), each(1, 2, 3), each(5, 8, 20))
+  var rng = random.new(each(0..3))
+  kinds = List.filled_by(rows, _ => rng.below(label_count))
+  var columns = List.filled_by(shown_count, shown => {
+    Column { name: "sign {shown}", cells: kinds.map(kind => sign_cell(sign, kind == shown)) }
+  })
+
+  columns.push(whole("hint", kinds.map(kind => F64(kind % 4) + 2.0 * rng.normal())))
+  columns.push(with_gaps(kinds.map(kind => "{kind}")))
+  for completed in fill(columns, Options { tables: 5, rounds: 1 }).tables {
+    for row, label in completed.column("kind").labels() {
+      for shown in 0..shown_count { expect (label == "{shown}") == (kinds[row] == shown) }
     }
   }
 }
