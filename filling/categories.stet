@@ -1,6 +1,6 @@
 // Picks donors for a column of labels. Labels have no order, so one regression can't predict them.
-// Instead they're split in two, and a regression and a match choose a half for each gap. That half
-// is then split again, until the donor that was matched is in a half with just one label.
+// Instead they're split in two, and a regression and a match choose a side for each gap. That side
+// is then split again, until the donor that was matched is on a side with just one label.
 
 import math
 import random { Rng }
@@ -11,8 +11,12 @@ import ./regression
 // The donors that have one label.
 pub type Group = List<Int>
 
-// Some gaps, and the labels that they may still get.
-type Choice { groups: List<Group>, gaps: List<Int> }
+// Some gaps, and the labels that they may still get after `depth` splits.
+type Choice { groups: List<Group>, gaps: List<Int>, depth: Int = 0 }
+
+// The cleanest cut may take off just one label, and a regression for each of hundreds would be
+// slow. So after this many splits, the remaining labels are cut in the middle.
+const clean_cut_depth = 5
 
 // Returns a donor for each gap. Both are numbered from 0, and `terms_for` returns the terms for
 // some of the donors and some of the gaps.
@@ -30,22 +34,22 @@ pub fn pick_donors(
   while pending.pop() is some(choice) {
     donors = choice.groups.flatten()
     terms = terms_for(donors, choice.gaps)
-    halves = split(choice.groups, terms)
+    sides = split(choice.groups, terms, choice.depth)
 
     var target = List<F64>()
-    for at, group in choice.groups { target.grow_by(group.size, halves[at]) }
+    for at, group in choice.groups { target.grow_by(group.size, sides[at]) }
     predictions = regression.predict(terms, target, choice.gaps.size, edit rng)
     matches = matching.pick_donors(predictions, neighbors, edit rng)
     for at, gap in choice.gaps { picks[gap] = donors[matches[at]] }
 
-    for half in [0.0, 1.0] {
-      var next = Choice { groups: [], gaps: [] }
+    for side in [0.0, 1.0] {
+      var next = Choice { groups: [], gaps: [], depth: choice.depth + 1 }
       for at, group in choice.groups {
-        if halves[at] == half { next.groups.push(group) }
+        if sides[at] == side { next.groups.push(group) }
       }
 
       for at, gap in choice.gaps {
-        if target[matches[at]] == half { next.gaps.push(gap) }
+        if target[matches[at]] == side { next.gaps.push(gap) }
       }
 
       if next.groups.size > 1 and not next.gaps.is_empty() { pending.push(next) }
@@ -55,9 +59,9 @@ pub fn pick_donors(
   picks
 }
 
-// Returns each group's half, as 0 or 1. No line tells a middle label from those on both sides of
+// Returns each group's side, as 0 or 1. No line tells a middle label from those on both sides of
 // it, so the groups are first lined up, along the direction in which one stands out the most.
-fn split(groups: [Group], terms: [Term]) -> List<F64> {
+fn split(groups: [Group], terms: [Term], depth: Int) -> List<F64> {
   var centers = List<List<F64>>(), start = 0
   for group in groups {
     centers.push(
@@ -70,8 +74,35 @@ fn split(groups: [Group], terms: [Term]) -> List<F64> {
   standout = order.find_max_by(at => F64(groups[at].size) * math.dot(centers[at], centers[at]))
     else panic("a choice has at least one label")
 
-  order.sort_by(at => math.dot(centers[at], centers[standout]))
-  var halves = List.filled(groups.size, 0.0)
-  for at in order[groups.size / 2..] { halves[at] = 1.0 }
-  halves
+  positions = centers.map(center => math.dot(center, centers[standout]))
+  order.sort_by(at => positions[at])
+  cut = if depth < clean_cut_depth {
+    cleanest_cut(order.map(at => positions[at]), order.map(at => F64(groups[at].size)))
+  } else {
+    groups.size / 2
+  }
+
+  var sides = List.filled(groups.size, 0.0)
+  for at in order[cut..] { sides[at] = 1.0 }
+  sides
+}
+
+// Returns how many of the lined-up groups go on the first side. The cut explains as much of their
+// spread as it can, since a label that's lumped with unlike ones loses gaps to the other side.
+fn cleanest_cut(positions: [F64], sizes: [F64]) -> Int {
+  total = sizes.sum()
+  var best = sizes.size / 2, best_spread = 0.0
+  var size = 0.0, moment = 0.0
+  for cut in 1..sizes.size {
+    // Terms are centered, so the other side's moment is the opposite of this one.
+    size += sizes[cut - 1]
+    moment += sizes[cut - 1] * positions[cut - 1]
+    spread = moment * moment / (size * (total - size))
+    if spread > best_spread {
+      best = cut
+      best_spread = spread
+    }
+  }
+
+  best
 }
