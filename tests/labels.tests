@@ -132,3 +132,12 @@ test "labels that other columns give away come back right, whatever predicts the
     }
   }
 }
+
+test "someone whose pay is missing, and so applies, is given a job" {
+  jobs = List.filled_by(rows, row => Text(if row % 5 == 1 { "none" } else { "shop" }))
+  pay = hiding("pay", List.filled_by(rows, row => F64(row)), row => row % 5 < 2)
+    .inapplicable_where(row => jobs[row] == "none")
+
+  expect fill([with_gaps(jobs), pay], Options { tables: 1 }).tables[0].column("kind").labels()
+    == jobs.map(job => some(job))
+}
