@@ -94,3 +94,18 @@ test "relations are kept between the waves of a study that people drop out of" {
   columns = List.filled_by(10, at => hiding("wave {at}", waves[at], row => at > last_wave[row]))
   expect worst_shift(columns, waves, edit rng) < 0.04
 }
+
+test "a gap follows whether another column applies, however that column is lost" {
+  (loss, is_first) = (each(Loss.with_y, Loss.with_y_and_alone, Loss.alone), each(true, false))
+  var rng = random.new(1)
+  applies = List.filled_by(rows, _ => rng.chance(0.6))
+  y = applies.map(does => rng.float() + (if does { 10.0 } else { 0.0 }))
+  lacks_y = y.map(_ => rng.chance(0.3))
+  other = hiding("other", noisy(y, 1.0, edit rng), row => {
+    not applies[row] or (loss != :alone and lacks_y[row]) or (loss != :with_y and rng.chance(0.6))
+  }).inapplicable_where(row => not applies[row])
+
+  columns = [hiding("y", y, row => lacks_y[row] and applies[row]), other].list()
+  imputation = fill(if is_first { columns } else { columns.reversed() }, Options { tables: 1 })
+  for row, value in values_of(imputation.tables[0], "y") { expect (value > 5.0) == applies[row] }
+}
