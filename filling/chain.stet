@@ -42,7 +42,11 @@ pub spec fn follows(column: CompletedColumn, plan: Plan) -> Bool {
 fn run(plans: [Plan], families: [Family], options: Options, edit rng: Rng) -> List<List<Int>> {
   var picks = plans.map(plan => List.filled(plan.gaps.size, 0))
   inputs = plans.map(plan => copy plan.inputs)
-  var current = Predictors { settled: inputs, latest: inputs }
+  var current = Predictors {
+    settled: inputs,
+    latest: inputs,
+    inapplicable: plans.filter_map(plan => copy plan.inapplicable_input),
+  }
 
   // Round 0 picks donors at random, so that the first regressions have a value for every cell.
   for round in 0..=options.rounds {

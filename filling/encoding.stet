@@ -18,9 +18,9 @@ pub fn target(cells: [Cell], donors: [Size]) -> Target {
   :labels(groups.values())
 }
 
-// Returns what a column offers as a predictor, as lists that have a number for each row: its own
-// numbers, an indicator for each common label, and an indicator for being inapplicable. What they
-// hold for a gap means nothing, and has to be replaced by what they hold for its donor.
+// Returns what a column's values offer as predictors, as lists that have a number for each row: its
+// own numbers, or an indicator for each common label. What they hold for a gap means nothing, and
+// has to be replaced by what they hold for its donor.
 pub fn inputs(cells: [Cell], label_limit: Size) -> List<List<F64>> {
   var lists = List<List<F64>>()
   if scaled_numbers(cells) is some(numbers) { lists.push(numbers) }
@@ -28,8 +28,13 @@ pub fn inputs(cells: [Cell], label_limit: Size) -> List<List<F64>> {
     lists.push(indicator(cells, cell => cell is :label(label) and label == common))
   }
 
-  if cells.has(:inapplicable) { lists.push(indicator(cells, cell => cell is :inapplicable)) }
   lists
+}
+
+// Returns an indicator for being inapplicable, or none if every cell applies.
+pub fn inapplicable_input(cells: [Cell]) -> List<F64>? {
+  if not cells.has(:inapplicable) { return none }
+  indicator(cells, cell => cell is :inapplicable)
 }
 
 // Returns each row's number, or none if the column has no numbers. They're scaled to lie between -1

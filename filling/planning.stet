@@ -38,6 +38,7 @@ pub type Plan {
   pub readonly target: Target,
   // What the column offers for predicting others. One whose gaps stay open offers nothing.
   pub readonly inputs: List<List<F64>>,
+  pub readonly inapplicable_input: List<F64>?,
 }
   claim every row in @donors { row < @column.cells.size and @column.cells[row].has_value() }
   claim every row in @gaps { row < @column.cells.size and @column.cells[row] is :missing }
@@ -57,7 +58,16 @@ pub fn Plan.new(column: Column, options: Options) -> Plan {
   target = encoding.target(column.cells, donors)
   can_predict = column.is_predictor and (gaps.is_empty() or has_enough_donors)
   inputs = if can_predict { encoding.inputs(column.cells, options.predictor_labels) } else { [] }
-  Plan { column: Frozen.of(column), donors, gaps, has_enough_donors, target, inputs }
+  inapplicable_input = if can_predict { encoding.inapplicable_input(column.cells) } else { none }
+  Plan {
+    column: Frozen.of(column),
+    donors,
+    gaps,
+    has_enough_donors,
+    target,
+    inputs,
+    inapplicable_input,
+  }
 }
 
 pub fn Plan.is_filled(self) -> Bool { not @gaps.is_empty() and @has_enough_donors }

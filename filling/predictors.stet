@@ -9,6 +9,8 @@ pub data Predictors {
   // What regressions learn from. Halfway through a family of columns, a row's new values needn't
   // agree with its old ones, so they only arrive here once the family is done.
   settled: List<List<List<F64>>>,
+  // The indicators for being inapplicable. They're never guesses, so they're never ignored.
+  inapplicable: List<List<F64>>,
 }
 
 pub fn Predictors.borrow(edit self, column: Int, gap: Size, donor: Size) {
@@ -23,7 +25,10 @@ pub fn Predictors.settle(edit self, column: Int, gaps: [Size]) {
 
 // Returns the terms that the columns offer in these rows, apart from the ignored columns.
 pub fn Predictors.terms_for(self, ignored: [Int], donors: [Size], gaps: [Size]) -> List<Term> {
-  var terms = List<Term>()
+  var terms = @inapplicable.filter_map(values => {
+    standardize(values, donors, gaps.map(row => values[row]))
+  })
+
   for column, inputs in @latest {
     if ignored.has(column) { continue }
     for input, values in inputs {

@@ -26,8 +26,8 @@ const close_correlation = 0.8
 // Each step costs a regression, and a large family's rows can lack its columns in very many ways.
 const steps_per_column = 3
 
-// A column that predicts nothing goes last and alone, since nothing follows it and it has to see
-// the final values.
+// A column whose values predict nothing goes last and alone, since nothing follows it and it has to
+// see the final values.
 pub fn families(plans: [Plan]) -> List<Family> {
   var groups = List<List<Int>>(), last = List<List<Int>>()
   for column, plan in plans {
