@@ -38,7 +38,7 @@ demo/main.stet is a longer example, which compares filling the gaps with droppin
 |-|-|-|
 | `tables` | 20 | How many completed tables to make. Pooling needs two or more |
 | `rounds` | 10 | How many times each table's columns are predicted in turn |
-| `neighbors` | 5 | How many of the nearest donors a gap chooses among |
+| `neighbors` | 5 | How many of the nearest donors a gap chooses among, at least. It adds any that are within the doubt about its prediction |
 | `min_donors` | 10 | A column with fewer observed values is left unfilled |
 | `predictor_labels` | 50 | How many of a column's commonest labels are told apart when it predicts others |
 
@@ -57,24 +57,27 @@ demo/main.stet is a longer example, which compares filling the gaps with droppin
 
 Each table starts with donors picked at random. Then each incomplete column is regressed on all of the others, and each gap borrows from one of the rows whose predictions are nearest to its own. The gaps' coefficients and the donors' weights are drawn at random, so the tables differ by as much as the data leave in doubt. A column of labels is predicted by splitting its labels in two, again and again. An inapplicable cell neither lends nor borrows, but being inapplicable helps to predict the other columns.
 
-With the defaults, 100,000 rows of 10 incomplete columns take about 10 seconds on four cores, and 330 MB. Time grows with the rows, and with up to the cube of the columns, where each label that's told apart counts as a column.
+Incomplete columns that are highly correlated, or that tend to be missing together, form a family. Where a row lacks several of them, the first is predicted without the others, which then follow it. So a total and its parts, or one height in two units, can't just confirm each other's guesses.
+
+With the defaults, 100,000 rows of 10 incomplete columns take about 6 seconds on four cores, and 340 MB. A family's columns take up to three times as long. Time grows with the rows, and with up to the cube of the columns, where each label that's told apart counts as a column.
 
 ## What the method assumes
 
 - What you observed explains which values are missing. If high earners keep quiet, and no other column shows who they are, the answer is biased.
 - Relations are roughly linear. Include every column that your analysis uses, and any product or square that it looks for.
 - Gaps have similar donors, since a filled value never lies outside the observed range. Where donors are scarce, slopes come out too flat, and more `neighbors` make that worse.
-- No incomplete column merely restates another, like one height in two units. They would only predict each other, so set `is_predictor: false` on one of the two. If they're just very close, use more `rounds`.
+- Columns that determine each other are filled as a family. That misses some that are neither correlated in pairs nor often missing together, and a large family's rarer patterns of gaps. Those gaps only predict each other, which weakens their relations to the rest of the row. So it's safest to work out a total after filling. If columns are just very close, use more `rounds`.
 - Your estimate is roughly normal. Pool an odds ratio as its logarithm, for example.
 
 This is how often 95% intervals held the truth, with the default options. Each figure comes from 4,000 simulated studies in which y is x plus noise, and both x and the noise are standard normal.
 
 | What's missing | Estimate | 40 rows | 300 rows | 2,000 rows |
 |-|-|-|-|-|
-| y, 60% of the time where x > 0 and 10% elsewhere | Mean of y | 92% | 95% | 96% |
-| The same | Slope of y on x | 90% | 94% | 95% |
+| y, 60% of the time where x > 0 and 10% elsewhere | Mean of y | 93% | 96% | 96% |
+| The same | Slope of y on x | 90% | 94% | 96% |
 | x, 60% of the time where y > 0 and 10% elsewhere | Slope of y on x | 96% | 94% | 94% |
-| 30% of each, at random | Slope of y on x | 95% | 94% | 94% |
+| 30% of each, at random | Slope of y on x | 94% | 94% | 95% |
+| 25% of each, and their total whenever either is | Slope of y on x | 94% | 94% | 94% |
 
 ## What's proved
 
@@ -103,6 +106,7 @@ The compiler also checks that `fill` can't reach a clock, a file or another sour
 ## What's only tested
 
 - Donors have similar predictions, and `rounds`, `neighbors`, `predictor_labels` and `is_predictor` do what they say.
+- Correlations survive when related columns are missing together, a label that another column gives away comes back right, and an unrelated column adds little doubt.
 - The same random numbers give the same tables, and a second call with the same generator gives new ones.
 - Pooling accepts valid estimates. Its value, variance between tables, total variance, degrees of freedom, intervals and p-values match the textbook formulas, and so does `impute.mean`.
 - In simulated studies, 95% intervals hold the truth 92% to 98% of the time for a mean and a label's share (120 rows), and 93% to 97% for a slope (300 rows). The table above comes from a separate, larger run.

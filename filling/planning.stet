@@ -11,7 +11,7 @@ pub data Options {
   tables: Count = 20,
   // How many times each table's columns are predicted in turn.
   rounds: Count = 10,
-  // How many of the nearest donors a gap chooses among.
+  // How many of the nearest donors a gap chooses among, at least.
   neighbors: Count = 5,
   // A column with fewer observed values than this is reported and left unfilled.
   min_donors: Count = 10,
