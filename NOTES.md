@@ -1,24 +1,22 @@
 # Notes
 
 ## Open questions
-- **How few donors are too few?** The spec doesn't say. A column needs 10 observed values, and the caller can change that. A column with no gaps is never reported, however few values it has.
-- **In what form does the user supply random numbers?** As a `random.Rng`, which they can seed from any source.
-- **What can a cell hold?** A finite number or a text label, and each column holds one kind.
-- **Is rule 6 meant for small tables too?** With 40 rows and most gaps at one end, a slope's interval holds the truth only 90% of the time. Rule 3 forbids values beyond the observed ones, so the slope comes out too flat. Rule 3 wins, and README.md gives the figures. At that size it falls to about 80% with 30 unrelated columns, or with a restated column and over half of the values missing. The alternative is to leave such columns unfilled.
-- **May intervals be a little too wide?** With only an unrelated predictor and 2,000 rows, they hold the truth 97% to 98% of the time, and the gaps are blamed for 49% of a mean's variance when 40% of the values are missing. That errs on the safe side, so it stays.
-- **How much time is a large family of related columns worth?** It gets three regressions a round for each column, so its rarer patterns of gaps can still only confirm each other. The alternative is a regression for every pattern, of which there can be thousands.
-- **Should numbers too small to square be refused?** Estimates that differ by less than about 1e-160 get a variance of 0, and so look exact. Refusing them would also refuse a whole `pool_each` for one vanishing probability.
+None.
 
 ## Rules that must always hold
 1. A cell that I observed never changes.
-2. A cell that I called inapplicable stays blank.
+2. A cell that I called inapplicable stays blank, even where its skip rule holds.
 3. Every filled value was observed in the same column, and I can see which row it came from.
-4. A column with too few donors is reported and left unfilled. Every other gap is filled.
+4. A column with gaps is reported and left unfilled if it has too few donors, or if its skip rule names a column that's left unfilled. All of its gaps stay missing. Every other gap is filled where its rule holds.
 5. Gaps never make me look more certain: the pooled variance is at least the average variance of my analyses, and I'm told how much of it the gaps caused.
-6. Filled values follow the other columns, so a 95% interval holds the truth about 95% of the time, if what I observed explains which values are missing.
+6. Filled values follow the other columns, so a 95% interval holds the truth about 95% of the time, if what I observed explains which values are missing. That goes for a deciding column and the columns that it decides too, if a missing cell says nothing about whether its rule holds. Rule 3 wins where they clash, as they do in small tables.
 7. The same table, options and random numbers give the same completed tables.
+8. No completed table has a value in a cell whose skip rule fails in that table, and a missing cell becomes inapplicable only where its rule fails.
 
 ## Other rules
+- A column needs 10 observed values, unless the caller says otherwise. A column with no gaps is never reported, however few values it has.
+- Random numbers come from a `random.Rng`, which the caller can seed from any source.
+- A cell holds a finite number or a text label.
 - A table is refused if two columns share a name or differ in size, a column mixes numbers and labels, or a number is infinite or NaN. A cell that has a value can't be marked inapplicable.
 - Labels are compared exactly, and an empty text is a label and not a blank.
 - A column that's left unfilled predicts nothing. As predictors, the labels that were observed only once count as one label.
@@ -32,3 +30,17 @@
 - If the estimates' degrees of freedom differ, the fewest count. They're then reduced by Barnard and Rubin's formula, unless every table gave the same value.
 - If every estimate has no variance and finite degrees of freedom, and their values differ, the interval is infinite.
 - An interval's level has to be between 0 and 1, and a p-value's hypothesis has to be finite. Anything else is the caller's bug, and panics.
+
+Skip rules:
+- A skip rule is one or more conditions, which all have to hold. Each names another column, and gives labels or a range that includes its ends. It fails where the deciding cell is inapplicable. Rules bind even if a column isn't a predictor.
+- A missing cell whose rule fails on the given cells, directly or down a chain, is inapplicable from the start, and isn't a gap. Each table decides the others by its own final values.
+- An observed value shows that its rule holds, so the deciding gaps in its row borrow only values that fit, all the way up the chain.
+- A cell that I marked inapplicable helps to predict the deciding column. A missing one doesn't.
+- If a column that had enough donors is left unfilled, its report names the first unfilled column in the table that its rule names.
+- A table is refused if a condition names no column, has no labels, has an end that isn't finite or ends in the wrong order, or is of the wrong kind for its column. It's also refused if rules form a circle, or if no donors could make the rules of a row's observed values all hold.
+
+Limits that the owner has accepted:
+- With 40 rows and most gaps at one end, a slope comes out too flat, and its interval holds the truth only 90% of the time. That falls to about 80% with 30 unrelated columns, or with a restated column and over half of the values missing. Such columns are still filled.
+- Intervals may be a little too wide. With only an unrelated predictor and 2,000 rows, they hold the truth 97% to 98% of the time, and the gaps are blamed for 49% of a mean's variance when 40% of the values are missing.
+- A family of related columns gets three regressions a round for each column, so a large one's rarer patterns of gaps can only confirm each other.
+- Estimates that differ by less than about 1e-160 get a variance of 0, and so look exact. They aren't refused.
