@@ -125,3 +125,27 @@ test "any table is completed by the rules" (
     }
   }
 }
+
+test "a table with no skip rules gets the tables that it got before there were any" {
+  var rng = random.new(1)
+  x = List.filled_by(200, _ => rng.normal())
+  y = x.map(value => value + rng.normal())
+  bands = List<Text?>.filled_by(200, row => if row % 7 == 0 { none } else { "{y[row].floor()}" })
+  columns = [
+    Column { ..hiding("quiet", x, row => row % 6 == 0), is_predictor: false },
+    hiding("x", x, row => row % 5 == 0).inapplicable_where(row => row % 20 == 0),
+    hiding("y", y, row => row % 4 == 0),
+    hiding("double", y.map(value => 2.0 * value), row => row % 4 == 0 or row % 9 == 0),
+    Column.labels("band", bands),
+    counting("sparse", 3, 200),
+  ]
+
+  var checksum = 0
+  for completed in fill(columns).tables {
+    for donor in completed.columns.flat_map(column => column.donors.filter_map(donor => donor)) {
+      checksum = (211 * checksum + donor) % 1_000_000_007
+    }
+  }
+
+  expect checksum == 99_144_492
+}
