@@ -5,6 +5,7 @@ pub module
 import parallel
 import random { Rng }
 import ./data/completed
+import ./data/conditions
 import ./data/rules
 import ./data/tables
 import ./filling/chain
@@ -15,6 +16,8 @@ import ./pooling/rubin
 // What goes in.
 pub type Cell = tables.Cell
 pub type Column = tables.Column
+pub type Condition = conditions.Condition
+pub type Answers = conditions.Answers
 pub type Table = tables.Table
 pub type TableError = tables.TableError
 pub type Options = planning.Options

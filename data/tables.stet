@@ -1,5 +1,8 @@
 // The table that a caller passes in, with its two kinds of blank.
 
+import ./conditions { Answers, Condition }
+import ./routing { Routing }
+
 // A missing cell has a value that nobody knows. An inapplicable one has no value to know, like the
 // salary of someone without a job.
 pub type Cell = number(F64) | label(Text) | missing | inapplicable
@@ -16,6 +19,8 @@ pub data Column {
   cells: List<Cell>,
   // Turn this off for a column that says nothing about the others, such as a serial number.
   is_predictor: Bool = true,
+  // A cell applies only in the rows where all of these hold.
+  skip_rule: List<Condition> = [],
 }
 
 // Why a table can't be built, or a column can't be read. Rows count from 0.
@@ -28,6 +33,12 @@ pub type TableError =
   | not_blank(column: Text, row: Int)
   | no_such_column(Text)
   | unfilled(Text)
+  | no_such_decider(column: Text, decider: Text)
+  | circular_rule(Text)
+  | no_labels(Text)
+  | invalid_range(Text)
+  | decider_has_numbers(column: Text, decider: Text)
+  | decider_has_labels(column: Text, decider: Text)
 
 pub TableError is Shown {
   fn text(self) -> Text {
@@ -40,6 +51,15 @@ pub TableError is Shown {
       :not_blank(column, row) => "row {row} of {column} has a value, so it can't be inapplicable"
       :no_such_column(name) => "no column is named {name}"
       :unfilled(column) => "{column} still has gaps, because it had too few donors"
+      :no_such_decider(column, decider) =>
+        "{column}'s skip rule names {decider}, which isn't a column"
+      :circular_rule(column) => "{column}'s skip rule is part of a circle"
+      :no_labels(column) => "{column}'s skip rule has an empty list of labels"
+      :invalid_range(column) => "{column}'s skip rule needs finite ends, with the low one first"
+      :decider_has_numbers(column, decider) =>
+        "{column}'s skip rule gives labels, but {decider} holds numbers"
+      :decider_has_labels(column, decider) =>
+        "{column}'s skip rule gives a range, but {decider} holds labels"
     }
   }
 }
@@ -47,6 +67,7 @@ pub TableError is Shown {
 // Makes a column of numbers, in which each none is missing.
 pub fn Column.numbers(name: Str, values: [F64?]) -> Column {
   claim result.name == name and result.is_predictor and result.cells.size == values.size
+  claim result.skip_rule.is_empty()
   claim every row, value in values {
     if value is some(x) {
       identical(result.cells[row], Cell.number(x))
@@ -64,6 +85,7 @@ pub fn Column.numbers(name: Str, values: [F64?]) -> Column {
 // Makes a column of categories that have no order, in which each none is missing.
 pub fn Column.labels(name: Str, values: [Text?]) -> Column {
   claim result.name == name and result.is_predictor and result.cells.size == values.size
+  claim result.skip_rule.is_empty()
   claim every row, value in values {
     if value is some(text) {
       result.cells[row] is :label(label) and label == text
@@ -83,7 +105,7 @@ pub fn Column.labels(name: Str, values: [Text?]) -> Column {
 pub fn Column.inapplicable_where(take self, is_chosen: fn(Int) -> Bool) -> Column fails TableError {
   claim fails == any row, cell in old @cells { is_chosen(row) and cell.has_value() }
   claim if succeeds {
-    result.name == old @name and result.is_predictor == old @is_predictor
+    identical(result, Column { ..old self, cells: result.cells })
   }
 
   claim if succeeds {
@@ -102,6 +124,15 @@ pub fn Column.inapplicable_where(take self, is_chosen: fn(Int) -> Bool) -> Colum
     @cells[row] = :inapplicable
   }
 
+  self
+}
+
+// Returns the column with one more condition in its skip rule.
+pub fn Column.applies_when(take self, decider: Str, take answers: Answers) -> Column {
+  claim identical(result, Column { ..old self, skip_rule: result.skip_rule })
+  claim identical(result.skip_rule, old @skip_rule + [Condition { decider, answers: old answers }])
+
+  @skip_rule.push(Condition { decider, answers })
   self
 }
 
@@ -134,17 +165,22 @@ pub fn gap_rows(cells: [Cell]) -> List<Size> {
   rows
 }
 
-// Columns that have the same size and different names.
-pub type Table { pub readonly columns: List<Column>, pub readonly row_count: Size }
+// Columns that have the same size and different names, and whose skip rules can be followed.
+pub type Table {
+  pub readonly columns: List<Column>,
+  pub readonly row_count: Size,
+  routing: Routing,
+}
   claim every column in @columns { column.cells.size == @row_count }
   claim have_different_names(@columns)
 
 pub fn Table.new(take columns: List<Column>) -> Table fails TableError {
-  claim succeeds
-    == (have_different_names(old columns) and every column in old columns {
-      column.cells.size == (old columns)[0].cells.size and are_valid(column.cells)
-    })
+  spec is_well_formed = have_different_names(old columns) and every column in old columns {
+    column.cells.size == (old columns)[0].cells.size and are_valid(column.cells)
+  }
 
+  claim if succeeds { is_well_formed }
+  claim if is_well_formed and (old columns).all(column => column.skip_rule.is_empty()) { succeeds }
   claim if succeeds { identical(result.columns, old columns) }
 
   row_count = columns.first()?.cells.size else 0
@@ -163,8 +199,11 @@ pub fn Table.new(take columns: List<Column>) -> Table fails TableError {
     check_cells(column)
   }
 
-  Table { columns, row_count }
+  Table { routing: Routing.new(columns), columns, row_count }
 }
+
+// This isn't a method or a public field, since the package's callers have no use for it.
+pub fn routing_of(input: Table) -> read Routing { input.routing }
 
 pub spec fn have_different_names(columns: [Column]) -> Bool {
   every at, column in columns {

@@ -1,4 +1,4 @@
-import impute { Column, Completed, Imputation, Options, Table }
+import impute { Cell, Column, Completed, Imputation, Options, Table }
 import math
 import random
 
@@ -26,3 +26,17 @@ pub fn centered(values: [F64]) -> List<F64> {
   mean = math.sum(values) / F64(values.size)
   values.map(value => value - mean)
 }
+
+// Makes a column from words, where ? is missing, - is inapplicable, and the rest are values.
+pub fn written(name: Str, words: Str) -> Column { Column { name, cells: cells_of(words) } }
+
+pub fn cells_of(words: Str) -> List<Cell> {
+  words.words().map(word => match word {
+    "?" => Cell.missing
+    "-" => :inapplicable
+    else => if word.to_float() is some(x) { :number(x) } else { :label(word) }
+  })
+}
+
+// A column of pay, which applies when job is yes.
+pub fn pay_of(words: Str) -> Column { written("pay", words).applies_when("job", :labels(["yes"])) }

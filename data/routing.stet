@@ -1,0 +1,63 @@
+// What a table's skip rules say when they're taken together. Columns go by their positions here.
+
+import ./conditions { Answers }
+import ./tables { Column, TableError }
+
+// A condition whose deciding column has been found.
+pub data Link { decider: Size, answers: Answers }
+
+pub type Routing {
+  // Each column's conditions.
+  pub readonly links: List<List<Link>>,
+  // Every column, each after those that decide it.
+  pub readonly order: List<Size>,
+}
+
+pub fn Routing.new(columns: [Column]) -> Routing fails TableError {
+  links = columns.map(column => find_links(column, columns))
+  order = deciders_first(links, columns)
+  Routing { links, order }
+}
+
+fn find_links(column: Column, columns: [Column]) -> List<Link> fails TableError {
+  var links = List<Link>()
+  for condition in column.skip_rule {
+    decider = columns.find_where(other => other.name == condition.decider)
+      else fail :no_such_decider(column.name, condition.decider)
+
+    conditions.check(condition.answers, column.name, columns[decider])
+    links.push(Link { decider, answers: condition.answers })
+  }
+
+  links
+}
+
+fn deciders_first(links: [List<Link>], columns: [Column]) -> List<Size> fails TableError {
+  var order = List<Size>(), is_placed = List.filled(links.size, false)
+  while is_placed.find(false) is some(waiting) {
+    placed = order.size
+    for column, own in links {
+      if not is_placed[column] and own.all(link => is_placed[link.decider]) {
+        order.push(column)
+        is_placed[column] = true
+      }
+    }
+
+    if order.size == placed {
+      fail :circular_rule(columns[find_circle(links, is_placed, waiting)].name)
+    }
+  }
+
+  order
+}
+
+// Returns a column that's on a circle, which the one that's waiting may only hang from.
+fn find_circle(links: [List<Link>], is_placed: [Bool], waiting: Size) -> Size {
+  var column = waiting
+  for _ in 0..links.size {
+    column = links[column].first_where(link => not is_placed[link.decider])?.decider
+      else panic("a column only waits for another that's waiting")
+  }
+
+  column
+}
