@@ -9,7 +9,7 @@ import ./data/conditions
 import ./data/rules
 import ./data/tables
 import ./filling/chain
-import ./filling/planning { Plan }
+import ./filling/planning
 import ./filling/scheduling
 import ./pooling/rubin
 
@@ -35,7 +35,8 @@ pub type PoolError = rubin.PoolError
 
 pub type Imputation {
   pub readonly tables: List<Completed>,
-  // The columns that had too few donors. Their gaps are still missing in every table.
+  // The columns that had too few donors, or whose skip rule names an unfilled column. Their gaps
+  // are still missing in every table.
   pub readonly unfilled: List<Shortage>,
 }
 
@@ -46,7 +47,7 @@ pub fn fill(input: Table, edit rng: Rng, options: Options = Options {}) -> Imput
   claim rules.reports(result.unfilled, input.columns, options.min_donors)
   claim rules.has_no_repeats(result.unfilled)
 
-  plans = input.columns.map(column => Plan.new(column, options))
+  plans = planning.plan_table(input, options)
   proof rules.plans_report(plans, input.columns, options.min_donors)
   families = scheduling.families(plans)
 
@@ -57,7 +58,7 @@ pub fn fill(input: Table, edit rng: Rng, options: Options = Options {}) -> Imput
       options.tables,
       i => chain.complete(plans, families, options, random.stream(seed, i)),
     ),
-    unfilled: plans.filter_map(plan => plan.shortage()),
+    unfilled: plans.filter_map(plan => plan.shortage),
   }
 }
 

@@ -8,8 +8,10 @@ pub type CompletedColumn {
   pub readonly original: Frozen<Column>,
   // For each row, the row whose value it borrowed, or none if it wasn't filled.
   pub readonly donors: List<Size?>,
+  // For each row, whether it was missing and the column's skip rule made it inapplicable.
+  pub readonly is_skipped: List<Bool>,
 }
-  claim @donors.size == @original.cells.size
+  claim @donors.size == @original.cells.size and @is_skipped.size == @original.cells.size
   claim every row, donor in @donors {
     if donor is some(from) { can_borrow(@original.cells, row, from) }
   }
@@ -23,9 +25,11 @@ pub spec fn can_borrow(cells: [Cell], row: Int, donor: Int) -> Bool {
 }
 
 // Returns a column in which nothing is filled yet.
-pub fn start(take original: Frozen<Column>) -> CompletedColumn {
+pub fn start(take original: Frozen<Column>, take is_skipped: List<Bool>) -> CompletedColumn {
+  require is_skipped.size == original.cells.size
+
   donors = List<Size?>.filled(original.cells.size, none)
-  CompletedColumn { original, donors }
+  CompletedColumn { original, donors, is_skipped }
 }
 
 // Gives the row `gaps[i]` the value of the row `donors[i]`.
@@ -41,14 +45,16 @@ pub fn assign(edit column: CompletedColumn, gaps: [Size], donors: [Size]) {
 
 pub fn CompletedColumn.name(self) -> Str { @original.name }
 
+const skipped_cell = Cell.inapplicable
+
 // Returns a row's cell after filling.
 pub fn CompletedColumn.cell(self, row: Int) -> read Cell {
   require 0 <= row < @donors.size
 
-  @original.cells[@donors[row] else row]
+  if @is_skipped[row] { skipped_cell } else { @original.cells[@donors[row] else row] }
 }
 
-// Returns every cell after filling. Only a column that had too few donors has missing ones.
+// Returns every cell after filling. Only a column that was left unfilled has missing ones.
 pub fn CompletedColumn.cells(self) -> List<Cell> {
   claim result.size == @donors.size
   claim every row, cell in result { identical(cell, @cell(row)) }

@@ -8,6 +8,16 @@ pub type Answers = labels(List<Text>) | range(low: F64?, high: F64?)
 // It holds in the rows where the deciding column has one of these answers.
 pub data Condition { decider: Text, answers: Answers }
 
+// Whether a condition fails on this deciding cell. A missing one leaves that open.
+pub fn rejects(answers: Answers, cell: Cell) -> Bool {
+  match cell {
+    :missing => false
+    :inapplicable => true
+    :label(label) => not (answers is :labels(labels) and labels.has(label))
+    :number(x) => not (answers is :range(low, high) and (low else x) <= x <= (high else x))
+  }
+}
+
 // Refuses answers that must be a mistake, since they could skip a whole column unnoticed.
 pub fn check(answers: Answers, column: Str, decider: Column) fails TableError {
   match answers {

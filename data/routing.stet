@@ -11,12 +11,15 @@ pub type Routing {
   pub readonly links: List<List<Link>>,
   // Every column, each after those that decide it.
   pub readonly order: List<Size>,
+  // For each column and row, whether it's a missing cell whose rule fails on the given cells.
+  pub readonly is_skipped: List<List<Bool>>,
 }
 
 pub fn Routing.new(columns: [Column]) -> Routing fails TableError {
   links = columns.map(column => find_links(column, columns))
   order = deciders_first(links, columns)
-  Routing { links, order }
+  is_skipped = skipped_from_start(links, order, columns)
+  Routing { links, order, is_skipped }
 }
 
 fn find_links(column: Column, columns: [Column]) -> List<Link> fails TableError {
@@ -60,4 +63,19 @@ fn find_circle(links: [List<Link>], is_placed: [Bool], waiting: Size) -> Size {
   }
 
   column
+}
+
+fn skipped_from_start(links: [List<Link>], order: [Size], columns: [Column]) -> List<List<Bool>> {
+  var is_skipped = List.filled(columns.size, List<Bool>())
+  for column in order {
+    cells = columns[column].cells
+    is_skipped[column] = List.filled_by(cells.size, row => {
+      cells[row] is :missing and links[column].any(link => {
+        is_skipped[link.decider][row]
+          or conditions.rejects(link.answers, columns[link.decider].cells[row])
+      })
+    })
+  }
+
+  is_skipped
 }

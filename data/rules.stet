@@ -2,11 +2,15 @@
 
 import ../filling/planning { Plan, Shortage }
 import ./completed { Completed, CompletedColumn }
-import ./tables { Column, Table }
+import ./tables { Cell, Column, Table }
 
 pub spec fn observed_count(column: Column) -> Int { column.cells.count(cell => cell.has_value()) }
 
 pub spec fn missing_count(column: Column) -> Int { column.cells.count(cell => cell is :missing) }
+
+pub spec fn gap_count(cells: [Cell], is_skipped: [Bool]) -> Int {
+  range_list(0, cells.size).count(row => cells[row] is :missing and not is_skipped[row])
+}
 
 pub spec fn completes(output: Completed, input: Table, min_donors: Int) -> Bool {
   output.columns.size == input.columns.size and every at, column in input.columns {
@@ -57,14 +61,14 @@ spec fn describes(shortage: Shortage, column: Column) -> Bool {
 pub proof fn plans_report(plans: [Plan], columns: [Column], min_donors: Int) {
   require plans.size == columns.size, tables.have_different_names(columns)
   require every at, column in columns {
-    if plans[at].shortage() is some(shortage) {
+    if plans[at].shortage is some(shortage) {
       is_short(column, min_donors) and describes(shortage, column)
     } else {
       not is_short(column, min_donors)
     }
   }
 
-  spec shortages = plans.filter_map(plan => plan.shortage())
+  spec shortages = plans.filter_map(plan => plan.shortage)
 
   claim reports(shortages, columns, min_donors)
   claim has_no_repeats(shortages)

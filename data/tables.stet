@@ -2,6 +2,7 @@
 
 import ./conditions { Answers, Condition }
 import ./routing { Routing }
+import ./rules
 
 // A missing cell has a value that nobody knows. An inapplicable one has no value to know, like the
 // salary of someone without a job.
@@ -50,7 +51,8 @@ pub TableError is Shown {
       :not_a_label(column, row) => "row {row} of {column} has a number instead of a label"
       :not_blank(column, row) => "row {row} of {column} has a value, so it can't be inapplicable"
       :no_such_column(name) => "no column is named {name}"
-      :unfilled(column) => "{column} still has gaps, because it had too few donors"
+      :unfilled(column) =>
+        "{column} still has gaps, because it or a column that decides it had too few donors"
       :no_such_decider(column, decider) =>
         "{column}'s skip rule names {decider}, which isn't a column"
       :circular_rule(column) => "{column}'s skip rule is part of a circle"
@@ -150,16 +152,21 @@ pub fn donor_rows(cells: [Cell]) -> List<Size> {
 }
 
 // Returns the rows that need a value.
-pub fn gap_rows(cells: [Cell]) -> List<Size> {
-  claim result.size == cells.count(cell => cell is :missing)
-  claim every row in result { row < cells.size and cells[row] is :missing }
+pub fn gap_rows(cells: [Cell], is_skipped: [Bool]) -> List<Size> {
+  require is_skipped.size == cells.size
+
+  claim result.size == rules.gap_count(cells, is_skipped)
+  claim every row in result {
+    row < cells.size and cells[row] is :missing and not is_skipped[row]
+  }
+
   claim every row, cell in cells {
-    if cell is :missing { result.has(row) }
+    if cell is :missing and not is_skipped[row] { result.has(row) }
   }
 
   var rows = List<Size>()
   for row, cell in cells {
-    if cell is :missing { rows.push(row) }
+    if cell is :missing and not is_skipped[row] { rows.push(row) }
   }
 
   rows

@@ -24,7 +24,7 @@ fn complete_column(plan: Plan, picks: [Int]) -> CompletedColumn {
 
   claim follows(result, plan)
 
-  var column = completed.start(plan.column)
+  var column = completed.start(plan.column, plan.is_skipped)
   if plan.is_filled() {
     completed.assign(edit column, plan.gaps, picks.map(pick => plan.donors[pick]))
   }
@@ -33,8 +33,8 @@ fn complete_column(plan: Plan, picks: [Int]) -> CompletedColumn {
 }
 
 pub spec fn follows(column: CompletedColumn, plan: Plan) -> Bool {
-  identical(column.original, plan.column) and every row, cell in column.original.cells {
-    (column.donors[row] is not none) == (cell is :missing and plan.has_enough_donors)
+  identical(column.original, plan.column) and every row in 0..column.donors.size {
+    (column.donors[row] is not none) == (plan.is_gap(row) and plan.is_filled())
   }
 }
 

@@ -1,7 +1,6 @@
 // What's worked out once for each column, and then shared by all of the completed tables.
 
-import ../data/rules
-import ../data/tables { Column }
+import ../data/tables { Column, Table }
 import ./encoding { Target }
 
 pub type Count = Size where it >= 1
@@ -20,61 +19,97 @@ pub data Options {
   predictor_labels: Count = 50,
 }
 
-// A column that was left unfilled, with how many observed and missing cells it has.
-pub data Shortage { column: Text, donors: Size, gaps: Size }
+// A column that was left unfilled, with how many observed cells and gaps it has.
+pub data Shortage {
+  column: Text,
+  donors: Size,
+  gaps: Size,
+  // If it had enough donors itself, the first unfilled column that its skip rule names.
+  unfilled_decider: Text? = none,
+}
 
 pub Shortage is Shown {
   fn text(self) -> Text {
     donors = @donors.with_noun("donor", "donors")
-    "{@column} was left unfilled, with {donors} for {@gaps.with_noun("gap", "gaps")}"
+    cause = if @unfilled_decider is some(decider) { ", because {decider} was" } else { "" }
+    "{@column} was left unfilled, with {donors} for {@gaps.with_noun("gap", "gaps")}{cause}"
   }
 }
 
 pub type Plan {
   pub readonly column: Frozen<Column>,
+  // The missing cells that are inapplicable from the start, and so aren't gaps.
+  pub readonly is_skipped: List<Bool>,
   pub readonly donors: List<Size>,
   pub readonly gaps: List<Size>,
-  pub readonly has_enough_donors: Bool,
+  // Why its gaps stay open, if they do.
+  pub readonly shortage: Shortage?,
   pub readonly target: Target,
   // What the column offers for predicting others. One whose gaps stay open offers nothing.
   pub readonly inputs: List<List<F64>>,
   pub readonly inapplicable_input: List<F64>?,
 }
+  claim @is_skipped.size == @column.cells.size
   claim every row in @donors { row < @column.cells.size and @column.cells[row].has_value() }
   claim every row in @gaps { row < @column.cells.size and @column.cells[row] is :missing }
   claim every row, cell in @column.cells {
-    if cell is :missing { @gaps.has(row) }
+    if cell is :missing and not @is_skipped[row] { @gaps.has(row) }
   }
 
-pub fn Plan.new(column: Column, options: Options) -> Plan {
-  claim identical(result.column.value, column)
-  claim result.donors.size == rules.observed_count(column)
-  claim result.gaps.size == rules.missing_count(column)
-  claim result.has_enough_donors == (result.donors.size >= options.min_donors)
+// Returns a plan for each column.
+pub fn plan_table(input: Table, options: Options) -> List<Plan> {
+  shortages = find_shortages(input, options.min_donors)
+  List.filled_by(input.columns.size, at => Plan.new(input, at, shortages[at], options))
+}
 
+fn find_shortages(input: Table, min_donors: Int) -> List<Shortage?> {
+  routing = tables.routing_of(input)
+  var shortages = List<Shortage?>.filled(input.columns.size, none)
+  for at in routing.order {
+    column = input.columns[at]
+    donors = column.cells.count(cell => cell.has_value())
+    gaps = tables.gap_rows(column.cells, routing.is_skipped[at]).size
+    if gaps == 0 { continue }
+
+    deciders = routing.links[at].map(link => link.decider)
+    if donors < min_donors {
+      shortages[at] = Shortage { column: column.name, donors, gaps }
+    } else if deciders.filter(decider => shortages[decider] is not none).min() is some(first) {
+      shortages[at] = Shortage {
+        column: column.name,
+        donors,
+        gaps,
+        unfilled_decider: input.columns[first].name,
+      }
+    }
+  }
+
+  shortages
+}
+
+fn Plan.new(input: Table, at: Size, take shortage: Shortage?, options: Options) -> Plan {
+  column = input.columns[at]
+  is_skipped = tables.routing_of(input).is_skipped[at]
   donors = tables.donor_rows(column.cells)
-  gaps = tables.gap_rows(column.cells)
-  has_enough_donors = donors.size >= options.min_donors
+  gaps = tables.gap_rows(column.cells, is_skipped)
   target = encoding.target(column.cells, donors)
-  can_predict = column.is_predictor and (gaps.is_empty() or has_enough_donors)
+  can_predict = column.is_predictor and shortage is none
   inputs = if can_predict { encoding.inputs(column.cells, options.predictor_labels) } else { [] }
   inapplicable_input = if can_predict { encoding.inapplicable_input(column.cells) } else { none }
   Plan {
     column: Frozen.of(column),
+    is_skipped,
     donors,
     gaps,
-    has_enough_donors,
+    shortage,
     target,
     inputs,
     inapplicable_input,
   }
 }
 
-pub fn Plan.is_filled(self) -> Bool { not @gaps.is_empty() and @has_enough_donors }
+pub fn Plan.is_filled(self) -> Bool { not @gaps.is_empty() and @shortage is none }
 
-pub fn Plan.is_left_unfilled(self) -> Bool { not @gaps.is_empty() and not @has_enough_donors }
-
-pub fn Plan.shortage(self) -> Shortage? {
-  if not @is_left_unfilled() { return none }
-  Shortage { column: @column.name, donors: @donors.size, gaps: @gaps.size }
+pub fn Plan.is_gap(self, row: Size) -> Bool {
+  @column.cells[row] is :missing and not @is_skipped[row]
 }

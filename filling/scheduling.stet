@@ -113,4 +113,4 @@ fn known_share(plan: Plan, rows: [Size]) -> F64 {
   F64(rows.count(row => is_known(plan, row))) / F64(rows.size)
 }
 
-fn is_known(plan: Plan, row: Size) -> Bool { plan.column.cells[row] is not :missing }
+fn is_known(plan: Plan, row: Size) -> Bool { not plan.is_gap(row) }

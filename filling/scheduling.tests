@@ -1,12 +1,14 @@
 import random
-import ../data/tables { Column }
+import ../data/tables { Column, Table }
 import ./planning { Options }
 
 fn plans_for(rows: [[u8?; 6]], is_predictor: [Bool; 6] = [true; 6]) -> List<Plan> {
-  List.filled_by(6, at => {
+  columns = List.filled_by(6, at => {
     column = Column.numbers("{at}", rows.map(row => row[at].map(value => F64(value))))
-    Plan.new(Column { ..column, is_predictor: is_predictor[at] }, Options { min_donors: 2 })
+    Column { ..column, is_predictor: is_predictor[at] }
   })
+
+  planning.plan_table(Table.new(columns), Options { min_donors: 2 })
 }
 
 test "a round fills each gap once, and a guess that was ignored isn't used again" (

@@ -1,0 +1,67 @@
+// What a caller can rely on for a table with skip rules.
+
+import impute { Column, Options, Shortage }
+import ./helpers { cells_of, fill, pay_of, written }
+
+const two_donors = Options { tables: 200, min_donors: 2 }
+
+const job = written("job", "yes yes no no yes ? ?")
+const pay = pay_of("30 40 ? ? ? ? 50")
+
+test "a cell whose rule already fails isn't a gap, even in a column that's left unfilled" {
+  imputation = fill([job, pay], Options { ..two_donors, min_donors: 4 })
+  expect imputation.unfilled == [Shortage { column: "pay", donors: 3, gaps: 2 }]
+  for completed in imputation.tables {
+    expect completed.column("pay").cells() == cells_of("30 40 - - ? ? 50")
+    expect completed.column("pay").original.value == pay
+    expect not completed.column("job").labels().has(none)
+  }
+}
+
+test "a column is left unfilled if the one that decides it is" {
+  columns = [written("job", "yes ? ? ? ?"), pay_of("30 40 50 ? ?")]
+  imputation = fill(columns, two_donors)
+  expect imputation.unfilled == [
+    Shortage { column: "job", donors: 1, gaps: 4 },
+    Shortage { column: "pay", donors: 3, gaps: 2, unfilled_decider: "job" },
+  ]
+
+  expect "{imputation.unfilled[1]}"
+    == "pay was left unfilled, with 3 donors for 2 gaps, because job was"
+  for completed in imputation.tables {
+    for column in columns { expect completed.column(column.name).cells() == column.cells }
+  }
+}
+
+test "a report names the first unfilled decider in the table, unless donors were too few anyway" {
+  any_number = impute.Answers.range(none, none)
+  columns = [
+    written("both", "1 2 ?").applies_when("sparse", any_number).applies_when("waits", any_number),
+    written("waits", "1 2 ?").applies_when("sparse", any_number),
+    written("sparse", "1 ? ?"),
+    written("short", "1 ? ?").applies_when("sparse", any_number),
+    written("whole", "1 2 -").applies_when("sparse", any_number),
+    written("free", "1 ? ?").applies_when("whole", :range(1, 1)),
+  ]
+
+  expect fill(columns, two_donors).unfilled.map(report => (report.column, report.unfilled_decider))
+    == [("both", "waits"), ("waits", "sparse"), ("sparse", none), ("short", none)]
+}
+
+fn pregnancies() -> List<Column> {
+  [
+    written("sex", "f f m f ? m"),
+    written("age", "20 49 30 50 ? ?"),
+    written("pregnant", "yes no ? ? no ?")
+      .applies_when("sex", :labels(["f"]))
+      .applies_when("age", :range(15, 49)),
+  ]
+}
+
+test "a column whose missing cells are all skipped has no gaps, and isn't reported" {
+  imputation = fill(pregnancies())
+  expect imputation.unfilled.map(report => report.column) == ["sex", "age"]
+  for completed in imputation.tables {
+    expect completed.column("pregnant").labels() == ["yes", "no", none, none, "no", none]
+  }
+}
