@@ -49,7 +49,7 @@ pub fn fill(input: Table, edit rng: Rng, options: Options = Options {}) -> Imput
 
   plans = planning.plan_table(input, options)
   proof rules.plans_report(plans, input.columns, options.min_donors)
-  families = scheduling.families(plans)
+  families = scheduling.families(plans, tables.routing_of(input))
 
   // Each table has its own stream, so the result doesn't depend on how the threads run.
   seed = rng.next()

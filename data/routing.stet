@@ -1,6 +1,7 @@
 // What a table's skip rules say when they're taken together. Columns go by their positions here.
 
 import ./conditions { Answers }
+import ./demands { Demands }
 import ./tables { Column, TableError }
 
 // A condition whose deciding column has been found.
@@ -13,13 +14,14 @@ pub type Routing {
   pub readonly order: List<Size>,
   // For each column and row, whether it's a missing cell whose rule fails on the given cells.
   pub readonly is_skipped: List<List<Bool>>,
+  pub readonly demands: List<Demands>,
 }
 
 pub fn Routing.new(columns: [Column]) -> Routing fails TableError {
   links = columns.map(column => find_links(column, columns))
   order = deciders_first(links, columns)
   is_skipped = skipped_from_start(links, order, columns)
-  Routing { links, order, is_skipped }
+  Routing { demands: demands.find(links, order, columns), links, order, is_skipped }
 }
 
 fn find_links(column: Column, columns: [Column]) -> List<Link> fails TableError {

@@ -40,6 +40,7 @@ pub type TableError =
   | invalid_range(Text)
   | decider_has_numbers(column: Text, decider: Text)
   | decider_has_labels(column: Text, decider: Text)
+  | cannot_apply(column: Text, row: Int)
 
 pub TableError is Shown {
   fn text(self) -> Text {
@@ -62,6 +63,8 @@ pub TableError is Shown {
         "{column}'s skip rule gives labels, but {decider} holds numbers"
       :decider_has_labels(column, decider) =>
         "{column}'s skip rule gives a range, but {decider} holds labels"
+      :cannot_apply(column, row) =>
+        "row {row} of {column} has a value, but no choice of donors makes it apply"
     }
   }
 }

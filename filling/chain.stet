@@ -4,7 +4,7 @@ import random { Rng }
 import ../data/completed { Completed, CompletedColumn }
 import ./categories
 import ./matching
-import ./planning { Options, Plan }
+import ./planning { Options, Plan, Pool }
 import ./predictors { Predictors }
 import ./regression
 import ./scheduling { Family, Step }
@@ -53,15 +53,16 @@ fn run(plans: [Plan], families: [Family], options: Options, edit rng: Rng) -> Li
     for family in families {
       for step in family.steps {
         plan = plans[step.column]
+        pool = plan.pools[step.pool]
         new_picks = if round == 0 {
-          step.gaps.map(_ => rng.below(plan.donors.size))
+          step.gaps.map(_ => rng.below(pool.donors.size))
         } else {
-          pick_donors(plan, step, current, options.neighbors, edit rng)
+          pick_donors(plan, pool, step, current, options.neighbors, edit rng)
         }
 
         for i, gap in step.gaps {
-          picks[step.column][gap] = new_picks[i]
-          current.borrow(step.column, plan.gaps[gap], plan.donors[new_picks[i]])
+          picks[step.column][gap] = pool.donors[new_picks[i]]
+          current.borrow(step.column, plan.gaps[gap], pool.rows[new_picks[i]])
         }
       }
 
@@ -72,17 +73,19 @@ fn run(plans: [Plan], families: [Family], options: Options, edit rng: Rng) -> Li
   picks
 }
 
+// Returns an index into the pool for each of the step's gaps.
 fn pick_donors(
   plan: Plan,
+  pool: Pool,
   step: Step,
   current: Predictors,
   neighbors: Int,
   edit rng: Rng,
 ) -> List<Int> {
   gap_rows = step.gaps.map(gap => plan.gaps[gap])
-  match plan.target {
+  match pool.target {
     :numbers(values) => {
-      terms = current.terms_for(step.ignored, plan.donors, gap_rows)
+      terms = current.terms_for(step.ignored, pool.rows, gap_rows)
       predictions = regression.predict(terms, values, gap_rows.size, edit rng)
       matching.pick_donors(predictions, neighbors, edit rng)
     }
@@ -92,7 +95,7 @@ fn pick_donors(
       neighbors,
       edit rng,
       (donors, gaps) => {
-        current.terms_for(step.ignored, donors.map(i => plan.donors[i]), gaps.map(i => gap_rows[i]))
+        current.terms_for(step.ignored, donors.map(i => pool.rows[i]), gaps.map(i => gap_rows[i]))
       },
     )
   }

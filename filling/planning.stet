@@ -36,6 +36,14 @@ pub Shortage is Shown {
   }
 }
 
+// Some of a column's donors, and what a regression learns from them.
+pub data Pool {
+  // Indexes into the donors of the column's plan.
+  donors: List<Int>,
+  rows: List<Size>,
+  target: Target,
+}
+
 pub type Plan {
   pub readonly column: Frozen<Column>,
   // The missing cells that are inapplicable from the start, and so aren't gaps.
@@ -44,7 +52,8 @@ pub type Plan {
   pub readonly gaps: List<Size>,
   // Why its gaps stay open, if they do.
   pub readonly shortage: Shortage?,
-  pub readonly target: Target,
+  // The sets of donors that its gaps may borrow from, as its demands number them.
+  pub readonly pools: List<Pool>,
   // What the column offers for predicting others. One whose gaps stay open offers nothing.
   pub readonly inputs: List<List<F64>>,
   pub readonly inapplicable_input: List<F64>?,
@@ -89,10 +98,15 @@ fn find_shortages(input: Table, min_donors: Int) -> List<Shortage?> {
 
 fn Plan.new(input: Table, at: Size, take shortage: Shortage?, options: Options) -> Plan {
   column = input.columns[at]
-  is_skipped = tables.routing_of(input).is_skipped[at]
+  routing = tables.routing_of(input)
+  is_skipped = routing.is_skipped[at]
   donors = tables.donor_rows(column.cells)
   gaps = tables.gap_rows(column.cells, is_skipped)
-  target = encoding.target(column.cells, donors)
+  pools = routing.demands[at].pools.map(pool => {
+    rows = pool.map(donor => donors[donor])
+    Pool { donors: pool, target: encoding.target(column.cells, rows), rows }
+  })
+
   can_predict = column.is_predictor and shortage is none
   inputs = if can_predict { encoding.inputs(column.cells, options.predictor_labels) } else { [] }
   inapplicable_input = if can_predict { encoding.inapplicable_input(column.cells) } else { none }
@@ -102,7 +116,7 @@ fn Plan.new(input: Table, at: Size, take shortage: Shortage?, options: Options) 
     donors,
     gaps,
     shortage,
-    target,
+    pools,
     inputs,
     inapplicable_input,
   }

@@ -5,6 +5,7 @@
 // no say. So the first is predicted without the second, which then follows it.
 
 import math
+import ../data/routing { Routing }
 import ./planning { Plan }
 import ./predictors
 
@@ -16,6 +17,8 @@ pub data Step {
   column: Int,
   // Indexes into the gaps of the column's plan.
   gaps: List<Int>,
+  // Which of the plan's pools they borrow from.
+  pool: Size,
   // The columns that don't predict these gaps. Each one is missing in all of their rows.
   ignored: List<Int>,
 }
@@ -28,7 +31,7 @@ const steps_per_column = 3
 
 // A column whose values predict nothing goes last and alone, since nothing follows it and it has to
 // see the final values.
-pub fn families(plans: [Plan]) -> List<Family> {
+pub fn families(plans: [Plan], routing: Routing) -> List<Family> {
   var groups = List<List<Int>>(), last = List<List<Int>>()
   for column, plan in plans {
     if not plan.is_filled() { continue }
@@ -41,19 +44,21 @@ pub fn families(plans: [Plan]) -> List<Family> {
     }
   }
 
-  (groups + last).map(columns => family(columns, plans))
+  (groups + last).map(columns => family(columns, plans, routing))
 }
 
-fn family(columns: [Int], plans: [Plan]) -> Family {
+fn family(columns: [Int], plans: [Plan], routing: Routing) -> Family {
   // In this order, rows that dropped out of a study at different times can share their steps.
   order = columns.sorted_by(column => plans[column].gaps.size)
   batches = rows_by_ignored(order, plans)
   var steps = List<Step>()
   for column in order {
     for ignored, rows in batches {
-      if ignored[0] != column or rows.is_empty() { continue }
-      gaps = rows.map(row => Int(plans[column].gaps.partition_point(gap => gap < row)))
-      steps.push(Step { column, gaps, ignored })
+      if ignored[0] != column { continue }
+      for pool, alike in rows.group_by(row => routing.demands[column].pool_for(row)) {
+        gaps = alike.map(row => Int(plans[column].gaps.partition_point(gap => gap < row)))
+        steps.push(Step { column, gaps, pool, ignored })
+      }
     }
   }
 

@@ -2,23 +2,30 @@ import random
 import ../data/tables { Column, Table }
 import ./planning { Options }
 
-fn plans_for(rows: [[u8?; 6]], is_predictor: [Bool; 6] = [true; 6]) -> List<Plan> {
+fn table_of(rows: [[u8?; 6]], is_predictor: [Bool; 6] = [true; 6]) -> Table {
   columns = List.filled_by(6, at => {
     column = Column.numbers("{at}", rows.map(row => row[at].map(value => F64(value))))
     Column { ..column, is_predictor: is_predictor[at] }
   })
 
-  planning.plan_table(Table.new(columns), Options { min_donors: 2 })
+  Table.new(columns)
+}
+
+fn plans_for(input: Table) -> List<Plan> { planning.plan_table(input, Options { min_donors: 2 }) }
+
+fn families_for(input: Table) -> List<Family> {
+  families(plans_for(input), tables.routing_of(input))
 }
 
 test "a round fills each gap once, and a guess that was ignored isn't used again" (
   rows: List<[u8?; 6]>,
   is_predictor: [Bool; 6],
 ) {
-  plans = plans_for(rows, is_predictor)
+  input = table_of(rows, is_predictor)
+  plans = plans_for(input)
   var filled = plans.map(_ => List<Size>())
   var stale = rows.map(_ => Set<Int>())
-  for each_family in families(plans) {
+  for each_family in families_for(input) {
     for step in each_family.steps {
       expect step.ignored.has(step.column)
       for row in step.gaps.map(gap => plans[step.column].gaps[gap]) {
@@ -45,7 +52,7 @@ test "with too many patterns, the steps are limited and go to the commonest" {
     }
   }
 
-  [only] = families(plans_for(rows)) else panic("the columns are missing together")
+  [only] = families_for(table_of(rows)) else panic("the columns are missing together")
   expect only.steps.size == 18
   expect only.steps.any(step => step.ignored.size == 6 and step.gaps.size >= 1000)
 }

@@ -48,6 +48,32 @@ test "a condition has the kind that its column holds, if it holds any" {
   expect decided_by("? -", each(Answers.labels(["x"]), :range(1, 2))).row_count == 2
 }
 
+test "an observed value's rule has to be able to hold" {
+  expect Table.new([written("job", "yes no"), pay_of("30 40")]) fails :cannot_apply("pay", 1)
+  expect Table.new([written("job", "yes -"), pay_of("30 40")]) fails :cannot_apply("pay", 1)
+  expect Table.new([written("job", "no no ?"), pay_of("? ? 40")]) fails :cannot_apply("pay", 2)
+}
+
+test "so do the rules further up its chain" {
+  expect Table.new([
+    written("age", "10 15 16 40 70 ? ?"),
+    written("job", "? ? yes no ? ? ?").applies_when("age", :range(16, 69)),
+    pay_of("5 ? 20 ? ? 35 ?"),
+  ]) fails :cannot_apply("pay", 0)
+}
+
+test "a row's observed values have to agree on a donor" {
+  benefit = written("benefit", "? ? 7 8 ? ? 9").applies_when("job", :labels(["no"]))
+  expect Table.new([job, pay, benefit]) fails :cannot_apply("pay" | "benefit", 6)
+
+  // The ranges overlap, but no donor lies in both.
+  expect Table.new([
+    written("age", "10 70 ?"),
+    written("young", "1 ? 1").applies_when("age", :range(none, 50)),
+    written("adult", "? 1 1").applies_when("age", :range(18, none)),
+  ]) fails :cannot_apply("young" | "adult", 2)
+}
+
 test "a refusal says why" {
   expect "{TableError.decider_has_labels("pay", "job")}"
     == "pay's skip rule gives a range, but job holds labels"

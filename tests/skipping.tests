@@ -1,12 +1,19 @@
 // What a caller can rely on for a table with skip rules.
 
-import impute { Column, Options, Shortage }
-import ./helpers { cells_of, fill, pay_of, written }
+import impute { Column, Imputation, Options, Shortage }
+import ./helpers { cells_of, fill, hiding, pay_of, written }
 
 const two_donors = Options { tables: 200, min_donors: 2 }
 
 const job = written("job", "yes yes no no yes ? ?")
 const pay = pay_of("30 40 ? ? ? ? 50")
+
+// Returns the rows that a cell borrowed from in any of the tables.
+fn donors_of(imputation: Imputation, name: Str, row: Int) -> List<Size> {
+  Set.of(imputation.tables.filter_map(completed => completed.column(name).donors[row]))
+    .keys()
+    .sorted()
+}
 
 test "a cell whose rule already fails isn't a gap, even in a column that's left unfilled" {
   imputation = fill([job, pay], Options { ..two_donors, min_donors: 4 })
@@ -15,6 +22,7 @@ test "a cell whose rule already fails isn't a gap, even in a column that's left 
     expect completed.column("pay").cells() == cells_of("30 40 - - ? ? 50")
     expect completed.column("pay").original.value == pay
     expect not completed.column("job").labels().has(none)
+    expect completed.column("job").labels()[6] == "yes"
   }
 }
 
@@ -64,4 +72,26 @@ test "a column whose missing cells are all skipped has no gaps, and isn't report
   for completed in imputation.tables {
     expect completed.column("pregnant").labels() == ["yes", "no", none, none, "no", none]
   }
+}
+
+test "an observed value makes each of its deciding gaps fit" {
+  imputation = fill(pregnancies(), two_donors)
+  expect donors_of(imputation, "sex", 4) == [0, 1, 3]
+  expect donors_of(imputation, "age", 4) == [0, 1, 2]
+  for completed in imputation.tables {
+    expect completed.column("pregnant").labels() == ["yes", "no", none, none, "no", none]
+  }
+}
+
+test "among the donors that fit, a gap borrows from the nearest" {
+  (gap, nearest) = each((15, [14, 16].list()), (35, [28, 29].list()))
+  x = List.filled_by(40, row => F64(row))
+  columns = [
+    hiding("x", x, _ => false),
+    hiding("age", x, row => row == gap),
+    hiding("grade", x, row => row != gap).applies_when("age", :range(10, 29)),
+  ]
+
+  imputation = fill(columns, Options { tables: 50, neighbors: 2 })
+  expect donors_of(imputation, "age", gap).map(row => Int(row)) == nearest
 }
