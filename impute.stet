@@ -49,14 +49,15 @@ pub fn fill(input: Table, edit rng: Rng, options: Options = Options {}) -> Imput
 
   plans = planning.plan_table(input, options)
   proof rules.plans_report(plans, input.columns, options.min_donors)
-  families = scheduling.families(plans, tables.routing_of(input))
+  routing = tables.routing_of(input)
+  families = scheduling.families(plans, routing)
 
   // Each table has its own stream, so the result doesn't depend on how the threads run.
   seed = rng.next()
   Imputation {
     tables: parallel.filled_by(
       options.tables,
-      i => chain.complete(plans, families, options, random.stream(seed, i)),
+      i => chain.complete(plans, routing, families, options, random.stream(seed, i)),
     ),
     unfilled: plans.filter_map(plan => plan.shortage),
   }

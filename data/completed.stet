@@ -32,15 +32,13 @@ pub fn start(take original: Frozen<Column>, take is_skipped: List<Bool>) -> Comp
   CompletedColumn { original, donors, is_skipped }
 }
 
-// Gives the row `gaps[i]` the value of the row `donors[i]`.
-pub fn assign(edit column: CompletedColumn, gaps: [Size], donors: [Size]) {
-  proved require donors.size == gaps.size
-  proved require every i in 0..gaps.size { can_borrow(column.original.cells, gaps[i], donors[i]) }
+// Gives a gap the value of the row `donor`, or with none, makes it inapplicable.
+pub fn assign(edit column: CompletedColumn, gap: Size, donor: Size?) {
+  proved require gap < column.original.cells.size and column.original.cells[gap] is :missing
+  proved require if donor is some(from) { can_borrow(column.original.cells, gap, from) }
 
-  claim identical(column.original, old column.original)
-  claim every row in gaps { column.donors[row] is not none }
-
-  for i, row in gaps { column.donors[row] = donors[i] }
+  column.donors[gap] = donor
+  column.is_skipped[gap] = donor is none
 }
 
 pub fn CompletedColumn.name(self) -> Str { @original.name }

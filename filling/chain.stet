@@ -2,6 +2,8 @@
 
 import random { Rng }
 import ../data/completed { Completed, CompletedColumn }
+import ../data/conditions
+import ../data/routing { Link, Routing }
 import ./categories
 import ./matching
 import ./planning { Options, Plan, Pool }
@@ -9,27 +11,55 @@ import ./predictors { Predictors }
 import ./regression
 import ./scheduling { Family, Step }
 
-pub fn complete(plans: [Plan], families: [Family], options: Options, stream: Rng) -> Completed {
+pub fn complete(
+  plans: [Plan],
+  routing: Routing,
+  families: [Family],
+  options: Options,
+  stream: Rng,
+) -> Completed {
   claim result.columns.size == plans.size
-  claim every at, column in result.columns { follows(column, plans[at]) }
 
   var rng = copy stream
   picks = run(plans, families, options, edit rng)
-  Completed { columns: List.filled_by(plans.size, at => complete_column(plans[at], picks[at])) }
+  var columns = plans.map(plan => completed.start(plan.column, plan.is_skipped))
+  for at in routing.order {
+    columns[at] = complete_column(plans[at], picks[at], routing.links[at], columns)
+  }
+
+  for at, links in routing.links { check_observed(plans[at], links, columns) }
+  Completed { columns }
 }
 
 // The regressions only choose among a plan's donors, so no slip in them can break these claims.
-fn complete_column(plan: Plan, picks: [Int]) -> CompletedColumn {
-  require picks.size == plan.gaps.size or not plan.is_filled()
-
-  claim follows(result, plan)
-
+// The columns that decide this one have to be complete already.
+fn complete_column(
+  plan: Plan,
+  picks: [Int],
+  links: [Link],
+  columns: [CompletedColumn],
+) -> CompletedColumn {
   var column = completed.start(plan.column, plan.is_skipped)
-  if plan.is_filled() {
-    completed.assign(edit column, plan.gaps, picks.map(pick => plan.donors[pick]))
+  if not plan.is_filled() { return column }
+
+  for gap, row in plan.gaps {
+    donor = if rule_fails(links, columns, row) { none } else { some(plan.donors[picks[gap]]) }
+    completed.assign(edit column, row, donor)
   }
 
   column
+}
+
+// The pools should see to this, but a table that broke it would pass for a real survey.
+fn check_observed(plan: Plan, links: [Link], columns: [CompletedColumn]) {
+  if links.is_empty() { return }
+  for row in plan.donors {
+    if rule_fails(links, columns, row) { panic("a deciding gap borrowed a value that doesn't fit") }
+  }
+}
+
+fn rule_fails(links: [Link], columns: [CompletedColumn], row: Size) -> Bool {
+  links.any(link => conditions.rejects(link.answers, columns[link.decider].cell(row)))
 }
 
 pub spec fn follows(column: CompletedColumn, plan: Plan) -> Bool {

@@ -95,3 +95,61 @@ test "among the donors that fit, a gap borrows from the nearest" {
   imputation = fill(columns, Options { tables: 50, neighbors: 2 })
   expect donors_of(imputation, "age", gap).map(row => Int(row)) == nearest
 }
+
+test "each table decides whether a gap applies, in any order, even with no predictors" {
+  is_predictor = each(true, false)
+  columns = [job, pay].map(column => Column { ..column, is_predictor })
+  imputation = fill(if each(true, false) { columns } else { columns.reversed() }, two_donors)
+  expect imputation.unfilled.is_empty()
+  expect donors_of(imputation, "pay", 4) == [0, 1, 6]
+  expect donors_of(imputation, "job", 6) == [0, 1, 4]
+
+  var answers = Set<Text>()
+  for completed in imputation.tables {
+    after = completed.column("pay")
+    expect after.cells()[2..4] == cells_of("- -") and after.donors[2..4].all(donor => donor is none)
+    expect after.donors[4] is not none
+
+    answer = completed.column("job").labels()[5] else panic("job always applies")
+    expect (after.donors[5] is not none) == (answer == "yes")
+    expect after.cell(5)
+      == (if after.donors[5] is some(donor) { pay.cells[donor] } else { :inapplicable })
+    answers.add(answer)
+  }
+
+  expect answers.size == 2
+}
+
+test "rules hold down a chain, and values fit all the way up it" {
+  imputation = fill(
+    [
+      written("age", "10 15 16 40 70 ? ?"),
+      written("job", "? ? yes no ? ? ?").applies_when("age", :range(16, 69)),
+      pay_of("? ? 20 ? ? 35 ?"),
+    ],
+    two_donors,
+  )
+
+  expect imputation.unfilled.is_empty()
+  expect donors_of(imputation, "age", 5) == [2, 3] and donors_of(imputation, "job", 5) == [2]
+  expect donors_of(imputation, "age", 6) == [0, 1, 2, 3, 4]
+    and donors_of(imputation, "job", 6) == [2, 3]
+  for completed in imputation.tables {
+    (jobs, pays) = (completed.column("job").labels(), completed.column("pay").numbers())
+    expect jobs[..6] == [none, none, "yes", "no", none, "yes"]
+    expect pays[..6] == [none, none, 20.0, none, none, 35.0]
+    expect (jobs[6] is not none) == (completed.column("age").donors[6] is some(2 | 3))
+    expect (pays[6] is not none) == (jobs[6] == "yes")
+  }
+}
+
+test "a marked cell stays blank where its rule holds, and fails the rules that name it" {
+  bonus = written("bonus", "1 2 ? ?").applies_when("pay", :range(none, none))
+  for completed in fill(
+    [written("job", "yes yes yes ?"), pay_of("30 40 - -"), bonus],
+    two_donors,
+  ).tables {
+    expect completed.column("pay").cells() == cells_of("30 40 - -")
+    expect completed.column("bonus").cells() == cells_of("1 2 - -")
+  }
+}
