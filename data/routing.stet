@@ -24,6 +24,18 @@ pub fn Routing.new(columns: [Column]) -> Routing fails TableError {
   Routing { demands: demands.find(links, order, columns), links, order, is_skipped }
 }
 
+// Returns the columns that this one decides, directly or down a chain, with deciders first.
+pub fn Routing.decided_by(self, column: Size) -> List<Size> {
+  var found = List<Size>()
+  for other in @order {
+    if @links[other].any(link => link.decider == column or found.has(link.decider)) {
+      found.push(other)
+    }
+  }
+
+  found
+}
+
 fn find_links(column: Column, columns: [Column]) -> List<Link> fails TableError {
   var links = List<Link>()
   for condition in column.skip_rule {

@@ -21,7 +21,7 @@ pub fn complete(
   claim result.columns.size == plans.size
 
   var rng = copy stream
-  picks = run(plans, families, options, edit rng)
+  picks = run(plans, routing, families, options, edit rng)
   var columns = plans.map(plan => completed.start(plan.column, plan.is_skipped))
   for at in routing.order {
     columns[at] = complete_column(plans[at], picks[at], routing.links[at], columns)
@@ -69,30 +69,51 @@ pub spec fn follows(column: CompletedColumn, plan: Plan) -> Bool {
 }
 
 // Returns each column's picks, which have an index into its plan's donors for each of its gaps.
-fn run(plans: [Plan], families: [Family], options: Options, edit rng: Rng) -> List<List<Int>> {
+fn run(
+  plans: [Plan],
+  routing: Routing,
+  families: [Family],
+  options: Options,
+  edit rng: Rng,
+) -> List<List<Int>> {
   var picks = plans.map(plan => List.filled(plan.gaps.size, 0))
-  inputs = plans.map(plan => copy plan.inputs)
-  var current = Predictors {
-    settled: inputs,
-    latest: inputs,
-    inapplicable: plans.filter_map(plan => copy plan.inapplicable_input),
-  }
+  var current = Predictors.new(plans)
+  var columns = plans.map(plan => completed.start(plan.column, plan.is_skipped))
 
   // Round 0 picks donors at random, so that the first regressions have a value for every cell.
   for round in 0..=options.rounds {
     for family in families {
-      for step in family.steps {
-        plan = plans[step.column]
-        pool = plan.pools[step.pool]
-        new_picks = if round == 0 {
-          step.gaps.map(_ => rng.below(pool.donors.size))
-        } else {
-          pick_donors(plan, pool, step, current, options.neighbors, edit rng)
+      for column in family.columns {
+        plan = plans[column]
+        for step in family.steps {
+          if step.column != column { continue }
+          gaps = step.gaps.filter(gap => not columns[column].is_skipped[plan.gaps[gap]])
+          if gaps.is_empty() { continue }
+
+          pool = plan.pools[step.pool]
+          new_picks = if round == 0 {
+            gaps.map(_ => rng.below(pool.donors.size))
+          } else {
+            pick_donors(
+              gaps.map(gap => plan.gaps[gap]),
+              pool,
+              step,
+              current,
+              options.neighbors,
+              edit rng,
+            )
+          }
+
+          for i, gap in gaps {
+            picks[column][gap] = pool.donors[new_picks[i]]
+            current.borrow(column, plan.gaps[gap], pool.rows[new_picks[i]])
+          }
         }
 
-        for i, gap in step.gaps {
-          picks[step.column][gap] = pool.donors[new_picks[i]]
-          current.borrow(step.column, plan.gaps[gap], pool.rows[new_picks[i]])
+        if plan.decides.is_empty() { continue }
+        for at in [Size(column)] + plan.decides {
+          columns[at] = complete_column(plans[at], picks[at], routing.links[at], columns)
+          current.skip(at, plans[at], columns[at].is_skipped)
         }
       }
 
@@ -103,19 +124,18 @@ fn run(plans: [Plan], families: [Family], options: Options, edit rng: Rng) -> Li
   picks
 }
 
-// Returns an index into the pool for each of the step's gaps.
+// Returns an index into the pool for each of these rows.
 fn pick_donors(
-  plan: Plan,
+  gap_rows: [Size],
   pool: Pool,
   step: Step,
   current: Predictors,
   neighbors: Int,
   edit rng: Rng,
 ) -> List<Int> {
-  gap_rows = step.gaps.map(gap => plan.gaps[gap])
   match pool.target {
     :numbers(values) => {
-      terms = current.terms_for(step.ignored, pool.rows, gap_rows)
+      terms = current.terms_for(step, pool.rows, gap_rows)
       predictions = regression.predict(terms, values, gap_rows.size, edit rng)
       matching.pick_donors(predictions, neighbors, edit rng)
     }
@@ -125,7 +145,7 @@ fn pick_donors(
       neighbors,
       edit rng,
       (donors, gaps) => {
-        current.terms_for(step.ignored, donors.map(i => pool.rows[i]), gaps.map(i => gap_rows[i]))
+        current.terms_for(step, donors.map(i => pool.rows[i]), gaps.map(i => gap_rows[i]))
       },
     )
   }

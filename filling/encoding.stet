@@ -37,6 +37,15 @@ pub fn inapplicable_input(cells: [Cell]) -> List<F64>? {
   indicator(cells, cell => cell is :inapplicable)
 }
 
+// Returns an indicator for being marked inapplicable or skipped.
+pub fn blank_input(cells: [Cell], is_skipped: [Bool]) -> List<F64> {
+  List.filled_by(cells.size, row => if is_skipped[row] or cells[row] is :inapplicable {
+    1.0
+  } else {
+    0.0
+  })
+}
+
 // Returns each row's number, or none if the column has no numbers. They're scaled to lie between -1
 // and 1, so that no sum of squares overflows. A blank gets the mean, which moves no slope.
 fn scaled_numbers(cells: [Cell]) -> List<F64>? {

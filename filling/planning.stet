@@ -54,9 +54,14 @@ pub type Plan {
   pub readonly shortage: Shortage?,
   // The sets of donors that its gaps may borrow from, as its demands number them.
   pub readonly pools: List<Pool>,
+  // The columns whose skip rules lead back to this one.
+  pub readonly decides: List<Size>,
   // What the column offers for predicting others. One whose gaps stay open offers nothing.
   pub readonly inputs: List<List<F64>>,
+  // An indicator for the cells that the caller marked inapplicable.
   pub readonly inapplicable_input: List<F64>?,
+  // With a skip rule, an indicator for the cells that are inapplicable for either reason.
+  pub readonly blank_input: List<F64>?,
 }
   claim @is_skipped.size == @column.cells.size
   claim every row in @donors { row < @column.cells.size and @column.cells[row].has_value() }
@@ -110,6 +115,12 @@ fn Plan.new(input: Table, at: Size, take shortage: Shortage?, options: Options) 
   can_predict = column.is_predictor and shortage is none
   inputs = if can_predict { encoding.inputs(column.cells, options.predictor_labels) } else { [] }
   inapplicable_input = if can_predict { encoding.inapplicable_input(column.cells) } else { none }
+  blank_input = if can_predict and not column.skip_rule.is_empty() {
+    some(encoding.blank_input(column.cells, is_skipped))
+  } else {
+    none
+  }
+
   Plan {
     column: Frozen.of(column),
     is_skipped,
@@ -117,12 +128,16 @@ fn Plan.new(input: Table, at: Size, take shortage: Shortage?, options: Options) 
     gaps,
     shortage,
     pools,
+    decides: routing.decided_by(at),
     inputs,
     inapplicable_input,
+    blank_input,
   }
 }
 
 pub fn Plan.is_filled(self) -> Bool { not @gaps.is_empty() and @shortage is none }
+
+pub fn Plan.predicts(self) -> Bool { not @inputs.is_empty() or @blank_input is not none }
 
 pub fn Plan.is_gap(self, row: Size) -> Bool {
   @column.cells[row] is :missing and not @is_skipped[row]

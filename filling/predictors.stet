@@ -1,6 +1,8 @@
 // The table as its regressions see it. A term is one input of a regression.
 
 import math
+import ./planning { Plan }
+import ./scheduling { Step }
 
 // Each column's encoded inputs, with its gaps as they're filled so far.
 pub data Predictors {
@@ -9,32 +11,72 @@ pub data Predictors {
   // What regressions learn from. Halfway through a family of columns, a row's new values needn't
   // agree with its old ones, so they only arrive here once the family is done.
   settled: List<List<List<F64>>>,
-  // The indicators for being inapplicable. They're never guesses, so they're never ignored.
+  // For the columns with no skip rule, the indicators for being inapplicable. They're never
+  // guesses, so they're never ignored.
   inapplicable: List<List<F64>>,
+  // For each column with a skip rule, an indicator that follows the guesses that decide it.
+  latest_blanks: List<List<F64>?>,
+  settled_blanks: List<List<F64>?>,
+}
+
+pub fn Predictors.new(plans: [Plan]) -> Predictors {
+  inputs = plans.map(plan => copy plan.inputs)
+  blanks = plans.map(plan => copy plan.blank_input)
+  Predictors {
+    settled: inputs,
+    latest: inputs,
+    inapplicable: plans.filter_map(plan => if plan.blank_input is none {
+      copy plan.inapplicable_input
+    } else {
+      none
+    }),
+    settled_blanks: blanks,
+    latest_blanks: blanks,
+  }
 }
 
 pub fn Predictors.borrow(edit self, column: Int, gap: Size, donor: Size) {
   for edit values in @latest[column] { values[gap] = values[donor] }
 }
 
+// Records which of a column's gaps its rule now skips. Those go back to a blank's values.
+pub fn Predictors.skip(edit self, column: Int, plan: Plan, is_skipped: [Bool]) {
+  edit blanks = @latest_blanks[column] else return
+  for gap in plan.gaps {
+    blanks[gap] = if is_skipped[gap] { 1.0 } else { 0.0 }
+    if not is_skipped[gap] { continue }
+    for input, values in plan.inputs { @latest[column][input][gap] = values[gap] }
+  }
+}
+
 pub fn Predictors.settle(edit self, column: Int, gaps: [Size]) {
   for input, values in @latest[column] {
     for gap in gaps { @settled[column][input][gap] = values[gap] }
   }
+
+  @settled_blanks[column] = @latest_blanks[column]
 }
 
-// Returns the terms that the columns offer in these rows, apart from the ignored columns.
-pub fn Predictors.terms_for(self, ignored: [Int], donors: [Size], gaps: [Size]) -> List<Term> {
+// Returns the terms that the columns offer in these rows, apart from those that the step ignores.
+pub fn Predictors.terms_for(self, step: Step, donors: [Size], gaps: [Size]) -> List<Term> {
   var terms = @inapplicable.filter_map(values => {
     standardize(values, donors, gaps.map(row => values[row]))
   })
 
   for column, inputs in @latest {
-    if ignored.has(column) { continue }
+    if step.ignored.has(column) { continue }
     for input, values in inputs {
       term =
         standardize(@settled[column][input], donors, gaps.map(row => values[row])) else continue
       terms.push(term)
+    }
+  }
+
+  for column, blanks in @latest_blanks {
+    if not step.undecided.has(column)
+        and blanks is some(values)
+        and @settled_blanks[column] is some(settled) {
+      terms.push(standardize(settled, donors, gaps.map(row => values[row])) else continue)
     }
   }
 

@@ -2,7 +2,8 @@
 //
 // If closely related cells of a row are missing, like a total and its part, and each were predicted
 // from the other, they'd only confirm each other's guesses. What was observed in the row would have
-// no say. So the first is predicted without the second, which then follows it.
+// no say. So the first is predicted without the second, which then follows it. The same goes for
+// a deciding column and those that it decides.
 
 import math
 import ../data/routing { Routing }
@@ -21,6 +22,9 @@ pub data Step {
   pool: Size,
   // The columns that don't predict these gaps. Each one is missing in all of their rows.
   ignored: List<Int>,
+  // Those of them that another one decides. Even whether they apply is a guess, so it's ignored
+  // too.
+  undecided: List<Int>,
 }
 
 // Two columns that are less correlated than this forget 99% of their first guesses in ten rounds.
@@ -30,48 +34,91 @@ const close_correlation = 0.8
 const steps_per_column = 3
 
 // A column whose values predict nothing goes last and alone, since nothing follows it and it has to
-// see the final values.
+// see the final values. If it decides other gaps, it goes as late as it can before them.
 pub fn families(plans: [Plan], routing: Routing) -> List<Family> {
-  var groups = List<List<Int>>(), last = List<List<Int>>()
+  var leading = List<Int>(), last = List<Int>()
   for column, plan in plans {
     if not plan.is_filled() { continue }
-    if plan.inputs.is_empty() {
-      last.push([column])
+    if plan.predicts() or decides_gaps(column, plans) {
+      leading.push(column)
     } else {
-      related = groups.filter(group => group.any(other => are_related(plan, plans[other])))
-      groups.retain(group => not related.has(group))
-      groups.push(related.flatten() + [column])
+      last.push(column)
     }
   }
 
-  (groups + last).map(columns => family(columns, plans, routing))
+  groups = connect(leading, (a, b) => are_related(plans[a], plans[b]))
+  joined = connect(groups, (a, b) => decides_any(a, b, plans) or decides_any(b, a, plans))
+    .sorted_by(members => members.flatten().any(column => plans[column].inputs.is_empty()))
+
+  joined.map(members => family(members, plans, routing))
+    + last.map(column => family([[column]], plans, routing))
 }
 
-fn family(columns: [Int], plans: [Plan], routing: Routing) -> Family {
-  // In this order, rows that dropped out of a study at different times can share their steps.
-  order = columns.sorted_by(column => plans[column].gaps.size)
-  batches = rows_by_ignored(order, plans)
+// Puts items together if they're linked, directly or through others.
+fn connect<T: Owned + Copy + Equal>(items: [T], are_linked: fn(T, T) -> Bool) -> List<List<T>> {
+  var sets = List<List<T>>()
+  for item in items {
+    linked = sets.filter(set => set.any(other => are_linked(item, other)))
+    sets.retain(set => not linked.has(set))
+    sets.push(linked.flatten() + [item])
+  }
+
+  sets
+}
+
+fn decides_gaps(column: Int, plans: [Plan]) -> Bool {
+  plans[column].decides.any(other => plans[other].is_filled())
+}
+
+fn decides_any(deciders: [Int], others: [Int], plans: [Plan]) -> Bool {
+  deciders.any(column => plans[column].decides.any(other => others.has(other)))
+}
+
+// Each of the groups has related columns, and skip rules join them.
+fn family(groups: [List<Int>], plans: [Plan], routing: Routing) -> Family {
+  order = fill_order(groups, plans, routing)
+  batches = rows_by_ignored(order, groups, plans)
   var steps = List<Step>()
   for column in order {
     for ignored, rows in batches {
       if ignored[0] != column { continue }
       for pool, alike in rows.group_by(row => routing.demands[column].pool_for(row)) {
         gaps = alike.map(row => Int(plans[column].gaps.partition_point(gap => gap < row)))
-        steps.push(Step { column, gaps, pool, ignored })
+        undecided = ignored.filter(other => decides_any(ignored, [other], plans))
+        steps.push(Step { column, gaps, pool, ignored, undecided })
       }
     }
   }
 
-  Family { columns, steps }
+  Family { columns: order, steps }
+}
+
+fn fill_order(groups: [List<Int>], plans: [Plan], routing: Routing) -> List<Int> {
+  // In this order, rows that dropped out of a study at different times can share their steps.
+  columns = groups.flat_map(group => group.sorted_by(column => plans[column].gaps.size))
+  quiet = columns.filter(column => plans[column].inputs.is_empty())
+
+  var order = List<Int>()
+  for column in columns.sorted_by(
+    column => quiet.has(column) or decides_any(quiet, [column], plans)
+  ) {
+    for other in routing.order {
+      if plans[other].decides.has(column) and columns.has(other) { order.push_unique(other) }
+    }
+
+    order.push_unique(column)
+  }
+
+  order
 }
 
 // Groups the gaps by what they ignore: their own column, and then the later ones that their row
 // lacks. The commonest patterns go first. If the steps run out, a gap ignores just its own column.
-fn rows_by_ignored(order: [Int], plans: [Plan]) -> Map<List<Int>, List<Size>> {
+fn rows_by_ignored(order: [Int], groups: [List<Int>], plans: [Plan]) -> Map<List<Int>, List<Size>> {
   var batches = Map<List<Int>, List<Size>>()
   for column in order { batches[[column]] = [] }
 
-  for (lacked, rows) in patterns(order, plans) {
+  for (lacked, rows) in patterns(order, groups, plans) {
     tails = List.filled_by(lacked.size, at => copy lacked[at..])
     new_steps = tails.count(tail => not batches.has(tail))
     has_room = batches.size + new_steps <= steps_per_column * order.size
@@ -85,7 +132,7 @@ fn rows_by_ignored(order: [Int], plans: [Plan]) -> Map<List<Int>, List<Size>> {
 }
 
 // Returns each set of these columns that some rows lack, along with those rows, commonest first.
-fn patterns(columns: [Int], plans: [Plan]) -> List<(List<Int>, List<Size>)> {
+fn patterns(columns: [Int], groups: [List<Int>], plans: [Plan]) -> List<(List<Int>, List<Size>)> {
   var lacked_by_row = Map<Size, List<Int>>()
   for column in columns {
     for row in plans[column].gaps { lacked_by_row.get_or_insert(row, []).push(column) }
@@ -93,9 +140,21 @@ fn patterns(columns: [Int], plans: [Plan]) -> List<(List<Int>, List<Size>)> {
 
   var rows_by_lacked = Map<List<Int>, List<Size>>()
   for row, lacked in lacked_by_row { rows_by_lacked.get_or_insert(lacked, []).push(row) }
-  rows_by_lacked
-    .map((lacked, rows) => (copy lacked, copy rows))
-    .sorted_by(((_, rows)) => -rows.size)
+
+  // Where no decider is missing, nothing joins the groups, and apart they have far fewer patterns.
+  var rows_by_part = Map<List<Int>, List<Size>>()
+  for lacked, rows in rows_by_lacked {
+    is_joined = decides_any(lacked, lacked, plans)
+    for _, part in lacked.group_by(column => if is_joined {
+      none
+    } else {
+      groups.find_where(group => group.has(column))
+    }) {
+      rows_by_part.get_or_insert(part, []).extend(rows)
+    }
+  }
+
+  rows_by_part.map((lacked, rows) => (copy lacked, copy rows)).sorted_by(((_, rows)) => -rows.size)
 }
 
 // A derived column may not be close to any one of its sources, but it's missing when they are.
