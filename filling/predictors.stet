@@ -17,6 +17,8 @@ pub data Predictors {
   // For each column with a skip rule, an indicator that follows the guesses that decide it.
   latest_blanks: List<List<F64>?>,
   settled_blanks: List<List<F64>?>,
+  // For the same columns, an indicator for just the cells that the caller marked.
+  marks: List<List<F64>?>,
 }
 
 pub fn Predictors.new(plans: [Plan]) -> Predictors {
@@ -32,6 +34,11 @@ pub fn Predictors.new(plans: [Plan]) -> Predictors {
     }),
     settled_blanks: blanks,
     latest_blanks: blanks,
+    marks: plans.map(plan => if plan.blank_input is none {
+      none
+    } else {
+      copy plan.inapplicable_input
+    }),
   }
 }
 
@@ -78,6 +85,11 @@ pub fn Predictors.terms_for(self, step: Step, donors: [Size], gaps: [Size]) -> L
         and @settled_blanks[column] is some(settled) {
       terms.push(standardize(settled, donors, gaps.map(row => values[row])) else continue)
     }
+  }
+
+  for column in step.marked {
+    values = @marks[column] else continue
+    terms.push(standardize(values, donors, gaps.map(row => values[row])) else continue)
   }
 
   terms

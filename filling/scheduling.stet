@@ -7,6 +7,7 @@
 
 import math
 import ../data/routing { Routing }
+import ./deciding
 import ./planning { Plan }
 import ./predictors
 
@@ -20,11 +21,14 @@ pub data Step {
   gaps: List<Int>,
   // Which of the plan's pools they borrow from.
   pool: Size,
-  // The columns that don't predict these gaps. Each one is missing in all of their rows.
+  // The columns that don't predict these gaps. Each one is missing or silent in all of their rows.
   ignored: List<Int>,
   // Those of them that another one decides. Even whether they apply is a guess, so it's ignored
   // too.
   undecided: List<Int>,
+  // The columns whose marked cells are told from their skipped ones. That only helps their
+  // deciders.
+  marked: List<Size>,
 }
 
 // Two columns that are less correlated than this forget 99% of their first guesses in ten rounds.
@@ -80,12 +84,15 @@ fn family(groups: [List<Int>], plans: [Plan], routing: Routing) -> Family {
   batches = rows_by_ignored(order, groups, plans)
   var steps = List<Step>()
   for column in order {
-    for ignored, rows in batches {
-      if ignored[0] != column { continue }
-      for pool, alike in rows.group_by(row => routing.demands[column].pool_for(row)) {
-        gaps = alike.map(row => Int(plans[column].gaps.partition_point(gap => gap < row)))
+    situations = deciding.situations(column, plans, routing)
+    for tail, rows in batches {
+      if tail[0] != column { continue }
+      batch = rows.map(row => Int(plans[column].gaps.partition_point(gap => gap < row)))
+      for situation, gaps in batch.group_by(gap => copy situations[gap]) {
+        ignored = tail + situation.silent.filter(other => not tail.has(other))
         undecided = ignored.filter(other => decides_any(ignored, [other], plans))
-        steps.push(Step { column, gaps, pool, ignored, undecided })
+        marked = plans[column].decides.filter(other => not ignored.has(other))
+        steps.push(Step { column, gaps, pool: situation.pool, ignored, undecided, marked })
       }
     }
   }

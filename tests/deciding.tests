@@ -1,0 +1,106 @@
+// What a deciding gap learns from the columns that it decides, and what it doesn't.
+
+import impute { Cell, Column, Imputation, Options }
+import random
+import ./helpers { fill, whole }
+
+const quick = Options { tables: 4, rounds: 3 }
+
+fn column_by(name: Str, size: Size, cell: fn(Int) -> Cell) -> Column {
+  Column { name, cells: List.filled_by(size, cell) }
+}
+
+// Hides a fifth of the labels.
+fn with_gaps(name: Str, truth: [Text]) -> Column {
+  column_by(name, truth.size, row => if row % 5 == 0 { :missing } else { :label(truth[row]) })
+}
+
+// Returns each table's share of the column's filled cells that pass a test.
+fn shares(imputation: Imputation, name: Str, passes: fn(Int, Cell) -> Bool) -> List<F64> {
+  imputation.tables.map(completed => {
+    column = completed.column(name)
+    filled =
+      List.filled_by(column.donors.size, row => row).filter(row => column.donors[row] is not none)
+    F64(filled.count(row => passes(row, column.cell(row)))) / F64(filled.size)
+  })
+}
+
+fn mean(values: [F64]) -> F64 { values.sum() / F64(values.size) }
+
+test "observed values and marked cells predict the deciding column" {
+  var rng = random.new(1)
+  truth = List.filled_by(600, row => Text(["daily", "weekly", "never"][row % 3]))
+
+  // The rule is enough where the answer is known, so marks may be left out there.
+  marks_all = each(true, false)
+  cigarettes = column_by("cigarettes", 600, row => match row % 3 {
+    0 => :number(F64(rng.between(70, 140)))
+    1 => :number(F64(rng.between(1, 10)))
+    else => if marks_all or row % 5 == 0 { :inapplicable } else { :missing }
+  }).applies_when("smoking", :labels(["daily", "weekly"]))
+
+  imputation = fill([with_gaps("smoking", truth), cigarettes])
+  expect shares(imputation, "smoking", (row, cell) => cell == :label(truth[row]))
+    .all(share => share >= 0.95)
+}
+
+test "so does a cell that's marked where its rule holds" {
+  truth = List.filled_by(600, row => Text(["paid", "volunteer", "none"][row % 3]))
+  pay = column_by("pay", 600, row => match row % 3 {
+    0 => :number(F64(row))
+    1 => :inapplicable
+    else => :missing
+  }).applies_when("job", :labels(["paid", "volunteer"]))
+
+  imputation = fill([with_gaps("job", truth), pay], quick)
+  expect shares(imputation, "job", (row, cell) => row % 3 == 2 or cell == :label(truth[row]))
+    .all(share => share == 1.0)
+}
+
+test "a cell that another condition skips says nothing about the deciding gap" {
+  var rng = random.new(1)
+  is_female = List.filled_by(6000, _ => rng.chance(0.5))
+  ages = List.filled_by(
+    6000,
+    row => F64(if row % 5 == 0 { rng.between(50, 80) } else { rng.between(15, 80) }),
+  )
+  pregnant = column_by("pregnant", 6000, row => if is_female[row] and ages[row] < 50.0 {
+    :label("{rng.chance(0.1)}")
+  } else {
+    :missing
+  })
+    .applies_when("sex", :labels(["f"]))
+    .applies_when("age", :range(15, 49))
+
+  heights = is_female.map(female => rng.normal() + (if female { 0.0 } else { 1.0 }))
+  sex = with_gaps("sex", is_female.map(female => Text(if female { "f" } else { "m" })))
+  imputation =
+    fill([sex, whole("age", ages), whole("height", heights), pregnant], Options { rounds: 1 })
+  expect mean(shares(imputation, "sex", (_, cell) => cell == :label("f"))).is_near(0.5, 0.03)
+}
+
+test "a decider of many columns follows its row, in whatever patterns they're lost and marked" {
+  set_time_limit(120s)
+  var rng = random.new(1)
+  truth = List.filled_by(2000, _ => Text(if rng.chance(0.6) { "yes" } else { "no" }))
+  hint = whole("hint", truth.map(job => rng.float() + (if job == "yes" { 2.0 } else { 0.0 })))
+
+  // Without the hint, the marks have to give the answer.
+  has_hint = each(true, false)
+  var columns: List<Column> = [with_gaps("job", truth), Column { ..hint, is_predictor: has_hint }]
+  for at in 0..12 {
+    columns.push(
+      column_by("answer {at}", 2000, row => if rng.chance(0.3) {
+        :missing
+      } else if truth[row] == "no" {
+        if has_hint { :missing } else { :inapplicable }
+      } else {
+        :number(rng.normal())
+      }).applies_when("job", :labels(["yes"]))
+    )
+  }
+
+  imputation = fill(columns, quick)
+  expect shares(imputation, "job", (row, cell) => cell == :label(truth[row]))
+    .all(share => share == 1.0)
+}
