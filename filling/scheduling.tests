@@ -56,3 +56,18 @@ test "with too many patterns, the steps are limited and go to the commonest" {
   expect only.steps.size == 18
   expect only.steps.any(step => step.ignored.size == 6 and step.gaps.size >= 1000)
 }
+
+test "with too many patterns of marks, a decider's steps are limited too" {
+  var rng = random.new(1)
+  jobs = List<Text?>.filled_by(2000, row => if row < 1000 { none } else { "{row % 2 == 0}" })
+  answers = List.filled_by(10, at => {
+    Column.numbers("{at}", jobs.map(job => if job == "true" { some(rng.float()) } else { none }))
+      .inapplicable_where(row => row < 1000 and rng.chance(0.5))
+      .applies_when("job", :labels(["true"]))
+  })
+
+  [only] =
+    families_for(Table.new(answers + [Column.labels("job", jobs)])) else panic("job joins them")
+  expect only.columns[0] == 10
+  expect only.steps.count(step => step.column == 10) <= 2 * (3 * 10) + 10
+}
