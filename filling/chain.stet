@@ -21,8 +21,8 @@ pub fn complete(
   claim result.columns.size == plans.size
 
   var rng = copy stream
-  picks = run(plans, routing, families, options, edit rng)
   var columns = plans.map(plan => completed.start(plan.column, plan.is_skipped))
+  picks = run(plans, routing, families, options, edit columns, edit rng)
   for at in routing.order {
     columns[at] = complete_column(plans[at], picks[at], routing.links[at], columns)
   }
@@ -69,16 +69,17 @@ pub spec fn follows(column: CompletedColumn, plan: Plan) -> Bool {
 }
 
 // Returns each column's picks, which have an index into its plan's donors for each of its gaps.
+// It keeps `columns` up to date only as far as it needs them to tell which gaps apply.
 fn run(
   plans: [Plan],
   routing: Routing,
   families: [Family],
   options: Options,
+  edit columns: [CompletedColumn],
   edit rng: Rng,
 ) -> List<List<Int>> {
   var picks = plans.map(plan => List.filled(plan.gaps.size, 0))
   var current = Predictors.new(plans)
-  var columns = plans.map(plan => completed.start(plan.column, plan.is_skipped))
 
   // Round 0 picks donors at random, so that the first regressions have a value for every cell.
   for round in 0..=options.rounds {
