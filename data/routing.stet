@@ -36,6 +36,11 @@ pub fn Routing.decided_by(self, column: Size) -> List<Size> {
   found
 }
 
+// Returns the answers in each condition that names this column.
+pub fn Routing.answers_asked_of(self, column: Size) -> List<Answers> {
+  @links.flat_map(own => own.filter(link => link.decider == column)).map(link => link.answers)
+}
+
 fn find_links(column: Column, columns: [Column]) -> List<Link> fails TableError {
   var links = List<Link>()
   for condition in column.skip_rule {

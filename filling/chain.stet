@@ -4,10 +4,10 @@ import random { Rng }
 import ../data/completed { Completed, CompletedColumn }
 import ../data/conditions
 import ../data/routing { Link, Routing }
-import ./categories
+import ./categories { Group }
 import ./matching
 import ./planning { Options, Plan, Pool }
-import ./predictors { Predictors }
+import ./predictors { Predictors, Term }
 import ./regression
 import ./scheduling { Family, Step }
 
@@ -135,6 +135,16 @@ fn pick_donors(
   edit rng: Rng,
 ) -> List<Int> {
   match pool.target {
+    :numbers(values) if step.has_marks and pool.bands.size > 1 => pick_by_band(
+      pool.bands,
+      values,
+      gap_rows.size,
+      neighbors,
+      edit rng,
+      (donors, gaps) => {
+        current.terms_for(step, donors.map(i => pool.rows[i]), gaps.map(i => gap_rows[i]))
+      },
+    )
     :numbers(values) => {
       terms = current.terms_for(step, pool.rows, gap_rows)
       predictions = regression.predict(terms, values, gap_rows.size, edit rng)
@@ -150,4 +160,30 @@ fn pick_donors(
       },
     )
   }
+}
+
+// A marked cell may mean that a number is either below a range or above it, which no line can say.
+// So a gap's band is chosen first, like a label, and then a donor within that band.
+fn pick_by_band(
+  bands: [Group],
+  values: [F64],
+  gap_count: Size,
+  neighbors: Int,
+  edit rng: Rng,
+  terms_for: fn([Int], [Int]) -> List<Term>,
+) -> List<Int> {
+  var picks = categories.pick_donors(bands, gap_count, neighbors, edit rng, terms_for)
+  for band in bands {
+    members = Set.of(band)
+    gaps = List.filled_by(gap_count, gap => gap).filter(gap => members.has(picks[gap]))
+    if gaps.is_empty() { continue }
+
+    target = band.map(donor => values[donor])
+    predictions = regression.predict(terms_for(band, gaps), target, gaps.size, edit rng)
+    for i, pick in matching.pick_donors(predictions, neighbors, edit rng) {
+      picks[gaps[i]] = band[pick]
+    }
+  }
+
+  picks
 }

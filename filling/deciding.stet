@@ -7,8 +7,9 @@ import ../data/conditions
 import ../data/routing { Routing }
 import ./planning { Plan }
 
-// Gaps can share a regression if they borrow from one pool, and the same columns are silent.
-pub data Situation { pool: Size, silent: List<Int> }
+// Gaps can share a regression if they borrow from one pool, and the same columns are silent. The
+// others that are in doubt are marked inapplicable in their rows.
+pub data Situation { pool: Size, silent: List<Int>, has_marks: Bool = false }
 
 // Each pattern of marked cells costs a regression. Past this many for each decided column, a gap
 // goes by just the first of its row's marks.
@@ -37,7 +38,9 @@ pub fn situations(column: Int, plans: [Plan], routing: Routing) -> List<Situatio
     }
 
     silent = doubts[pool].filter(other => not heard.has(other))
-    for gap in pattern.value { found[gap] = Situation { pool, silent } }
+    for gap in pattern.value {
+      found[gap] = Situation { pool, silent, has_marks: not marked.is_empty() }
+    }
   }
 
   found

@@ -1,6 +1,7 @@
 // Turns a column's cells into the numbers that regressions work on.
 
 import math
+import ../data/conditions { Answers }
 import ../data/tables { Cell }
 import ./categories { Group }
 
@@ -16,6 +17,21 @@ pub fn target(cells: [Cell], donors: [Size]) -> Target {
   }
 
   :labels(groups.values())
+}
+
+// Groups the donors whose numbers lie between the same ends of these ranges.
+pub fn bands(cells: [Cell], donors: [Size], ranges: [Answers]) -> List<Group> {
+  if ranges.is_empty() { return [] }
+
+  var groups = Map<Int, Group>()
+  for donor, row in donors {
+    :number(x) = cells[row] else continue
+    begun = ranges.count(answers => answers is :range(some(low), _) and x >= low)
+    ended = ranges.count(answers => answers is :range(_, some(high)) and x > high)
+    groups.get_or_insert(begun + ended, []).push(donor)
+  }
+
+  groups.values()
 }
 
 // Returns what a column's values offer as predictors, as lists that have a number for each row: its

@@ -1,6 +1,7 @@
 // What's worked out once for each column, and then shared by all of the completed tables.
 
 import ../data/tables { Column, Table }
+import ./categories { Group }
 import ./encoding { Target }
 
 pub type Count = Size where it >= 1
@@ -42,6 +43,8 @@ pub data Pool {
   donors: List<Int>,
   rows: List<Size>,
   target: Target,
+  // If skip rules give ranges for this column, the groups that their ends cut these donors into.
+  bands: List<Group>,
 }
 
 pub type Plan {
@@ -107,9 +110,11 @@ fn Plan.new(input: Table, at: Size, take shortage: Shortage?, options: Options) 
   is_skipped = routing.is_skipped[at]
   donors = tables.donor_rows(column.cells)
   gaps = tables.gap_rows(column.cells, is_skipped)
+  asked = routing.answers_asked_of(at)
   pools = routing.demands[at].pools.map(pool => {
     rows = pool.map(donor => donors[donor])
-    Pool { donors: pool, target: encoding.target(column.cells, rows), rows }
+    bands = encoding.bands(column.cells, rows, asked)
+    Pool { donors: pool, target: encoding.target(column.cells, rows), rows, bands }
   })
 
   can_predict = column.is_predictor and shortage is none

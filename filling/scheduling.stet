@@ -7,7 +7,7 @@
 
 import math
 import ../data/routing { Routing }
-import ./deciding
+import ./deciding { Situation }
 import ./planning { Plan }
 import ./predictors
 
@@ -23,12 +23,12 @@ pub data Step {
   pool: Size,
   // The columns that don't predict these gaps. Each one is missing or silent in all of their rows.
   ignored: List<Int>,
-  // Those of them that another one decides. Even whether they apply is a guess, so it's ignored
-  // too.
+  // Those of them that another one decides, so that even whether they apply is a guess to ignore.
   undecided: List<Int>,
-  // The columns whose marked cells are told from their skipped ones. That only helps their
-  // deciders.
+  // The decided columns whose marked cells are told apart from their skipped ones.
   marked: List<Size>,
+  // Whether these gaps' rows have marked cells, which some of the pool's values would explain.
+  has_marks: Bool,
 }
 
 // Two columns that are less correlated than this forget 99% of their first guesses in ten rounds.
@@ -89,10 +89,11 @@ fn family(groups: [List<Int>], plans: [Plan], routing: Routing) -> Family {
       if tail[0] != column { continue }
       batch = rows.map(row => Int(plans[column].gaps.partition_point(gap => gap < row)))
       for situation, gaps in batch.group_by(gap => copy situations[gap]) {
-        ignored = tail + situation.silent.filter(other => not tail.has(other))
+        Situation { pool, silent, has_marks } = situation
+        ignored = tail + silent.filter(other => not tail.has(other))
         undecided = ignored.filter(other => decides_any(ignored, [other], plans))
         marked = plans[column].decides.filter(other => not ignored.has(other))
-        steps.push(Step { column, gaps, pool: situation.pool, ignored, undecided, marked })
+        steps.push(Step { column, gaps, pool, ignored, undecided, marked, has_marks })
       }
     }
   }
@@ -110,7 +111,7 @@ fn fill_order(groups: [List<Int>], plans: [Plan], routing: Routing) -> List<Int>
     column => quiet.has(column) or decides_any(quiet, [column], plans)
   ) {
     for other in routing.order {
-      if plans[other].decides.has(column) and columns.has(other) { order.push_unique(other) }
+      if plans[other].decides.has(Size(column)) and columns.has(other) { order.push_unique(other) }
     }
 
     order.push_unique(column)

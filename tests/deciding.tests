@@ -1,8 +1,8 @@
 // What a deciding gap learns from the columns that it decides, and what it doesn't.
 
-import impute { Cell, Column, Imputation, Options }
+import impute { Cell, Column, Completed, Estimate, Imputation, Options }
 import random
-import ./helpers { fill, whole }
+import ./helpers { expect_truth, fill, hiding, values_of, whole }
 
 const quick = Options { tables: 4, rounds: 3 }
 
@@ -103,4 +103,39 @@ test "a decider of many columns follows its row, in whatever patterns they're lo
   imputation = fill(columns, quick)
   expect shares(imputation, "job", (row, cell) => cell == :label(truth[row]))
     .all(share => share == 1.0)
+}
+
+// A job is asked about from 16 to 69, and marked inapplicable at both ends. 30% of ages are lost.
+fn census(edit rng: random.Rng) -> List<Column> {
+  ages = List.filled_by(300, _ => F64(rng.between(0, 85)))
+  jobs = column_by("job", 300, row => {
+    if 16.0 <= ages[row] <= 69.0 { :label("{rng.chance(0.7)}") } else { :inapplicable }
+  })
+
+  [
+    whole("savings", ages.map(age => age / 25.0 + rng.normal())),
+    hiding("age", ages, _ => rng.chance(0.3)),
+    jobs.applies_when("age", :range(16, 69)),
+  ]
+}
+
+// The mean age, and the shares who are children and of working age.
+fn age_profile(completed: Completed) -> List<Estimate> {
+  ages = values_of(completed, "age")
+  [
+    impute.mean(completed.column("age").numbers()),
+    impute.mean(ages.map(age => some(if age < 16.0 { 1.0 } else { 0.0 }))),
+    impute.mean(ages.map(age => some(if 16.0 <= age <= 69.0 { 1.0 } else { 0.0 }))),
+  ]
+}
+
+test "a marked cell sends a deciding number outside the range, past either end" {
+  set_time_limit(120s)
+  var rng = random.new(1)
+  options = Options { tables: 10, rounds: 1 }
+  studies =
+    List.filled_by(600, seed => fill(census(edit rng), options, seed).pool_each(age_profile))
+  expect_truth(studies.map(pooled => pooled[0]), 42.5, 0.3)
+  expect_truth(studies.map(pooled => pooled[1]), 16.0 / 86.0, 0.01)
+  expect_truth(studies.map(pooled => pooled[2]), 54.0 / 86.0, 0.01)
 }

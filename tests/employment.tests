@@ -1,8 +1,8 @@
 // Pooled answers from a survey that asks about pay only if someone has a job.
 
-import impute { Cell, Column, Completed, Estimate, Options, Pooled }
+import impute { Cell, Column, Completed, Estimate, Options }
 import random { Rng }
-import ./helpers { fill, whole }
+import ./helpers { expect_truth, fill, whole }
 
 const true_share = 0.736
 const true_pay = 40.37
@@ -46,13 +46,6 @@ fn survey(marks: Bool, edit rng: Rng) -> List<Column> {
 fn share_and_pay(completed: Completed) -> List<Estimate> {
   has_job = completed.column("job").labels().map(job => some(if job == "yes" { 1.0 } else { 0.0 }))
   [impute.mean(has_job), impute.mean(completed.column("pay").numbers())]
-}
-
-fn expect_truth(studies: [Pooled], truth: F64, tolerance: F64) {
-  count = F64(studies.size)
-  expect (studies.sum(pooled => pooled.value) / count).is_near(truth, tolerance)
-  hits = studies.map(pooled => pooled.interval()).count(((low, high)) => low <= truth <= high)
-  expect 0.92 <= F64(hits) / count <= 0.98
 }
 
 test "the share with a job and the mean pay come out right, and so do their intervals" {

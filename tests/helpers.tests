@@ -1,4 +1,4 @@
-import impute { Cell, Column, Completed, Imputation, Options, Table }
+import impute { Cell, Column, Completed, Imputation, Options, Pooled, Table }
 import math
 import random
 
@@ -40,3 +40,12 @@ pub fn cells_of(words: Str) -> List<Cell> {
 
 // A column of pay, which applies when job is yes.
 pub fn pay_of(words: Str) -> Column { written("pay", words).applies_when("job", :labels(["yes"])) }
+
+// Expects many studies to average near the truth, and their 95% intervals to hold it about as
+// often.
+pub fn expect_truth(studies: [Pooled], truth: F64, tolerance: F64) {
+  count = F64(studies.size)
+  expect (studies.sum(pooled => pooled.value) / count).is_near(truth, tolerance)
+  hits = studies.map(pooled => pooled.interval()).count(((low, high)) => low <= truth <= high)
+  expect 0.92 <= F64(hits) / count <= 0.98
+}
