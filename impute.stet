@@ -43,24 +43,33 @@ pub type Imputation {
 // Completes a table several times. All of its random choices come from `rng`.
 pub fn fill(input: Table, edit rng: Rng, options: Options = Options {}) -> Imputation uses nothing {
   claim result.tables.size == options.tables
-  claim every output in result.tables { rules.completes(output, input, options.min_donors) }
-  claim rules.reports(result.unfilled, input.columns, options.min_donors)
+  claim every output in result.tables {
+    rules.completes(output, input, rules.by_column(result.unfilled, input.columns))
+  }
+
+  claim every output in result.tables { rules.answers_only_if_asked(output, input) }
+  claim every output in result.tables { rules.skips_only_by_rule(output, input) }
+  claim rules.reports(result.unfilled, input, options.min_donors)
   claim rules.has_no_repeats(result.unfilled)
 
-  plans = planning.plan_table(input, options)
-  proof rules.plans_report(plans, input.columns, options.min_donors)
+  shortages = planning.find_shortages(input, options.min_donors)
+  proof rules.listing_loses_nothing(shortages, input.columns)
+  plans = planning.plan_table(input, shortages, options)
   routing = tables.routing_of(input)
   families = scheduling.families(plans, routing)
 
   // Each table has its own stream, so the result doesn't depend on how the threads run.
   seed = rng.next()
-  Imputation {
-    tables: parallel.filled_by(
-      options.tables,
-      i => chain.complete(plans, routing, families, options, random.stream(seed, i)),
-    ),
-    unfilled: plans.filter_map(plan => plan.shortage),
+  outputs = parallel.filled_by(
+    options.tables,
+    i => chain.complete(plans, routing, families, options, random.stream(seed, i)),
+  )
+
+  prove every output in outputs { rules.skips_only_by_rule(output, input) } by {
+    rules.completing_skips_by_rule(output, input, shortages)
   }
+
+  Imputation { tables: outputs, unfilled: shortages.filter_map(shortage => shortage) }
 }
 
 // Runs an analysis on each completed table, and pools its estimates.

@@ -1,5 +1,6 @@
 // The parts of a skip rule, which says when a question is asked.
 
+import ./rules
 import ./tables { Cell, Column, TableError }
 
 // The answers that make a question apply. A range includes its ends, and none leaves one open.
@@ -10,6 +11,8 @@ pub data Condition { decider: Text, answers: Answers }
 
 // Whether a condition fails on this deciding cell. A missing one leaves that open.
 pub fn rejects(answers: Answers, cell: Cell) -> Bool {
+  claim result == rules.fails_on(answers, cell)
+
   match cell {
     :missing => false
     :inapplicable => true

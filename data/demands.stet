@@ -21,6 +21,8 @@ pub fn Demands.pool_for(self, row: Size) -> Size { @by_row.get(row)?.pool else 0
 // exactly when each of its deciding cells fits or has a donor that does.
 pub fn find(links: [List<Link>], order: [Size], columns: [Column]) -> List<Demands>
     fails TableError {
+  claim if links.all(own => own.is_empty()) { succeeds }
+
   donors = columns.map(column => tables.donor_rows(column.cells))
   var demands = donors.map(rows => Demands { pools: [List.filled_by(rows.size, donor => donor)] })
   for _, column in reverse order {

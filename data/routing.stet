@@ -2,6 +2,7 @@
 
 import ./conditions { Answers }
 import ./demands { Demands }
+import ./rules
 import ./tables { Column, TableError }
 
 // A condition whose deciding column has been found.
@@ -16,8 +17,31 @@ pub type Routing {
   pub readonly is_skipped: List<List<Bool>>,
   pub readonly demands: List<Demands>,
 }
+  claim has_deciders_first(@order, @links)
+  claim every column in 0..@links.size {
+    any placed in @order { placed == column }
+  }
+
+// No column comes twice, or is decided by itself or by a later one.
+spec fn has_deciders_first(order: [Size], links: [List<Link>]) -> Bool {
+  (every column in order { column < links.size }) and every i, column in order {
+    (every link in links[column] { link.decider != column }) and every earlier in 0..i {
+      order[earlier] != column and every link in links[order[earlier]] { link.decider != column }
+    }
+  }
+}
+
+pub spec fn Routing.describes(self, columns: [Column]) -> Bool {
+  @links.size == columns.size and @is_skipped.size == columns.size and every at, column in columns {
+    rules.are_links_of(@links[at], column, columns)
+      and rules.skips_from_start(@is_skipped, at, @links[at], columns)
+  }
+}
 
 pub fn Routing.new(columns: [Column]) -> Routing fails TableError {
+  claim if succeeds { result.describes(columns) }
+  claim if columns.all(column => column.skip_rule.is_empty()) { succeeds }
+
   links = columns.map(column => find_links(column, columns))
   order = deciders_first(links, columns)
   is_skipped = skipped_from_start(links, order, columns)
@@ -42,6 +66,9 @@ pub fn Routing.answers_asked_of(self, column: Size) -> List<Answers> {
 }
 
 fn find_links(column: Column, columns: [Column]) -> List<Link> fails TableError {
+  claim if succeeds { rules.are_links_of(result, column, columns) }
+  claim if column.skip_rule.is_empty() { succeeds }
+
   var links = List<Link>()
   for condition in column.skip_rule {
     decider = columns.find_where(other => other.name == condition.decider)
@@ -55,10 +82,27 @@ fn find_links(column: Column, columns: [Column]) -> List<Link> fails TableError 
 }
 
 fn deciders_first(links: [List<Link>], columns: [Column]) -> List<Size> fails TableError {
+  claim if succeeds { has_deciders_first(result, links) }
+  claim if succeeds {
+    every column in 0..links.size {
+      any placed in result { placed == column }
+    }
+  }
+
+  claim if links.all(own => own.is_empty()) { succeeds }
+
   var order = List<Size>(), is_placed = List.filled(links.size, false)
   while is_placed.find(false) is some(waiting) {
+    invariant is_placed_so_far(order, is_placed, links)
+
     placed = order.size
     for column, own in links {
+      invariant is_placed_so_far(order, is_placed, links)
+      invariant order.size >= placed
+      invariant if order.size == placed {
+        not is_placed[waiting] and (column <= waiting or not links[waiting].is_empty())
+      }
+
       if not is_placed[column] and own.all(link => is_placed[link.decider]) {
         order.push(column)
         is_placed[column] = true
@@ -73,6 +117,17 @@ fn deciders_first(links: [List<Link>], columns: [Column]) -> List<Size> fails Ta
   order
 }
 
+spec fn is_placed_so_far(order: [Size], is_placed: [Bool], links: [List<Link>]) -> Bool {
+  is_placed.size == links.size
+    and has_deciders_first(order, links)
+    and (every column, is_in in is_placed {
+      is_in == any placed in order { placed == column }
+    })
+    and every column in order {
+      every link in links[column] { link.decider < links.size and is_placed[link.decider] }
+    }
+}
+
 // Returns a column that's on a circle, which the one that's waiting may only hang from.
 fn find_circle(links: [List<Link>], is_placed: [Bool], waiting: Size) -> Size {
   var column = waiting
@@ -85,8 +140,19 @@ fn find_circle(links: [List<Link>], is_placed: [Bool], waiting: Size) -> Size {
 }
 
 fn skipped_from_start(links: [List<Link>], order: [Size], columns: [Column]) -> List<List<Bool>> {
+  proved require has_deciders_first(order, links)
+
+  claim result.size == columns.size
+  claim every column in order {
+    rules.skips_from_start(result, column, links[column], columns)
+  }
+
   var is_skipped = List.filled(columns.size, List<Bool>())
-  for column in order {
+  for i, column in order {
+    invariant every done in 0..i {
+      rules.skips_from_start(is_skipped, order[done], links[order[done]], columns)
+    }
+
     cells = columns[column].cells
     is_skipped[column] = List.filled_by(cells.size, row => {
       cells[row] is :missing and links[column].any(link => {

@@ -183,6 +183,7 @@ pub type Table {
 }
   claim every column in @columns { column.cells.size == @row_count }
   claim have_different_names(@columns)
+  claim @routing.describes(@columns)
 
 pub fn Table.new(take columns: List<Column>) -> Table fails TableError {
   spec is_well_formed = have_different_names(old columns) and every column in old columns {
@@ -213,7 +214,11 @@ pub fn Table.new(take columns: List<Column>) -> Table fails TableError {
 }
 
 // This isn't a method or a public field, since the package's callers have no use for it.
-pub fn routing_of(input: Table) -> read Routing { input.routing }
+pub fn routing_of(input: Table) -> read Routing {
+  claim result.describes(input.columns)
+
+  input.routing
+}
 
 pub spec fn have_different_names(columns: [Column]) -> Bool {
   every at, column in columns {

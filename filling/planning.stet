@@ -1,5 +1,6 @@
 // What's worked out once for each column, and then shared by all of the completed tables.
 
+import ../data/rules
 import ../data/tables { Column, Table }
 import ./categories { Group }
 import ./encoding { Target }
@@ -53,8 +54,7 @@ pub type Plan {
   pub readonly is_skipped: List<Bool>,
   pub readonly donors: List<Size>,
   pub readonly gaps: List<Size>,
-  // Why its gaps stay open, if they do.
-  pub readonly shortage: Shortage?,
+  pub readonly is_left_unfilled: Bool,
   // The sets of donors that its gaps may borrow from, as its demands number them.
   pub readonly pools: List<Pool>,
   // The columns whose skip rules lead back to this one.
@@ -68,21 +68,27 @@ pub type Plan {
 }
   claim @is_skipped.size == @column.cells.size
   claim every row in @donors { row < @column.cells.size and @column.cells[row].has_value() }
-  claim every row in @gaps { row < @column.cells.size and @column.cells[row] is :missing }
+  claim every row in @gaps {
+    row < @column.cells.size and @column.cells[row] is :missing and not @is_skipped[row]
+  }
   claim every row, cell in @column.cells {
     if cell is :missing and not @is_skipped[row] { @gaps.has(row) }
   }
 
-// Returns a plan for each column.
-pub fn plan_table(input: Table, options: Options) -> List<Plan> {
-  shortages = find_shortages(input, options.min_donors)
-  List.filled_by(input.columns.size, at => Plan.new(input, at, shortages[at], options))
-}
+// Returns each column's reason for being left unfilled, or none.
+pub fn find_shortages(input: Table, min_donors: Int) -> List<Shortage?> {
+  claim result.size == input.columns.size
+  claim every at in 0..result.size { rules.reports_column(result, at, input, min_donors) }
 
-fn find_shortages(input: Table, min_donors: Int) -> List<Shortage?> {
   routing = tables.routing_of(input)
   var shortages = List<Shortage?>.filled(input.columns.size, none)
-  for at in routing.order {
+  for i, at in routing.order {
+    invariant every done in 0..i {
+      rules.reports_column(shortages, routing.order[done], input, min_donors)
+    }
+
+    invariant every later in i..routing.order.size { shortages[routing.order[later]] is none }
+
     column = input.columns[at]
     donors = column.cells.count(cell => cell.has_value())
     gaps = tables.gap_rows(column.cells, routing.is_skipped[at]).size
@@ -104,7 +110,18 @@ fn find_shortages(input: Table, min_donors: Int) -> List<Shortage?> {
   shortages
 }
 
-fn Plan.new(input: Table, at: Size, take shortage: Shortage?, options: Options) -> Plan {
+// Returns a plan for each column.
+pub fn plan_table(input: Table, shortages: [Shortage?], options: Options) -> List<Plan> {
+  List.filled_by(input.columns.size, at => Plan.new(input, at, shortages[at] is not none, options))
+}
+
+fn Plan.new(input: Table, at: Size, is_left_unfilled: Bool, options: Options) -> Plan {
+  require at < input.columns.size
+
+  claim identical(result.column.value, input.columns[at])
+  claim result.is_skipped == tables.routing_of(input).is_skipped[at]
+  claim result.is_left_unfilled == is_left_unfilled
+
   column = input.columns[at]
   routing = tables.routing_of(input)
   is_skipped = routing.is_skipped[at]
@@ -117,7 +134,7 @@ fn Plan.new(input: Table, at: Size, take shortage: Shortage?, options: Options) 
     Pool { donors: pool, target: encoding.target(column.cells, rows), rows, bands }
   })
 
-  can_predict = column.is_predictor and shortage is none
+  can_predict = column.is_predictor and not is_left_unfilled
   inputs = if can_predict { encoding.inputs(column.cells, options.predictor_labels) } else { [] }
   inapplicable_input = if can_predict { encoding.inapplicable_input(column.cells) } else { none }
   blank_input = if can_predict and not column.skip_rule.is_empty() {
@@ -131,7 +148,7 @@ fn Plan.new(input: Table, at: Size, take shortage: Shortage?, options: Options) 
     is_skipped,
     donors,
     gaps,
-    shortage,
+    is_left_unfilled,
     pools,
     decides: routing.decided_by(at),
     inputs,
@@ -140,7 +157,7 @@ fn Plan.new(input: Table, at: Size, take shortage: Shortage?, options: Options) 
   }
 }
 
-pub fn Plan.is_filled(self) -> Bool { not @gaps.is_empty() and @shortage is none }
+pub fn Plan.is_filled(self) -> Bool { not @gaps.is_empty() and not @is_left_unfilled }
 
 pub fn Plan.predicts(self) -> Bool { not @inputs.is_empty() or @blank_input is not none }
 

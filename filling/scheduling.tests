@@ -11,7 +11,9 @@ fn table_of(rows: [[u8?; 6]], is_predictor: [Bool; 6] = [true; 6]) -> Table {
   Table.new(columns)
 }
 
-fn plans_for(input: Table) -> List<Plan> { planning.plan_table(input, Options { min_donors: 2 }) }
+fn plans_for(input: Table) -> List<Plan> {
+  planning.plan_table(input, planning.find_shortages(input, 2), Options {})
+}
 
 fn families_for(input: Table) -> List<Family> {
   families(plans_for(input), tables.routing_of(input))
