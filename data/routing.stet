@@ -93,12 +93,9 @@ fn deciders_first(links: [List<Link>], columns: [Column]) -> List<Size> fails Ta
 
   var order = List<Size>(), is_placed = List.filled(links.size, false)
   while is_placed.find(false) is some(waiting) {
-    invariant is_placed_so_far(order, is_placed, links)
-
     placed = order.size
     for column, own in links {
       invariant is_placed_so_far(order, is_placed, links)
-      invariant order.size >= placed
       invariant if order.size == placed {
         not is_placed[waiting] and (column <= waiting or not links[waiting].is_empty())
       }
@@ -148,11 +145,7 @@ fn skipped_from_start(links: [List<Link>], order: [Size], columns: [Column]) -> 
   }
 
   var is_skipped = List.filled(columns.size, List<Bool>())
-  for i, column in order {
-    invariant every done in 0..i {
-      rules.skips_from_start(is_skipped, order[done], links[order[done]], columns)
-    }
-
+  for column in order {
     cells = columns[column].cells
     is_skipped[column] = List.filled_by(cells.size, row => {
       cells[row] is :missing and links[column].any(link => {

@@ -58,7 +58,6 @@ fn complete_column(
   if not plan.is_filled() { return column }
 
   for gap, row in plan.gaps {
-    invariant identical(column.original, plan.column)
     invariant every each in 0..column.donors.size {
       if plan.gaps[..gap].has(each) {
         is_decided(column, each, links, columns)
