@@ -12,6 +12,9 @@ import ./predictors { Predictors, Term }
 import ./regression
 import ./scheduling { Family, Step }
 
+// A gap's donor, as one of its plan's pools and an index into that pool's rows.
+type Pick { pool: Size = 0, donor: Int = 0 }
+
 pub fn complete(
   plans: [Plan],
   routing: Routing,
@@ -48,7 +51,7 @@ pub fn complete(
 // The columns that decide this one have to be complete already.
 fn complete_column(
   plan: Plan,
-  picks: [Int],
+  picks: [Pick],
   links: [Link],
   columns: [CompletedColumn],
 ) -> CompletedColumn {
@@ -66,8 +69,9 @@ fn complete_column(
       }
     }
 
-    donor = if rule_fails(links, columns, row) { none } else { some(plan.donors[picks[gap]]) }
-    completed.assign(edit column, row, donor)
+    Pick { pool, donor } = picks[gap]
+    from = if rule_fails(links, columns, row) { none } else { some(plan.pools[pool].rows[donor]) }
+    completed.assign(edit column, row, from)
   }
 
   column
@@ -131,8 +135,8 @@ pub spec fn keeps_observed(plan: Plan, links: [Link], columns: [CompletedColumn]
   }
 }
 
-// Returns each column's picks, which have an index into its plan's donors for each of its gaps.
-// It keeps `columns` up to date only as far as it needs them to tell which gaps apply.
+// Returns a pick for each of each column's gaps. It keeps `columns` up to date only as far as it
+// needs them to tell which gaps apply.
 fn run(
   plans: [Plan],
   routing: Routing,
@@ -140,10 +144,10 @@ fn run(
   options: Options,
   edit columns: [CompletedColumn],
   edit rng: Rng,
-) -> List<List<Int>> {
+) -> List<List<Pick>> {
   claim columns.size == (old columns).size
 
-  var picks = plans.map(plan => List.filled(plan.gaps.size, 0))
+  var picks = plans.map(plan => List.filled(plan.gaps.size, Pick {}))
   var current = Predictors.new(plans)
 
   // Round 0 picks donors at random, so that the first regressions have a value for every cell.
@@ -153,12 +157,17 @@ fn run(
         plan = plans[column]
         for step in family.steps {
           if step.column != column { continue }
-          gaps = step.gaps.filter(gap => not columns[column].is_skipped[plan.gaps[gap]])
+          gaps = if plan.column.skip_rule.is_empty() {
+            step.gaps
+          } else {
+            step.gaps.filter(gap => not columns[column].is_skipped[plan.gaps[gap]])
+          }
+
           if gaps.is_empty() { continue }
 
           pool = plan.pools[step.pool]
           new_picks = if round == 0 {
-            gaps.map(_ => rng.below(pool.donors.size))
+            gaps.map(_ => rng.below(pool.rows.size))
           } else {
             pick_donors(
               gaps.map(gap => plan.gaps[gap]),
@@ -171,7 +180,7 @@ fn run(
           }
 
           for i, gap in gaps {
-            picks[column][gap] = pool.donors[new_picks[i]]
+            picks[column][gap] = Pick { pool: step.pool, donor: new_picks[i] }
             current.borrow(column, plan.gaps[gap], pool.rows[new_picks[i]])
           }
         }

@@ -40,8 +40,6 @@ pub Shortage is Shown {
 
 // Some of a column's donors, and what a regression learns from them.
 pub data Pool {
-  // Indexes into the donors of the column's plan.
-  donors: List<Int>,
   rows: List<Size>,
   target: Target,
   // If skip rules give ranges for this column, the groups that their ends cut these donors into.
@@ -68,6 +66,7 @@ pub type Plan {
 }
   claim @is_skipped.size == @column.cells.size
   claim every row in @donors { row < @column.cells.size and @column.cells[row].has_value() }
+  claim every pool in @pools { pool.rows.all(row => @donors.has(row)) }
   claim every row in @gaps {
     row < @column.cells.size and @column.cells[row] is :missing and not @is_skipped[row]
   }
@@ -131,7 +130,7 @@ fn Plan.new(input: Table, at: Size, is_left_unfilled: Bool, options: Options) ->
   pools = routing.demands[at].pools.map(pool => {
     rows = pool.map(donor => donors[donor])
     bands = encoding.bands(column.cells, rows, asked)
-    Pool { donors: pool, target: encoding.target(column.cells, rows), rows, bands }
+    Pool { target: encoding.target(column.cells, rows), rows, bands }
   })
 
   can_predict = column.is_predictor and not is_left_unfilled
