@@ -20,7 +20,7 @@ None.
 - A table is refused if two columns share a name or differ in size, a column mixes numbers and labels, or a number is infinite or NaN. A cell that has a value can't be marked inapplicable.
 - Labels are compared exactly, and an empty text is a label and not a blank.
 - A column that's left unfilled predicts nothing. As predictors, the labels that were observed only once count as one label.
-- A column that's not a predictor is filled from the others' final values.
+- A column that's not a predictor is filled from the others' final values. If it decides other gaps, it's filled as late as it can be before them.
 - A regression leaves out predictors that are constant or that repeat others. It has at most one coefficient for every two donors, and keeps the most correlated predictors.
 - Two incomplete columns are related if their correlation is beyond 0.8 either way, or if one is known less than half as often in the other's gaps as in its donors' rows. A family is the columns that are linked by such pairs.
 - A column's labels are split where they differ the most for a gap's first five splits, and in the middle after that.
@@ -38,6 +38,7 @@ Skip rules:
 - A cell that I marked inapplicable helps to predict the deciding column. A missing one doesn't. Beside a marked cell, a deciding number's gap first chooses between the bands that the ranges' ends make, as if they were labels, and then a donor within its band.
 - If a column that had enough donors is left unfilled, its report names the first unfilled column in the table that its rule names.
 - A table is refused if a condition names no column, has no labels, has an end that isn't finite or ends in the wrong order, or is of the wrong kind for its column. It's also refused if rules form a circle, or if no donors could make the rules of a row's observed values all hold.
+- A deciding column with no observed values holds neither kind, so a condition may give it labels or a range. A range with neither end holds wherever its column has a number.
 
 Limits that the owner has accepted:
 - With 40 rows and most gaps at one end, a slope comes out too flat, and its interval holds the truth only 90% of the time. That falls to about 80% with 30 unrelated columns, or with a restated column and over half of the values missing. Such columns are still filled.

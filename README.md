@@ -32,7 +32,7 @@ demo/main.stet is a longer example, which compares filling the gaps with droppin
 
 **Build a table** from `Column.numbers` and `Column.labels`, where a `none` is missing until `inapplicable_where` says otherwise. Or write `Column { name, cells }`, with each cell a `:number(x)`, `:label(text)`, `:missing` or `:inapplicable`. Rows count from 0.
 
-**Fill it** with `impute.fill(table, edit rng, Options { … })`. The result has the completed `tables`, and lists in `unfilled` the columns that had too few donors.
+**Fill it** with `impute.fill(table, edit rng, Options { … })`. The result has the completed `tables`, and lists in `unfilled` the columns that had too few donors, or whose skip rule names an unfilled column.
 
 | Option | Default | Meaning |
 |-|-|-|
@@ -49,9 +49,53 @@ demo/main.stet is a longer example, which compares filling the gaps with droppin
 | `numbers()`, `labels()` | Each row's value, or `none` where it's inapplicable. They fail on a column that was left unfilled |
 | `cells()`, `cell(row)` | The cells, including any that are still missing |
 | `donors[row]` | The row that a value was borrowed from, or `none` if the cell wasn't filled |
+| `is_skipped[row]` | Whether the cell was missing, and its skip rule made it inapplicable |
 | `original` | The column as you passed it in |
 
 **Pool any analysis** that returns an `Estimate { value, variance, degrees_of_freedom }`, where the variance is the squared standard error. Use `imputation.pool(analysis)`, or `pool_each` if it returns a list of them, or `impute.pool(estimates)` if you've already made them. `impute.mean` is a ready-made analysis. The result has `value`, `standard_error()`, `interval(level)` and `p_value(expected)`. Its `share_from_gaps` is the share of its `variance` that the missing values caused, and `within_variance` is the rest.
+
+## Skip rules
+
+Say that you ask about pay only if someone has a job. Where both answers are lost, you can't tell whether pay is missing or inapplicable. So give it as missing, add the questionnaire's rule, and let each completed table decide.
+
+```stet
+import random
+import stats/impute { Column, Options, Table }
+
+fn main() {
+  survey = Table.new([
+    Column.numbers("age", [34, 51, 45, 12, 29, 58, 40, 63]),
+    Column.labels("job", ["yes", "yes", "no", none, "yes", none, none, "no"])
+      .applies_when("age", :range(16, 69)),
+    Column.numbers("pay", [30, 40, none, none, none, none, 50, none])
+      .applies_when("job", :labels(["yes"])),
+  ])
+
+  // Row 3 is a child, who has neither answer. Row 6 has a pay, so it always gets a job.
+  // Row 5 gets a job and a pay in some of the tables, and no job and no pay in the others.
+  var rng = random.new(1)
+  imputation = impute.fill(survey, edit rng, Options { min_donors: 2 })
+  paid = imputation.tables.count(completed => completed.column("pay").cell(5).has_value())
+  Console.print("Row 5 has a pay in {paid} of {imputation.tables.size} tables")
+}
+```
+
+Each `applies_when` adds a condition to the column's `skip_rule`, and they all have to hold. A range includes its ends, and `none` leaves one open, as in `:range(16, none)`. A condition fails where the deciding cell is inapplicable. A deciding column may stand anywhere, and rules bind even if a column isn't a predictor.
+
+| The cell that you gave | What happens |
+|-|-|
+| Missing, where the rule already fails, directly or down a chain | It's inapplicable in every table, and isn't counted as a gap |
+| Any other missing cell | Each table goes by its own final values. It's filled where the rule holds, and is inapplicable, with no donor, where it fails |
+| A value | It shows that the rule holds, so the deciding gaps in its row borrow only values that fit, all the way up the chain |
+| Inapplicable | It stays blank even where the rule holds, and helps to predict the deciding column |
+
+A column with gaps is left unfilled if its rule names one that is, and all of its gaps stay missing. If it had enough donors itself, its report's `unfilled_decider` is the first such column in the table.
+
+`Table.new` refuses a table, with the reason and the column, if:
+- a condition names no column of the table, or rules form a circle
+- a list is empty, or a range has an end that isn't finite or a low end above its high end
+- a condition gives labels for a column of numbers, or a range for a column of labels
+- no choice of donors could make the rules of a row's observed values all hold. This names the row too.
 
 ## How it works
 
@@ -59,11 +103,14 @@ Each table starts with donors picked at random. Then each incomplete column is r
 
 Incomplete columns that are highly correlated, or that tend to be missing together, form a family. Where a row lacks several of them, the first is predicted without the others, which then follow it. So a total and its parts, or one height in two units, can't just confirm each other's guesses.
 
-With the defaults, 100,000 rows of 10 incomplete columns take about 6 seconds on four cores, and 340 MB. A family's columns take up to three times as long. Time grows with the rows, and with up to the cube of the columns, where each label that's told apart counts as a column.
+In the same way, a deciding gap is filled before the gaps that it decides, and without their guesses.
+
+With the defaults, 100,000 rows of 10 incomplete columns take about 6 seconds on four cores, and 420 MB. A family's columns take up to three times as long. A deciding column takes a regression for each different set of donors that fit its gaps, and more beside inapplicable cells, so 30 columns with a different range each took two to eight times as long as with no rules. Time grows with the rows, and with up to the cube of the columns, where each label that's told apart counts as a column.
 
 ## What the method assumes
 
 - What you observed explains which values are missing. If high earners keep quiet, and no other column shows who they are, the answer is biased.
+- A missing cell says nothing about whether its skip rule holds. If job is lost by itself, and you give every blank pay as missing, then a missing pay does hint at no job, and too many people are given one. So mark a cell inapplicable wherever you know that its question was skipped.
 - Relations are roughly linear. Include every column that your analysis uses, and any product or square that it looks for.
 - Gaps have similar donors, since a filled value never lies outside the observed range. Where donors are scarce, slopes come out too flat, and more `neighbors` make that worse.
 - Columns that determine each other are filled as a family. That misses some that are neither correlated in pairs nor often missing together, and a large family's rarer patterns of gaps. Those gaps only predict each other, which weakens their relations to the rest of the row. So it's safest to work out a total after filling. If columns are just very close, use more `rounds`.
@@ -86,12 +133,17 @@ The proofs cover calls that finish without a panic.
 When you build a table:
 - `Column.numbers` and `Column.labels` keep each value in its row, and make each `none` missing.
 - `inapplicable_where` marks the chosen rows and changes nothing else. It fails exactly when one of them has a value.
-- `Table.new` keeps your columns as they are. It accepts them exactly when their names differ, their sizes match, and each holds only labels or only finite numbers, apart from blanks.
+- `applies_when` adds its condition and changes nothing else.
+- `Table.new` keeps your columns as they are. It accepts them only if their names differ, their sizes match, and each holds only labels or only finite numbers, apart from blanks. With no skip rules, that's enough. With them, it never accepts a condition that names no column, or a circle. Its other decisions about rules are only tested.
 
 For every table that `fill` returns:
 - Observed cells never change, and inapplicable cells stay blank.
 - Every filled value is the one that was observed in the same column, in the row that's recorded as its donor.
-- A column with gaps and too few donors is left unfilled, and is reported once, in the columns' order. No other column is reported, and every other gap is filled.
+- A column with gaps is left unfilled if it has too few donors, or its skip rule names an unfilled column. Its gaps stay missing, and it's reported once, in the columns' order, with the right counts and `unfilled_decider`. No other column is reported.
+- A missing cell whose rule fails on the cells that you gave is inapplicable, and isn't counted as a gap.
+- In a column that isn't reported, a gap is inapplicable and has no donor where its rule fails in that table, and is filled everywhere else.
+- A missing cell becomes inapplicable only where its rule fails in that table.
+- No cell has a value where its rule fails. That's proved for filled cells. For observed ones it's checked on every call, which would panic rather than return such a table.
 - `cells`, `numbers` and `labels` return exactly those cells.
 
 For every result of `imputation.pool`, `imputation.pool_each` and `impute.pool`:
@@ -110,6 +162,10 @@ The compiler also checks that `fill` can't reach a clock, a file or another sour
 - The same random numbers give the same tables, and a second call with the same generator gives new ones.
 - Pooling accepts valid estimates. Its value, variance between tables, total variance, degrees of freedom, intervals and p-values match the textbook formulas, and so does `impute.mean`.
 - In simulated studies, 95% intervals hold the truth 92% to 98% of the time for a mean and a label's share (120 rows), and 93% to 97% for a slope (300 rows). The table above comes from a separate, larger run.
+- With skip rules, they hold it 92% to 98% of the time for the share with a job and their mean pay, and for the mean and the shares of an age that decides by a range (300 rows).
+- A deciding gap borrows a value that fits its row's observed answers. It goes by prediction among those donors, and learns from the cells that you marked inapplicable.
+- `Table.new` refuses bad lists and ranges, conditions of the wrong kind and rows that no donors could fit, and accepts other skip rules. Random questionnaires are compared with a slow model that tries every choice of donors.
+- A table with no skip rules gets the same completed tables as it did before there were any.
 - A refusal names the right reason.
 - Calls finish without a panic.
 
