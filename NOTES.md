@@ -1,20 +1,21 @@
 # Notes
 
 ## Open questions
-None.
+1. Should rule 6 hold whatever I keep back? It can't: if I keep back all of the high pays, and some gaps really are high, they're filled too low. For now, keeping a value back is taken as my word that no gap is like it, and nothing warns me.
+2. What if a deciding gap has to fit its row's observed values, and every value that fits is kept back? Lending one would break rule 3, and lending another would break rule 8. For now the table is refused, as it is when no value fits at all.
 
 ## Rules that must always hold
 1. A cell that I observed never changes.
 2. A cell that I called inapplicable stays blank, even where its skip rule holds.
-3. Every filled value was observed in the same column, and I can see which row it came from.
+3. Every filled value was observed in the same column, and I can see which row it came from. It never comes from a cell that I kept back.
 4. A column with gaps is reported and left unfilled if it has too few donors, or if its skip rule names a column that's left unfilled. All of its gaps stay missing. Every other gap is filled where its rule holds.
 5. Gaps never make me look more certain: the pooled variance is at least the average variance of my analyses, and I'm told how much of it the gaps caused.
-6. Filled values follow the other columns, so a 95% interval holds the truth about 95% of the time, if what I observed explains which values are missing. That goes for a deciding column and the columns that it decides too, if a missing cell says nothing about whether its rule holds. Rule 3 wins where they clash, as they do in small tables.
-7. The same table, options and random numbers give the same completed tables.
+6. Filled values follow the other columns, so a 95% interval holds the truth about 95% of the time, if what I observed explains which values are missing, and the gaps are like the rows that may lend. That goes for a deciding column and the columns that it decides too, if a missing cell says nothing about whether its rule holds. Rule 3 wins where they clash, as they do in small tables.
+7. The same table, options and random numbers give the same completed tables. With nothing kept back, they're the ones that it got before values could be kept back.
 8. No completed table has a value in a cell whose skip rule fails in that table, and a missing cell becomes inapplicable only where its rule fails.
 
 ## Other rules
-- A column needs 10 observed values, unless the caller says otherwise. A column with no gaps is never reported, however few values it has.
+- A column's donors are its observed cells that aren't kept back. It needs 10, unless the caller says otherwise, and its report counts just those. A column with no gaps is never reported, however few values it has.
 - Random numbers come from a `random.Rng`, which the caller can seed from any source.
 - A cell holds a finite number or a text label.
 - A table is refused if two columns share a name or differ in size, a column mixes numbers and labels, or a number is infinite or NaN. A cell that has a value can't be marked inapplicable.
@@ -39,6 +40,13 @@ Skip rules:
 - If a column that had enough donors is left unfilled, its report names the first unfilled column in the table that its rule names.
 - A table is refused if a condition names no column, has no labels, has an end that isn't finite or ends in the wrong order, or is of the wrong kind for its column. It's also refused if rules form a circle, or if no donors could make the rules of a row's observed values all hold.
 - A deciding column with no observed values holds neither kind, so a condition may give it labels or a range. A range with neither end holds wherever its column has a number.
+
+Kept-back values:
+- A kept-back value stays where it is, and reads as any observed value does. It goes by the cell, so an equal value in another row still lends, and so do the row's other columns.
+- Its column's regressions learn from just the donors. It still predicts the other columns, unless its own is left unfilled or isn't a predictor.
+- Skip rules read it as any observed value: it decides its row's other cells, and shows that its own rule holds.
+- The correlation that makes two columns related leaves out the rows where either is kept back.
+- Choosing a blank cell does nothing, and choices add up.
 
 Limits that the owner has accepted:
 - With 40 rows and most gaps at one end, a slope comes out too flat, and its interval holds the truth only 90% of the time. That falls to about 80% with 30 unrelated columns, or with a restated column and over half of the values missing. Such columns are still filled.
