@@ -181,3 +181,18 @@ test "of a thousand questionnaires, plenty are accepted and plenty refused" {
   set_time_limit(120s)
   expect 600 < positions(1000).count(seed => try_survey(seed)) < 900
 }
+
+test "questionnaires with nothing kept back get the tables that they got before anything could be" {
+  var checksum = 0
+  for seed in 0..300 {
+    var rng = random.new(seed)
+    input = Table.new(invent_survey(edit rng)) catch :cannot_apply(_, _) { continue }
+    for completed in impute.fill(input, edit rng, Options { tables: 3, min_donors: 2 }).tables {
+      for donor in completed.columns.flat_map(column => column.donors.filter_map(donor => donor)) {
+        checksum = (211 * checksum + donor) % 1_000_000_007
+      }
+    }
+  }
+
+  expect checksum == 521_695_855
+}
