@@ -1,6 +1,7 @@
 // Completed tables. They store no values of their own, but share the original cells and record a
 // donor row for each gap. So a value can't be invented, and twenty tables cost little memory.
 
+import ./rules
 import ./tables { Cell, Column, TableError }
 
 pub type CompletedColumn {
@@ -13,15 +14,12 @@ pub type CompletedColumn {
 }
   claim @donors.size == @original.cells.size and @is_skipped.size == @original.cells.size
   claim every row, donor in @donors {
-    if donor is some(from) { can_borrow(@original.cells, row, from) }
+    if donor is some(from) { can_borrow(@original, row, from) }
   }
 
-// Only a gap borrows, and only from a cell that was observed.
-pub spec fn can_borrow(cells: [Cell], row: Int, donor: Int) -> Bool {
-  0 <= row < cells.size
-    and cells[row] is :missing
-    and 0 <= donor < cells.size
-    and cells[donor].has_value()
+// Only a gap borrows, and only from a cell that was observed and isn't kept back.
+pub spec fn can_borrow(column: Column, row: Int, donor: Int) -> Bool {
+  0 <= row < column.cells.size and column.cells[row] is :missing and rules.may_lend(column, donor)
 }
 
 // Returns a column in which nothing is filled yet.
@@ -35,7 +33,7 @@ pub fn start(take original: Frozen<Column>, take is_skipped: List<Bool>) -> Comp
 // Gives a gap the value of the row `donor`, or with none, makes it inapplicable.
 pub fn assign(edit column: CompletedColumn, gap: Size, donor: Size?) {
   proved require gap < column.original.cells.size and column.original.cells[gap] is :missing
-  proved require if donor is some(from) { can_borrow(column.original.cells, gap, from) }
+  proved require if donor is some(from) { can_borrow(column.original, gap, from) }
 
   column.donors[gap] = donor
   column.is_skipped[gap] = donor is none

@@ -23,7 +23,7 @@ pub fn find(links: [List<Link>], order: [Size], columns: [Column]) -> List<Deman
     fails TableError {
   claim if links.all(own => own.is_empty()) { succeeds }
 
-  donors = columns.map(column => tables.donor_rows(column.cells))
+  donors = columns.map(column => tables.donor_rows(column))
   var demands = donors.map(rows => Demands { pools: [List.filled_by(rows.size, donor => donor)] })
   for _, column in reverse order {
     for link in links[column] {

@@ -6,7 +6,13 @@ import ./conditions { Answers }
 import ./routing { Link }
 import ./tables { Cell, Column, Table }
 
-pub spec fn observed_count(column: Column) -> Int { column.cells.count(cell => cell.has_value()) }
+pub spec fn may_lend(column: Column, row: Int) -> Bool {
+  0 <= row < column.cells.size and column.cells[row].has_value() and not column.kept_back.has(row)
+}
+
+pub spec fn donor_count(column: Column) -> Int {
+  range_list(0, column.cells.size).count(row => may_lend(column, row))
+}
 
 pub spec fn gap_count(cells: [Cell], is_skipped: [Bool]) -> Int {
   range_list(0, cells.size).count(row => cells[row] is :missing and not is_skipped[row])
@@ -82,8 +88,7 @@ pub spec fn completes(output: Completed, input: Table, shortages: [Shortage?]) -
             cell is :missing and after.donors[row] is none and after.cell(row) is :inapplicable
           } else if is_open {
             after.donors[row] is some(donor)
-              and donor < before.cells.size
-              and before.cells[donor].has_value()
+              and may_lend(before, donor)
               and identical(after.cell(row), before.cells[donor])
           } else {
             after.donors[row] is none and identical(after.cell(row), cell)
@@ -141,13 +146,13 @@ pub spec fn reports_column(shortages: [Shortage?], at: Int, input: Table, min_do
   column = input.columns[at]
   links = tables.routing_of(input).links[at]
   gaps = gap_count(column.cells, tables.routing_of(input).is_skipped[at])
-  has_enough = observed_count(column) >= min_donors
+  has_enough = donor_count(column) >= min_donors
   shortage = shortages[at]
     else return gaps == 0
       or (has_enough and every link in links { shortages[link.decider] is none })
 
   shortage.column == column.name
-    and shortage.donors == observed_count(column)
+    and shortage.donors == donor_count(column)
     and shortage.gaps == gaps
     and gaps > 0
     and if has_enough {

@@ -22,6 +22,8 @@ pub data Column {
   is_predictor: Bool = true,
   // A cell applies only in the rows where all of these hold.
   skip_rule: List<Condition> = [],
+  // The rows whose values are never lent. A row that has no value isn't affected.
+  kept_back: Set<Int> = Set(),
 }
 
 // Why a table can't be built, or a column can't be read. Rows count from 0.
@@ -132,6 +134,16 @@ pub fn Column.inapplicable_where(take self, is_chosen: fn(Int) -> Bool) -> Colum
   self
 }
 
+// Returns the column with the chosen rows' values kept back, as well as any that already were. It
+// passes over blank cells, so that one choice of rows can serve several columns.
+pub fn Column.kept_back_where(take self, is_chosen: fn(Int) -> Bool) -> Column {
+  for row, cell in @cells {
+    if is_chosen(row) and cell.has_value() { @kept_back.add(row) }
+  }
+
+  self
+}
+
 // Returns the column with one more condition in its skip rule.
 pub fn Column.applies_when(take self, decider: Str, take answers: Answers) -> Column {
   claim identical(result, Column { ..old self, skip_rule: result.skip_rule })
@@ -142,13 +154,13 @@ pub fn Column.applies_when(take self, decider: Str, take answers: Answers) -> Co
 }
 
 // Returns the rows that can lend their value.
-pub fn donor_rows(cells: [Cell]) -> List<Size> {
-  claim result.size == cells.count(cell => cell.has_value())
-  claim every row in result { row < cells.size and cells[row].has_value() }
+pub fn donor_rows(column: Column) -> List<Size> {
+  claim result.size == rules.donor_count(column)
+  claim every row in result { rules.may_lend(column, row) }
 
   var rows = List<Size>()
-  for row, cell in cells {
-    if cell.has_value() { rows.push(row) }
+  for row, cell in column.cells {
+    if cell.has_value() and not column.kept_back.has(row) { rows.push(row) }
   }
 
   rows

@@ -9,6 +9,13 @@ test "a value can't be marked inapplicable" {
   expect Column.numbers("pay", [none, 1.5]).inapplicable_where(_ => true) fails :not_blank("pay", 1)
 }
 
+test "keeping back passes over blank cells, and choices add up" {
+  pay = Column { name: "pay", cells: [:number(1.0), :missing, :number(2.0), :inapplicable] }
+  expect pay.kept_back_where(row => row % 2 == 1) == pay
+  expect pay.kept_back_where(row => row == 2).kept_back_where(row => row < 2)
+    == Column { ..pay, kept_back: Set.of([0, 2]) }
+}
+
 test "a table may have no columns, no rows or no values" {
   expect Table.new([]).row_count == 0
   expect Table.new([Column.numbers("a", [])]).row_count == 0

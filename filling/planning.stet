@@ -14,14 +14,14 @@ pub data Options {
   rounds: Count = 10,
   // How many of the nearest donors a gap chooses among, at least.
   neighbors: Count = 5,
-  // A column with fewer observed values than this is reported and left unfilled.
+  // A column with fewer values than this that it may lend is reported and left unfilled.
   min_donors: Count = 10,
   // When a column of labels predicts others, this many of its commonest labels are told apart, and
   // the rest count as one. The work grows with the square of the number that are told apart.
   predictor_labels: Count = 50,
 }
 
-// A column that was left unfilled, with how many observed cells and gaps it has.
+// A column that was left unfilled, with how many donors and gaps it has.
 pub data Shortage {
   column: Text,
   donors: Size,
@@ -65,7 +65,7 @@ pub type Plan {
   pub readonly blank_input: List<F64>?,
 }
   claim @is_skipped.size == @column.cells.size
-  claim every row in @donors { row < @column.cells.size and @column.cells[row].has_value() }
+  claim every row in @donors { rules.may_lend(@column, row) }
   claim every pool in @pools { pool.rows.all(row => @donors.has(row)) }
   claim every row in @gaps {
     row < @column.cells.size and @column.cells[row] is :missing and not @is_skipped[row]
@@ -89,7 +89,7 @@ pub fn find_shortages(input: Table, min_donors: Int) -> List<Shortage?> {
     invariant every later in i..routing.order.size { shortages[routing.order[later]] is none }
 
     column = input.columns[at]
-    donors = column.cells.count(cell => cell.has_value())
+    donors = tables.donor_rows(column).size
     gaps = tables.gap_rows(column.cells, routing.is_skipped[at]).size
     if gaps == 0 { continue }
 
@@ -124,7 +124,7 @@ fn Plan.new(input: Table, at: Size, is_left_unfilled: Bool, options: Options) ->
   column = input.columns[at]
   routing = tables.routing_of(input)
   is_skipped = routing.is_skipped[at]
-  donors = tables.donor_rows(column.cells)
+  donors = tables.donor_rows(column)
   gaps = tables.gap_rows(column.cells, is_skipped)
   asked = routing.answers_asked_of(at)
   pools = routing.demands[at].pools.map(pool => {

@@ -22,6 +22,13 @@ pub fn values_of(completed: Completed, name: Str) -> List<F64> {
   completed.column(name).numbers().map(value => value else panic("no cell is inapplicable"))
 }
 
+// Returns the rows that a cell borrowed from in any of the tables.
+pub fn donors_of(imputation: Imputation, name: Str, row: Int) -> List<Size> {
+  Set.of(imputation.tables.filter_map(completed => completed.column(name).donors[row]))
+    .keys()
+    .sorted()
+}
+
 pub fn centered(values: [F64]) -> List<F64> {
   mean = math.sum(values) / F64(values.size)
   values.map(value => value - mean)

@@ -1,19 +1,12 @@
 // What a caller can rely on for a table with skip rules.
 
-import impute { Column, Imputation, Options, Shortage }
-import ./helpers { cells_of, fill, hiding, pay_of, written }
+import impute { Column, Options, Shortage }
+import ./helpers { cells_of, donors_of, fill, hiding, pay_of, written }
 
 const two_donors = Options { tables: 200, min_donors: 2 }
 
 const job = written("job", "yes yes no no yes ? ?")
 const pay = pay_of("30 40 ? ? ? ? 50")
-
-// Returns the rows that a cell borrowed from in any of the tables.
-fn donors_of(imputation: Imputation, name: Str, row: Int) -> List<Size> {
-  Set.of(imputation.tables.filter_map(completed => completed.column(name).donors[row]))
-    .keys()
-    .sorted()
-}
 
 test "a cell whose rule already fails isn't a gap, even in a column that's left unfilled" {
   imputation = fill([job, pay], Options { ..two_donors, min_donors: 4 })
