@@ -144,6 +144,12 @@ pub fn Column.kept_back_where(take self, is_chosen: fn(Int) -> Bool) -> Column {
   self
 }
 
+pub fn Column.is_kept_back(self, row: Int) -> Bool {
+  require 0 <= row < @cells.size
+
+  @kept_back.has(row) and @cells[row].has_value()
+}
+
 // Returns the column with one more condition in its skip rule.
 pub fn Column.applies_when(take self, decider: Str, take answers: Answers) -> Column {
   claim identical(result, Column { ..old self, skip_rule: result.skip_rule })

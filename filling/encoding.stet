@@ -8,11 +8,15 @@ import ./categories { Group }
 // What a column's regressions predict: each donor's number, or which donors have each label.
 pub type Target = numbers(List<F64>) | labels(List<Group>)
 
-pub fn target(cells: [Cell], donors: [Size]) -> Target {
-  if scaled_numbers(cells) is some(numbers) { return :numbers(donors.map(row => numbers[row])) }
+// The pool has some of the column's donors. Only donors set the scale, since beside a huge value
+// that's kept back, their squares would round to 0.
+pub fn target(cells: [Cell], donors: [Size], pool: [Size]) -> Target {
+  if scale_of(donors.filter_map(row => number_in(cells[row]))) is some(exponent) {
+    return :numbers(pool.filter_map(row => number_in(cells[row])).map(x => x.ldexp(-exponent)))
+  }
 
   var groups = Map<Text, Group>()
-  for donor, row in donors {
+  for donor, row in pool {
     if cells[row] is :label(label) { groups.get_or_insert(label, []).push(donor) }
   }
 
@@ -62,13 +66,24 @@ pub fn blank_input(cells: [Cell], is_skipped: [Bool]) -> List<F64> {
   })
 }
 
-// Returns each row's number, or none if the column has no numbers. They're scaled to lie between -1
-// and 1, so that no sum of squares overflows. A blank gets the mean, which moves no slope.
+// Returns each row's scaled number, or none if the column has no numbers. A blank gets the mean,
+// which moves no slope.
 fn scaled_numbers(cells: [Cell]) -> List<F64>? {
-  observed = cells.filter_map(cell => if cell is :number(x) { some(x) } else { none })
-  (_, exponent) = (try observed.map(x => x.abs()).max()).frexp()
+  observed = cells.filter_map(number_in)
+  exponent = try scale_of(observed)
   mean = math.sum_of(observed, x => x.ldexp(-exponent)) / F64(observed.size)
   cells.map(cell => if cell is :number(x) { x.ldexp(-exponent) } else { mean })
+}
+
+// Returns the power of two that brings these numbers between -1 and 1, so that no sum of squares
+// overflows, or none if there aren't any.
+fn scale_of(numbers: [F64]) -> Int? {
+  (_, exponent) = (try numbers.map(x => x.abs()).max()).frexp()
+  exponent
+}
+
+fn number_in(cell: Cell) -> F64? {
+  if cell is :number(x) { x } else { none }
 }
 
 // Returns the labels that were observed more than once, commonest first. An indicator for a single

@@ -130,7 +130,7 @@ fn Plan.new(input: Table, at: Size, is_left_unfilled: Bool, options: Options) ->
   pools = routing.demands[at].pools.map(pool => {
     rows = pool.map(donor => donors[donor])
     bands = encoding.bands(column.cells, rows, asked)
-    Pool { target: encoding.target(column.cells, rows), rows, bands }
+    Pool { target: encoding.target(column.cells, donors, rows), rows, bands }
   })
 
   can_predict = column.is_predictor and not is_left_unfilled

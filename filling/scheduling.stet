@@ -174,8 +174,9 @@ fn is_lost_with(plan: Plan, other: Plan) -> Bool {
   known_share(plan, other.gaps) < known_share(plan, other.donors) / 2.0
 }
 
+// One odd value can hide any correlation, so those that are kept back are left out.
 fn are_close(plan: Plan, other: Plan) -> Bool {
-  rows = plan.donors.filter(row => is_known(other, row))
+  rows = plan.donors.filter(row => is_known(other, row) and not other.column.is_kept_back(row))
   own = plan.inputs.filter_map(values => predictors.standardize(values, rows, []))
   others = other.inputs.filter_map(values => predictors.standardize(values, rows, []))
   own.any(a => others.any(b => math.dot(a.donors, b.donors).abs() > close_correlation))

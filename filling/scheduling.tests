@@ -73,3 +73,24 @@ test "with too many patterns of marks, a decider's steps are limited too" {
   expect only.columns[0] == 10
   expect only.steps.count(step => step.column == 10) <= 2 * (3 * 10) + 10
 }
+
+test "a kept-back value doesn't hide that two columns are close, whichever comes first" {
+  a = Column.numbers("a", List<F64?>.filled_by(100, row => if row % 5 == 0 {
+    none
+  } else {
+    F64(row)
+  }))
+
+  var b = Column.numbers("b", List<F64?>.filled_by(100, row => if row % 7 == 0 {
+    none
+  } else {
+    F64(row)
+  }))
+
+  b.cells[1] = :number(5000.0)
+  expect families_for(Table.new([a, b])).size == 2
+
+  columns: List<Column> = [a, b.kept_back_where(row => row == 1)]
+  input = Table.new(if each(true, false) { columns } else { columns.reversed() })
+  expect families_for(input).size == 1
+}

@@ -118,3 +118,18 @@ fn pay_error(seed: Int) -> F64 {
 test "one huge pay that's kept back doesn't spoil the match for the gaps" {
   expect List.filled_by(100, seed => pay_error(seed)).sum() / 100.0 < 4.5
 }
+
+// Returns y's donors in each table, when its row 1 has this value and is kept back.
+fn donors_beside(kept: F64) -> List<List<Size?>> {
+  var rng = random.new(1)
+  x = List.filled_by(100, _ => rng.normal())
+  var y = x.map(value => value + rng.normal())
+  y[1] = kept
+
+  imputation = fill([whole("x", x), keeping(hiding("y", y, row => row % 4 == 0), [1])])
+  imputation.tables.map(completed => copy completed.column("y").donors)
+}
+
+test "a column's gaps get the same donors, however large its kept-back value is" {
+  expect donors_beside(each(5000.0, -1e200, F64.max_value())) == donors_beside(0.0)
+}
