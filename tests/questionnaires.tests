@@ -39,13 +39,18 @@ fn row_of(columns: [Column], row: Int) -> List<Cell> {
   columns.map(column => copy column.cells[row])
 }
 
+fn lenders(column: Column) -> List<Int> {
+  positions(column.cells.size)
+    .filter(row => column.cells[row].has_value() and not column.kept_back.has(row))
+}
+
 // Tries every choice of donors for the row's missing cells.
 fn can_hold(columns: [Column], row: Int) -> Bool {
   var choices: List<List<Cell>> = [[]]
   for column in columns {
     var options: List<Cell> = [column.cells[row]]
     if column.cells[row] is :missing {
-      for cell in column.cells { options.push_unique(cell) }
+      for donor in lenders(column) { options.push_unique(column.cells[donor]) }
     }
 
     choices = choices.flat_map(cells => options.map(cell => cells + [cell]))
@@ -65,7 +70,7 @@ fn is_gap(columns: [Column], at: Int, row: Int) -> Bool {
 
 fn report(columns: [Column], at: Int, min_donors: Int) -> Shortage? {
   column = columns[at]
-  donors = column.cells.count(cell => cell.has_value())
+  donors = lenders(column).size
   gaps = positions(column.cells.size).count(row => is_gap(columns, at, row))
   if gaps == 0 { return none }
   if donors < min_donors { return Shortage { column: column.name, donors, gaps } }
@@ -150,7 +155,9 @@ fn expect_model(columns: List<Column>, min_donors: impute.Count, seed: Int) {
         } else if has_failed(columns, at, cells) {
           expect after.donors[row] is none and cells[at] is :inapplicable
         } else {
-          expect after.donors[row] is some(donor) and cells[at] == column.cells[donor]
+          expect after.donors[row] is some(donor)
+            and cells[at] == column.cells[donor]
+            and lenders(column).has(donor)
           expect cells[at].has_value()
         }
       }
@@ -158,10 +165,23 @@ fn expect_model(columns: List<Column>, min_donors: impute.Count, seed: Int) {
   }
 }
 
+// Lists any rows as kept back, as a caller who builds a column by hand may: blank ones, and one
+// past each end.
+fn keep_some_back(edit column: Column, edit rng: Rng) {
+  share = [0.0, 0.2, 0.5, 1.0][rng.below(4)] * rng.float().sqrt()
+  for row in -1..=column.cells.size {
+    if rng.chance(share) { column.kept_back.add(row) }
+  }
+}
+
 // Returns whether the survey was accepted.
-fn try_survey(seed: Int) -> Bool {
+fn try_survey(seed: Int, keeps_back: Bool = false) -> Bool {
   var rng = random.new(seed)
-  columns = invent_survey(edit rng)
+  var columns = invent_survey(edit rng)
+  if keeps_back {
+    for edit column in columns { keep_some_back(edit column, edit rng) }
+  }
+
   _ = Table.new(columns) catch e {
     expect e is :cannot_apply(name, row)
       and columns[position(columns, name)].cells[row].has_value()
@@ -175,11 +195,18 @@ fn try_survey(seed: Int) -> Bool {
   true
 }
 
-test "any questionnaire is refused, or completed by its rules" (seed: Int) { _ = try_survey(seed) }
+test "any questionnaire is refused, or completed by its rules" (seed: Int) {
+  _ = try_survey(seed, keeps_back: each(false, true))
+}
 
 test "of a thousand questionnaires, plenty are accepted and plenty refused" {
   set_time_limit(120s)
   expect 600 < positions(1000).count(seed => try_survey(seed)) < 900
+}
+
+test "the same goes for a thousand that keep values back" {
+  set_time_limit(120s)
+  expect 500 < positions(1000).count(seed => try_survey(seed, keeps_back: true)) < 900
 }
 
 test "questionnaires with nothing kept back get the tables that they got before anything could be" {
