@@ -47,6 +47,7 @@ pub fn fill(input: Table, edit rng: Rng, options: Options = Options {}) -> Imput
     rules.completes(output, input, rules.by_column(result.unfilled, input.columns))
   }
 
+  claim every output in result.tables { rules.lends_nothing_kept_back(output, input) }
   claim every output in result.tables { rules.answers_only_if_asked(output, input) }
   claim every output in result.tables { rules.skips_only_by_rule(output, input) }
   claim rules.reports(result.unfilled, input, options.min_donors)

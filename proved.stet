@@ -17,6 +17,17 @@ pub fn mark_any_rows(column: Column, is_chosen: [Bool]) -> Column fails TableErr
   column.inapplicable_where(row => is_chosen[row])
 }
 
+pub fn keep_back_any_rows(column: Column, is_chosen: [Bool]) -> Column {
+  require is_chosen.size == column.cells.size
+
+  claim identical(result, Column { ..column, kept_back: result.kept_back })
+  claim every row, cell in column.cells {
+    result.is_kept_back(row) == (column.is_kept_back(row) or (is_chosen[row] and cell.has_value()))
+  }
+
+  column.kept_back_where(row => is_chosen[row])
+}
+
 // What an analysis returns for one table. It fails on a table that has no finding.
 pub data Finding<T: Owned> { completed: Completed, answer: T }
 pub data NoFinding {}

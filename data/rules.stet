@@ -97,6 +97,15 @@ pub spec fn completes(output: Completed, input: Table, shortages: [Shortage?]) -
     }
 }
 
+// Nobody is given a value that's someone else's alone.
+pub spec fn lends_nothing_kept_back(output: Completed, input: Table) -> Bool {
+  output.columns.size == input.columns.size and every at, after in output.columns {
+    every donor in after.donors {
+      if donor is some(from) { not input.columns[at].kept_back.has(from) }
+    }
+  }
+}
+
 // Nobody answers a question that they'd have skipped.
 pub spec fn answers_only_if_asked(output: Completed, input: Table) -> Bool {
   output.columns.size == input.columns.size and every at, after in output.columns {

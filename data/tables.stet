@@ -74,7 +74,7 @@ pub TableError is Shown {
 // Makes a column of numbers, in which each none is missing.
 pub fn Column.numbers(name: Str, values: [F64?]) -> Column {
   claim result.name == name and result.is_predictor and result.cells.size == values.size
-  claim result.skip_rule.is_empty()
+  claim result.skip_rule.is_empty() and result.kept_back.is_empty()
   claim every row, value in values {
     if value is some(x) {
       identical(result.cells[row], Cell.number(x))
@@ -92,7 +92,7 @@ pub fn Column.numbers(name: Str, values: [F64?]) -> Column {
 // Makes a column of categories that have no order, in which each none is missing.
 pub fn Column.labels(name: Str, values: [Text?]) -> Column {
   claim result.name == name and result.is_predictor and result.cells.size == values.size
-  claim result.skip_rule.is_empty()
+  claim result.skip_rule.is_empty() and result.kept_back.is_empty()
   claim every row, value in values {
     if value is some(text) {
       result.cells[row] is :label(label) and label == text
@@ -137,6 +137,13 @@ pub fn Column.inapplicable_where(take self, is_chosen: fn(Int) -> Bool) -> Colum
 // Returns the column with the chosen rows' values kept back, as well as any that already were. It
 // passes over blank cells, so that one choice of rows can serve several columns.
 pub fn Column.kept_back_where(take self, is_chosen: fn(Int) -> Bool) -> Column {
+  claim identical(result, Column { ..old self, kept_back: result.kept_back })
+  claim every row: Int {
+    result.kept_back.has(row)
+      == ((old @kept_back).has(row)
+        or (0 <= row < result.cells.size and is_chosen(row) and result.cells[row].has_value()))
+  }
+
   for row, cell in @cells {
     if is_chosen(row) and cell.has_value() { @kept_back.add(row) }
   }
