@@ -109,6 +109,16 @@ test "95% intervals hold the truth about 95% of the time" {
     <= 0.98
 }
 
+test "they still do when a quarter of the rows are kept back" {
+  set_time_limit(120s)
+  share = coverage(each(Study.all), (columns, seed) => {
+    kept = columns.map(column => column.kept_back_where(row => row % 4 == 0))
+    pooled_mean(kept, Options { tables: 8, rounds: 3 }, seed)
+  })
+
+  expect 0.92 <= share <= 0.98
+}
+
 test "so do the intervals for a label's share" {
   set_time_limit(120s)
   share = coverage(:lost_when_x_is_high, (columns, seed) => {
