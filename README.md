@@ -32,6 +32,8 @@ demo/main.stet is a longer example, which compares filling the gaps with droppin
 
 **Build a table** from `Column.numbers` and `Column.labels`, where a `none` is missing until `inapplicable_where` says otherwise. Or write `Column { name, cells }`, with each cell a `:number(x)`, `:label(text)`, `:missing` or `:inapplicable`. Rows count from 0.
 
+**Keep a value back** if it belongs in your results but is nobody else's, as in `pay.kept_back_where(row => row == 2)`. It stays in place and helps to predict the other columns, but it isn't a donor, and its own column's regressions leave it out. Choices add up, and choosing a blank cell does nothing.
+
 **Fill it** with `impute.fill(table, edit rng, Options { … })`. The result has the completed `tables`, and lists in `unfilled` the columns that had too few donors, or whose skip rule names an unfilled column.
 
 | Option | Default | Meaning |
@@ -39,7 +41,7 @@ demo/main.stet is a longer example, which compares filling the gaps with droppin
 | `tables` | 20 | How many completed tables to make. Pooling needs two or more |
 | `rounds` | 10 | How many times each table's columns are predicted in turn |
 | `neighbors` | 5 | How many of the nearest donors a gap chooses among, at least. It adds any that are within the doubt about its prediction |
-| `min_donors` | 10 | A column with fewer observed values is left unfilled |
+| `min_donors` | 10 | A column with fewer observed values, not counting those kept back, is left unfilled |
 | `predictor_labels` | 50 | How many of a column's commonest labels are told apart when it predicts others |
 
 **Read a completed table** through its `columns`, or `column(name)`.
@@ -95,7 +97,7 @@ A column with gaps is left unfilled if its rule names one that is, and all of it
 - a condition names no column of the table, or rules form a circle
 - a list is empty, or a range has an end that isn't finite or a low end above its high end
 - a condition gives labels for a column of numbers, or a range for a column of labels
-- no choice of donors could make the rules of a row's observed values all hold. This names the row too.
+- no choice of donors could make the rules of a row's observed values all hold. This names the row too. A kept-back value isn't a donor, even if it's the only one that fits.
 
 ## How it works
 
@@ -111,6 +113,7 @@ With the defaults, 100,000 rows of 10 incomplete columns take about 6 seconds on
 
 - What you observed explains which values are missing. If high earners keep quiet, and no other column shows who they are, the answer is biased.
 - A missing cell says nothing about whether its skip rule holds. If job is lost by itself, and you give every blank pay as missing, then a missing pay does hint at no job, and too many people are given one. So mark a cell inapplicable wherever you know that its question was skipped.
+- No gap is like the values that you kept back. If you keep back every high pay, no gap can get one. A huge value also still flattens the regressions of other incomplete columns, whose poorer guesses then loosen the match in its own.
 - Relations are roughly linear. Include every column that your analysis uses, and any product or square that it looks for.
 - Gaps have similar donors, since a filled value never lies outside the observed range. Where donors are scarce, slopes come out too flat, and more `neighbors` make that worse.
 - Columns that determine each other are filled as a family. That misses some that are neither correlated in pairs nor often missing together, and a large family's rarer patterns of gaps. Those gaps only predict each other, which weakens their relations to the rest of the row. So it's safest to work out a total after filling. If columns are just very close, use more `rounds`.
@@ -131,15 +134,16 @@ This is how often 95% intervals held the truth, with the default options. Each f
 The proofs cover calls that finish without a panic.
 
 When you build a table:
-- `Column.numbers` and `Column.labels` keep each value in its row, and make each `none` missing.
+- `Column.numbers` and `Column.labels` keep each value in its row, make each `none` missing, and keep nothing back.
 - `inapplicable_where` marks the chosen rows and changes nothing else. It fails exactly when one of them has a value.
+- `kept_back_where` adds the chosen rows that have a value to those already kept back, and changes nothing else.
 - `applies_when` adds its condition and changes nothing else.
 - `Table.new` keeps your columns as they are. It accepts them only if their names differ, their sizes match, and each holds only labels or only finite numbers, apart from blanks. With no skip rules, that's enough. With them, it never accepts a condition that names no column, or a circle. Its other decisions about rules are only tested.
 
 For every table that `fill` returns:
 - Observed cells never change, and inapplicable cells stay blank.
-- Every filled value is the one that was observed in the same column, in the row that's recorded as its donor.
-- A column with gaps is left unfilled if it has too few donors, or its skip rule names an unfilled column. Its gaps stay missing, and it's reported once, in the columns' order, with the right counts and `unfilled_decider`. No other column is reported.
+- Every filled value is the one that was observed in the same column, in the row that's recorded as its donor. That cell is never one that you kept back.
+- A column with gaps is left unfilled if it has too few donors, which are its observed cells that aren't kept back, or if its skip rule names an unfilled column. Its gaps stay missing, and it's reported once, in the columns' order, with the right counts and `unfilled_decider`. No other column is reported.
 - A missing cell whose rule fails on the cells that you gave is inapplicable, and isn't counted as a gap.
 - In a column that isn't reported, a gap is inapplicable and has no donor where its rule fails in that table, and is filled everywhere else.
 - A missing cell becomes inapplicable only where its rule fails in that table.
@@ -151,7 +155,7 @@ For every result of `imputation.pool`, `imputation.pool_each` and `impute.pool`:
 - Its `variance` is at least that average plus its `between_variance`, which is never negative.
 - Its `share_from_gaps` is between 0 and 1. If `variance` is between 1e-50 and 1e50, it's within 1e-14 of `1 - within_variance / variance`.
 
-`inapplicable_where`, `imputation.pool` and `pool_each` take a closure. They're proved for one that looks its answers up in an arbitrary list (proved.stet), which stands for any closure whose answer depends only on its row or table.
+`inapplicable_where`, `kept_back_where`, `imputation.pool` and `pool_each` take a closure. They're proved for one that looks its answers up in an arbitrary list (proved.stet), which stands for any closure whose answer depends only on its row or table.
 
 The compiler also checks that `fill` can't reach a clock, a file or another source of random numbers.
 
@@ -165,7 +169,8 @@ The compiler also checks that `fill` can't reach a clock, a file or another sour
 - With skip rules, they hold it 92% to 98% of the time for the share with a job and their mean pay, and for the mean and the shares of an age that decides by a range (300 rows).
 - A deciding gap borrows a value that fits its row's observed answers. It goes by prediction among those donors, and learns from the cells that you marked inapplicable.
 - `Table.new` refuses bad lists and ranges, conditions of the wrong kind and rows that no donors could fit, and accepts other skip rules. Random questionnaires are compared with a slow model that tries every choice of donors.
-- A table with no skip rules gets the same completed tables as it did before there were any.
+- A kept-back value is left out of its own column's regressions, and still predicts the other columns. Equal values and the row's other columns still lend. With a quarter of the rows kept back, intervals for a mean hold the truth 92% to 98% of the time (120 rows).
+- A table with no skip rules gets the same completed tables as it did before there were any. One with nothing kept back gets those that it got before values could be kept back.
 - A refusal names the right reason.
 - Calls finish without a panic.
 
