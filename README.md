@@ -131,31 +131,32 @@ This is how often 95% intervals held the truth, with the default options. Each f
 
 ## What's proved
 
-The proofs cover calls that finish without a panic.
+The proofs say which cells are filled, where their values may come from, and that pooling keeps your analyses' own doubt. They don't say that a donor is a good match, or that an interval holds the truth. That's only tested, and REVIEWS.md has cases where it fails. They cover calls that finish without a panic.
 
 When you build a table:
 - `Column.numbers` and `Column.labels` keep each value in its row, make each `none` missing, and keep nothing back.
 - `inapplicable_where` marks the chosen rows and changes nothing else. It fails exactly when one of them has a value.
 - `kept_back_where` adds the chosen rows that have a value to those already kept back, and changes nothing else.
 - `applies_when` adds its condition and changes nothing else.
-- `Table.new` keeps your columns as they are. It accepts them only if their names differ, their sizes match, and each holds only labels or only finite numbers, apart from blanks. With no skip rules, that's enough. With them, it never accepts a condition that names no column, or a circle. Its other decisions about rules are only tested.
+- `Table.new` keeps your columns as they are. It accepts them only if their names differ, their sizes match, and each holds only labels or only finite numbers, apart from blanks. It accepts every such table that has no skip rules.
+- `Table.new` refuses skip rules that form a circle, or name a column that isn't in the table. Its other decisions about rules are only tested.
 
 For every table that `fill` returns:
 - Observed cells never change, and inapplicable cells stay blank.
 - Every filled value is the one that was observed in the same column, in the row that's recorded as its donor. That cell is never one that you kept back.
-- A column with gaps is left unfilled if it has too few donors, which are its observed cells that aren't kept back, or if its skip rule names an unfilled column. Its gaps stay missing, and it's reported once, in the columns' order, with the right counts and `unfilled_decider`. No other column is reported.
+- A column with gaps is left unfilled if it has fewer than `min_donors` observed cells that aren't kept back, or if its skip rule names an unfilled column. Its gaps stay missing, and it's reported once, in the columns' order, with the right counts and `unfilled_decider`. No other column is reported.
 - A missing cell whose rule fails on the cells that you gave is inapplicable, and isn't counted as a gap.
 - In a column that isn't reported, a gap is inapplicable and has no donor where its rule fails in that table, and is filled everywhere else.
 - A missing cell becomes inapplicable only where its rule fails in that table.
 - No cell has a value where its rule fails. That's proved for filled cells. For observed ones it's checked on every call, which would panic rather than return such a table.
-- `cells`, `numbers` and `labels` return exactly those cells.
+- All of this holds whether you read a column by `cell`, `cells`, `numbers` or `labels`.
 
 For every result of `imputation.pool`, `imputation.pool_each` and `impute.pool`:
-- Its `within_variance` is the average variance of the estimates from all of the tables. That's their sum over their count, in floating point, or the nearest of them if rounding takes it past them all.
-- Its `variance` is at least that average plus its `between_variance`, which is never negative.
+- Its `within_variance` is the average variance of the estimates from all of the tables, apart from rounding.
+- Its `variance` is at least that average plus its `between_variance`, which is never negative. So gaps never shrink the variance. That they widen it, and by the right amount, is only tested.
 - Its `share_from_gaps` is between 0 and 1. If `variance` is between 1e-50 and 1e50, it's within 1e-14 of `1 - within_variance / variance`.
 
-`inapplicable_where`, `kept_back_where`, `imputation.pool` and `pool_each` take a closure. They're proved for one that looks its answers up in an arbitrary list (proved.stet), which stands for any closure whose answer depends only on its row or table.
+`inapplicable_where`, `kept_back_where`, `imputation.pool` and `pool_each` take a function of yours. Their proofs (proved.stet) assume that its answer depends only on the row or table that it's given.
 
 The compiler also checks that `fill` can't reach a clock, a file or another source of random numbers.
 
