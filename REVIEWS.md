@@ -33,3 +33,39 @@ These follow from what README.md or NOTES.md says, but each could hurt a user, a
 - 300 random poolings, which match Rubin's rules and a separate integration of Student's t to 1e-8.
 - Speed: 100,000 rows of 10 columns took 7 s. With 20,000 rows, a decider of 5,000 labels took 2 s, and one of 200 labels with 20 rules took 13 s.
 - Both examples in README.md run.
+
+## 2027-01-08, a second review, at 72fdde7
+
+Three more bugs, in the same code. Each breaks rule 6 with no warning. The options are the defaults unless I say otherwise, rows count from 0, and each average comes from 200 simulated studies.
+
+### Bugs
+
+**1. A predictor that applies to only some rows bends the slopes of the column that's filled.**
+- Input: 2,000 rows. x is standard normal, y is x plus standard normal noise, and pay is y plus standard normal noise. Pay is observed in rows 0 to 999, and marked inapplicable in the rest. y is missing at random in 30% of the rows, and nothing else is missing. Pool the slope of pay on y, over the rows that have a pay.
+- Right: 1, inside 95% of the intervals. The relations are linear, the gaps depend on nothing, and y has 1,400 donors. Dropping the gaps gives 1.00 and 97%. Filling a table of just rows 0 to 999 gives 1.00 and 94%.
+- Seen: the slope averages **0.93, and 25%** of the intervals hold the truth. With 10,000 rows none do. If pay's noise has a standard deviation of 0.3, it's 0.90 and 0%. With 30% of the pays inapplicable, it's 0.96 and 54%.
+- The rows with no pay suffer too: their slope of y on x is 0.95 (69%). A skip rule on a complete job column, in place of the marks, gives the same slopes, and so does `rounds: 100`.
+
+**2. Rows that answered nothing bias the result, where other rows' gaps depend on what they did answer.**
+- Input: 2,000 people, of whom 60% have a job. Pay applies when job is yes. A random 30% answered nothing, so both cells are missing. Among the others, pay is observed where it applies and marked inapplicable elsewhere, and 40% of those who gave a pay left job missing. Pool the share with a job.
+- Right: 60%, inside 95% of the intervals. An observed pay explains a lone missing job, and a missing pay says nothing about its rule, so rule 6 applies. Filling the table without its empty rows gives 59.9% (95%).
+- Seen: the share averages **56.2%, and 20%** of the intervals hold the truth. It's the same with nothing marked, or with `rounds: 100`.
+- One table that shows it: of 1,200 rows, 0 to 399 have a pay of `30 + row % 20`, and the other pays are missing. Job is yes in rows 0 to 199, no in rows 400 to 799, and missing elsewhere. So half of those who answered have a job. With seeds 1 to 3, the empty rows get one 33% to 34% of the time, and every interval for the whole share ends below 49%.
+- It happens with no skip rule too, in a study that people drop out of. In 10,000 rows, a first score is standard normal, and a second is the first plus standard normal noise. The second is marked inapplicable in a random 60% of the rows. A random 30% never came, and have neither. Of the others, 60% lack the second where the first is above 0, and 10% elsewhere. The second's mean should be 0, but it's **-0.09, and 17%** of the intervals hold. It's 0.00 (96%) without those who never came, or without the inapplicable rows.
+
+**3. What the difference of two columns says is lost, if they range far more widely than it does.**
+- Input: 1,000 phone calls, each with a start and an end in whole seconds. The starts are drawn evenly from one year (1.7e9 plus up to 3.15e7), and the lengths from 30 to 300. Cost is the length plus normal noise with a standard deviation of 20, and is missing at random in 30% of the rows. The table has start, end and cost. Pool the slope of cost on `end - start`.
+- Right: 1. Cost is linear in two complete columns, which are the ones that the analysis uses, and neither repeats the other. With starts from one month, it's 1.00 (97%).
+- Seen: **0.70, and none** of the intervals hold the truth. Adding the length as a column gives 1.00 (95%), but README.md asks for that only with products and squares.
+
+### For the owner to decide
+
+README.md assumes that gaps have similar donors, but nothing reports these cases, and they go past the limits that NOTES.md accepts.
+1. **A group with no donors is filled with almost no doubt.** Five sites have 200 rows each, and scores of about 10, 20, 30, 40 and 50, with a standard deviation of 3. The fifth never asked for the score. In seven studies, the interval for its mean was about 19 to 21 in five, and 29 to 31 in two. The gaps, which are a fifth of the column, were blamed for 2% to 5% of the overall mean's variance.
+2. **The default of 10 donors is too few for a large table.** In 1,000 rows where y is x plus noise, 10 observed values of y give a slope of 0.45 instead of 1 (40% of the intervals hold). 20 give 0.70 (72%), and 50 give 0.87 (91%). Ten unrelated columns make those 20%, 41% and 79%.
+3. **An unrelated column with many labels flattens a slope.** With 50 schools and 30% of y missing, it's 0.89 (85%) in 100 rows, 0.95 (89%) in 200, and 0.98 (89%) in 500.
+
+### Also tried, from a separate caller
+- A deciding or decided column that isn't a predictor, a third of a decider's values kept back, the columns in reverse order, and a predictor in other units. The intervals held 95% to 98% of the time.
+- 3 to 12 labels that lie in a ring around two predictors, two columns that are each lost by the other's value, `tables: 2`, and one neighbor with one round. They held 90% to 98% of the time, in 100 to 500 studies each.
+- Speed, with 2,000 rows: a decider of 40 partly marked columns took 4 s, a chain of 40 rules 2 s, and six columns of 50 labels 19 s. With 50,000 rows, five rules that list 2,000 labels took 6 s, and so did a column whose labels all differ.
