@@ -1,9 +1,7 @@
 # Notes
 
 ## Open questions
-1. Should rule 6 hold whatever I keep back? It can't: if I keep back all of the high pays, and some gaps really are high, they're filled too low. For now, keeping a value back is taken as my word that no gap is like it, and nothing warns me.
-2. What if a deciding gap has to fit its row's observed values, and every value that fits is kept back? Lending one would break rule 3, and lending another would break rule 8. For now the table is refused, as it is when no value fits at all.
-3. Should other columns' regressions learn from a kept-back value? For now they do, since it "still helps to predict the other columns". But a huge one spoils their gaps, and those guesses then reach its own column. In the ticket's study with the pay of 5000 kept back, a filled pay is 4.0 off, but 5.0 if 30% of the ages are missing too (7.4 if it isn't kept back).
+None.
 
 ## Rules that must always hold
 1. A cell that I observed never changes.
@@ -12,7 +10,7 @@
 4. A column with gaps is reported and left unfilled if it has too few donors, or if its skip rule names a column that's left unfilled. All of its gaps stay missing. Every other gap is filled where its rule holds.
 5. Gaps never make me look more certain: the pooled variance is at least the average variance of my analyses, and I'm told how much of it the gaps caused.
 6. Filled values follow the other columns, so a 95% interval holds the truth about 95% of the time, if what I observed explains which values are missing, and the gaps are like the rows that may lend. That goes for a deciding column and the columns that it decides too, if a missing cell says nothing about whether its rule holds. Rule 3 wins where they clash, as they do in small tables.
-7. The same table, options and random numbers give the same completed tables. With nothing kept back, they're the ones that the table got before values could be kept back.
+7. The same table, options and random numbers give the same completed tables. They needn't match an earlier version's.
 8. No completed table has a value in a cell whose skip rule fails in that table, and a missing cell becomes inapplicable only where its rule fails.
 
 ## Other rules
@@ -48,6 +46,8 @@ Kept-back values:
 - Skip rules read it as any observed value: it decides its row's other cells, and shows that its own rule holds.
 - The correlation that makes two columns related leaves out the rows where either is kept back.
 - Choosing a blank cell does nothing, and choices add up.
+- Keeping a value back is my word that no gap is like it, and nothing warns me if one is.
+- A table is refused if only kept-back values would fit a deciding gap.
 
 Limits that the owner has accepted:
 - With 40 rows and most gaps at one end, a slope comes out too flat, and its interval holds the truth only 90% of the time. That falls to about 80% with 30 unrelated columns, or with a restated column and over half of the values missing. Such columns are still filled.

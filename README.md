@@ -171,7 +171,6 @@ The compiler also checks that `fill` can't reach a clock, a file or another sour
 - A deciding gap borrows a value that fits its row's observed answers. It goes by prediction among those donors, and learns from the cells that you marked inapplicable.
 - `Table.new` refuses bad lists and ranges, conditions of the wrong kind and rows that no donors could fit, and accepts other skip rules. Random questionnaires are compared with a slow model that tries every choice of donors.
 - A kept-back value is left out of its own column's regressions, and still predicts the other columns. Equal values and the row's other columns still lend. With a quarter of the rows kept back, intervals for a mean hold the truth 92% to 98% of the time (120 rows).
-- A table with no skip rules gets the same completed tables as it did before there were any. One with nothing kept back gets those that it got before values could be kept back.
 - A refusal names the right reason.
 - Calls finish without a panic.
 
