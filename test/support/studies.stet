@@ -1,0 +1,113 @@
+// Simulates many studies, and judges their pooled answers. Tests aren't optimized, and would take
+// too long over these, so they're scripts.
+
+import impute { Cell, Column, Completed, Estimate, Imputation, Options, Pooled, Table }
+import math
+import random { Rng }
+
+pub fn normals(size: Size, edit rng: Rng) -> List<F64> { List.filled_by(size, _ => rng.normal()) }
+
+pub fn noisy(values: [F64], spread: F64, edit rng: Rng) -> List<F64> {
+  values.map(value => value + spread * rng.normal())
+}
+
+// Makes a column of these values, with some of its rows missing.
+pub fn hiding(name: Str, values: [F64], is_hidden: fn(Int) -> Bool) -> Column {
+  Column {
+    name,
+    cells: List.filled_by(values.size, row => if is_hidden(row) {
+      Cell.missing
+    } else {
+      :number(values[row])
+    }),
+  }
+}
+
+pub fn whole(name: Str, values: [F64]) -> Column { hiding(name, values, _ => false) }
+
+// The same, for answers of yes or no.
+pub fn hiding_answers(name: Str, answers: [Bool], is_hidden: fn(Int) -> Bool) -> Column {
+  Column.labels(name, List<Text?>.filled_by(answers.size, row => if is_hidden(row) {
+    none
+  } else if answers[row] {
+    "yes"
+  } else {
+    "no"
+  }))
+}
+
+pub fn fill(columns: List<Column>, edit rng: Rng, options: Options = Options {}) -> Imputation {
+  imputation = impute.fill(Table.new(columns), edit rng, options)
+  if not imputation.unfilled.is_empty() { panic("a column was reported") }
+  imputation
+}
+
+// Returns a column's numbers, or 1 for yes and 0 for no.
+fn scores(completed: Completed, name: Str) -> List<F64?> {
+  column = completed.column(name)
+  List<F64?>.filled_by(column.donors.size, row => match column.cell(row) {
+    :number(x) => x
+    :label(label) => if label == "yes" { 1.0 } else { 0.0 }
+    :missing | :inapplicable => none
+  })
+}
+
+// The least-squares slope of y on x, in the chosen rows where both apply.
+pub fn slope(completed: Completed, y: Str, x: Str, is_chosen: fn(Int) -> Bool) -> Estimate {
+  (all_xs, all_ys) = (scores(completed, x), scores(completed, y))
+  rows = List
+    .filled_by(all_xs.size, row => row)
+    .filter(row => is_chosen(row) and all_xs[row] is not none and all_ys[row] is not none)
+
+  xs = centered(rows.filter_map(row => all_xs[row]))
+  ys = centered(rows.filter_map(row => all_ys[row]))
+  value = math.dot(xs, ys) / math.dot(xs, xs)
+  degrees_of_freedom = F64(xs.size - 2)
+  noise = math.sum_of_pairs(xs, ys, (a, b) => (b - value * a).powi(2)) / degrees_of_freedom
+  Estimate { value, variance: noise / math.dot(xs, xs), degrees_of_freedom }
+}
+
+fn centered(values: [F64]) -> List<F64> {
+  center = math.sum(values) / F64(values.size)
+  values.map(value => value - center)
+}
+
+fn holds(pooled: Pooled, truth: F64) -> Bool {
+  (low, high) = pooled.interval()
+  low <= truth <= high
+}
+
+// Prints each verdict, and remembers whether any was bad.
+pub type Report { has_failed: Bool }
+
+pub fn Report.new() -> Report { Report { has_failed: false } }
+
+pub fn Report.exit_code(self) -> u8 {
+  if @has_failed { 1 } else { 0 }
+}
+
+fn Report.add(edit self, is_right: Bool, finding: Str) {
+  Console.print("{if is_right { "right" } else { "WRONG" }}: {finding}")
+  if not is_right { @has_failed = true }
+}
+
+// Each study makes some estimates of one truth. For each of those, the average has to be near the
+// truth, and at least 90% of the 95% intervals have to hold it.
+pub fn Report.check_case<E>(
+  edit self,
+  name: Str,
+  truth: F64,
+  tolerance: F64,
+  study: fn(edit Rng) -> List<Pooled> fails E,
+) fails E {
+  var rng = random.new(1)
+  studies = List.filled_by(200, _ => study(edit rng))
+  for at in 0..studies[0].size {
+    average = studies.sum(pooled => pooled[at].value) / F64(studies.size)
+    share = F64(studies.count(pooled => holds(pooled[at], truth))) / F64(studies.size)
+    @add(
+      average.is_near(truth, tolerance) and share >= 0.9,
+      "{name}, estimate {at}, averages {average.to_fixed(3)}, and {share} of its intervals hold {truth}",
+    )
+  }
+}
