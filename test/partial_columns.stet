@@ -2,7 +2,10 @@
 
 import impute { Column, Pooled }
 import random { Rng }
-import ./support/studies { Report, fill, hiding, hiding_answers, noisy, normals, slope, whole }
+import ./support/studies {
+  Finding, Report, few_tables, fill, findings, hiding, hiding_answers, noisy, normals, shuffled,
+  slope, uniform, whole,
+}
 
 // Returns the slope of pay on y, and that of y on x among the rows that have no pay.
 fn half_paid(spread: F64, has_rule: Bool, edit rng: Rng) -> List<Pooled> {
@@ -24,10 +27,68 @@ fn half_paid(spread: F64, has_rule: Bool, edit rng: Rng) -> List<Pooled> {
   ])
 }
 
+// Up to three columns follow y, each in rows of its own, and up to four more say nothing about it.
+// The first is marked, or is skipped by a job that may be lost with it. Its rows may also have
+// their own slope of y on x.
+fn any_design(edit rng: Rng) -> List<Finding> {
+  size = rng.between(1000, 3000)
+  x = normals(size, edit rng)
+  share = uniform(0.15, 0.85, edit rng)
+  is_paid = x.map(_ => rng.chance(share))
+  paid_slope = if rng.chance(0.5) { 1.0 } else { uniform(-1.0, 2.0, edit rng) }
+  y = List.filled_by(
+    size,
+    row => (if is_paid[row] { paid_slope } else { 1.0 }) * x[row] + rng.normal(),
+  )
+
+  (low_loss, high_loss) = (uniform(0.15, 0.45, edit rng), uniform(0.15, 0.45, edit rng))
+  var columns: List<Column> = [
+    whole("x", x),
+    hiding("y", y, row => rng.chance(if x[row] < 0.0 { low_loss } else { high_loss })),
+  ]
+
+  pay_loss = if rng.chance(0.5) { 0.0 } else { 0.15 }
+  is_lost = x.map(_ => rng.chance(pay_loss))
+  pay = hiding(
+    "pay",
+    noisy(y, uniform(0.3, 1.5, edit rng), edit rng),
+    row => is_lost[row] or not is_paid[row],
+  )
+  if rng.chance(0.5) {
+    columns.push(pay.inapplicable_where(row => not is_paid[row]))
+  } else {
+    columns.push(pay.applies_when("job", :labels(["yes"])))
+    columns.push(hiding_answers("job", is_paid, row => is_lost[row]))
+  }
+
+  for at in 0..rng.below(3) { columns.push(partial("follows y {at}", y, edit rng)) }
+  for at in 0..rng.below(5) { columns.push(partial("follows x {at}", x, edit rng)) }
+
+  answers = fill(shuffled(columns, edit rng), edit rng, few_tables).pool_each(completed => {
+    pays = completed.column("pay").numbers()
+    [
+      slope(completed, "pay", "y", _ => true),
+      slope(completed, "y", "x", row => pays[row] is not none),
+      slope(completed, "y", "x", row => pays[row] is none),
+    ]
+  })
+
+  findings(answers, [1.0, paid_slope, 1.0])
+}
+
+// Makes a column that follows these values, and is marked inapplicable in some rows.
+fn partial(name: Str, values: [F64], edit rng: Rng) -> Column {
+  share = uniform(0.2, 0.8, edit rng)
+  is_blank = values.map(_ => rng.chance(share))
+  hiding(name, noisy(values, 1.0, edit rng), row => is_blank[row])
+    .inapplicable_where(row => is_blank[row])
+}
+
 fn main() -> u8 {
   var report = Report.new()
   report.check_case("marked pay", 1.0, 0.02, (edit rng) => half_paid(1.0, false, edit rng))
   report.check_case("close pay", 1.0, 0.02, (edit rng) => half_paid(0.3, false, edit rng))
   report.check_case("skipped pay", 1.0, 0.02, (edit rng) => half_paid(1.0, true, edit rng))
+  report.check_kind("any design", (edit rng) => any_design(edit rng))
   report.exit_code()
 }

@@ -111,3 +111,38 @@ pub fn Report.check_case<E>(
     )
   }
 }
+
+// A pooled answer, and what it should be.
+pub data Finding { pooled: Pooled, truth: F64 }
+
+pub fn findings(answers: [Pooled], truths: [F64]) -> List<Finding> {
+  List.filled_by(answers.size, at => Finding { pooled: answers[at], truth: truths[at] })
+}
+
+// Intervals allow for there being few tables, and this leaves time for more studies.
+pub const few_tables = Options { tables: 8 }
+
+// Each study draws a design of its own. For each of their findings, about 95% of the intervals have
+// to hold the truth, and the average error has to be a small part of a standard error.
+pub fn Report.check_kind<E>(edit self, name: Str, study: fn(edit Rng) -> List<Finding> fails E)
+    fails E {
+  var rng = random.new(1)
+  studies = List.filled_by(600, _ => study(edit rng))
+  for at in 0..studies[0].size {
+    found = studies.map(all => all[at])
+    bias = found.sum(one => (one.pooled.value - one.truth) / one.pooled.standard_error())
+      / F64(found.size)
+    share = F64(found.count(one => holds(one.pooled, one.truth))) / F64(found.size)
+    @add(
+      bias.abs() <= 0.3 and 0.92 <= share <= 0.98,
+      "{name}, estimate {at}, is {bias.to_fixed(2)} standard errors off, and {share.to_fixed(3)} of its intervals hold",
+    )
+  }
+}
+
+pub fn uniform(low: F64, high: F64, edit rng: Rng) -> F64 { low + (high - low) * rng.float() }
+
+pub fn shuffled(take columns: List<Column>, edit rng: Rng) -> List<Column> {
+  rng.shuffle(edit columns)
+  columns
+}
