@@ -18,6 +18,11 @@ type Choice { groups: List<Group>, gaps: List<Int>, depth: Int = 0 }
 // slow. So after this many splits, the remaining labels are cut in the middle.
 const clean_cut_depth = 5
 
+// Groups the donors, given a code for each one's label.
+pub fn groups_of(codes: [Int]) -> List<Group> {
+  List.filled_by(codes.size, donor => donor).group_by(donor => codes[donor]).values()
+}
+
 // Returns a donor for each gap. Both are numbered from 0, and `terms_for` returns the terms for
 // some of the donors and some of the gaps.
 pub fn pick_donors(
@@ -57,6 +62,18 @@ pub fn pick_donors(
   }
 
   picks
+}
+
+// Returns each donor's side of the first split, given the terms for all of them.
+pub fn first_sides(groups: [Group], terms: [Term]) -> List<F64> {
+  donors = groups.flatten()
+  grouped = terms.map(term => Term { donors: donors.map(i => term.donors[i]), gaps: [] })
+  var found = List.filled(donors.size, 0.0)
+  for at, side in split(groups, grouped, 0) {
+    for donor in groups[at] { found[donor] = side }
+  }
+
+  found
 }
 
 // Returns each group's side, as 0 or 1. No line tells a middle label from those on both sides of

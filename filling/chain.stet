@@ -11,6 +11,7 @@ import ./planning { Options, Plan, Pool }
 import ./predictors { Predictors, Term }
 import ./regression
 import ./scheduling { Family, Step }
+import ./strata
 
 // A gap's donor, as one of its plan's pools and an index into that pool's rows.
 type Pick { pool: Size = 0, donor: Int = 0 }
@@ -208,24 +209,62 @@ fn pick_donors(
   neighbors: Int,
   edit rng: Rng,
 ) -> List<Int> {
-  match pool.target {
-    :numbers(values) if step.has_marks and pool.bands.size > 1 => pick_by_band(
-      pool.bands,
-      values,
-      gap_rows.size,
+  divides = strata.usable(current.divides_for(step, pool.rows, gap_rows))
+  if divides.is_empty() {
+    return pick_in_stratum(gap_rows, pool, step, current, neighbors, edit rng)
+  }
+
+  terms = current.terms_for(step, pool.rows, [])
+  target = match pool.target {
+    :numbers(values) => copy values
+    :labels(codes) => categories.first_sides(categories.groups_of(codes), terms)
+  }
+
+  var picks = List.filled(gap_rows.size, 0)
+  for stratum in strata.find(divides, terms, target, gap_rows.size) {
+    rows = stratum.gaps.map(i => gap_rows[i])
+    for i, pick in pick_in_stratum(
+      rows,
+      pool.select(stratum.donors),
+      step,
+      current,
       neighbors,
       edit rng,
-      (donors, gaps) => {
-        current.terms_for(step, donors.map(i => pool.rows[i]), gaps.map(i => gap_rows[i]))
-      },
-    )
+    ) {
+      picks[stratum.gaps[i]] = stratum.donors[pick]
+    }
+  }
+
+  picks
+}
+
+fn pick_in_stratum(
+  gap_rows: [Size],
+  pool: Pool,
+  step: Step,
+  current: Predictors,
+  neighbors: Int,
+  edit rng: Rng,
+) -> List<Int> {
+  match pool.target {
+    :numbers(values) if step.has_marks and pool.bands.any(band => band != pool.bands[0]) =>
+      pick_by_band(
+        categories.groups_of(pool.bands),
+        values,
+        gap_rows.size,
+        neighbors,
+        edit rng,
+        (donors, gaps) => {
+          current.terms_for(step, donors.map(i => pool.rows[i]), gaps.map(i => gap_rows[i]))
+        },
+      )
     :numbers(values) => {
       terms = current.terms_for(step, pool.rows, gap_rows)
       predictions = regression.predict(terms, values, gap_rows.size, edit rng)
       matching.pick_donors(predictions, neighbors, edit rng)
     }
-    :labels(groups) => categories.pick_donors(
-      groups,
+    :labels(codes) => categories.pick_donors(
+      categories.groups_of(codes),
       gap_rows.size,
       neighbors,
       edit rng,

@@ -3,10 +3,9 @@
 import math
 import ../data/conditions { Answers }
 import ../data/tables { Cell }
-import ./categories { Group }
 
-// What a column's regressions predict: each donor's number, or which donors have each label.
-pub type Target = numbers(List<F64>) | labels(List<Group>)
+// What a column's regressions predict: each donor's number, or a code for its label.
+pub type Target = numbers(List<F64>) | labels(List<Int>)
 
 // The pool has some of the column's donors. Only donors set the scale, since beside a huge value
 // that's kept back, their squares would round to 0.
@@ -15,27 +14,24 @@ pub fn target(cells: [Cell], donors: [Size], pool: [Size]) -> Target {
     return :numbers(pool.filter_map(row => number_in(cells[row])).map(x => x.ldexp(-exponent)))
   }
 
-  var groups = Map<Text, Group>()
-  for donor, row in pool {
-    if cells[row] is :label(label) { groups.get_or_insert(label, []).push(donor) }
+  var codes = Map<Text, Int>(), labels = List<Int>()
+  for row in pool {
+    if cells[row] is :label(label) { labels.push(codes.get_or_insert(label, codes.size)) }
   }
 
-  :labels(groups.values())
+  :labels(labels)
 }
 
-// Groups the donors whose numbers lie between the same ends of these ranges.
-pub fn bands(cells: [Cell], donors: [Size], ranges: [Answers]) -> List<Group> {
+// Returns a code for each donor's band. The numbers in a band lie between the same ends of these
+// ranges. It's empty if there are no ranges.
+pub fn bands(cells: [Cell], donors: [Size], ranges: [Answers]) -> List<Int> {
   if ranges.is_empty() { return [] }
 
-  var groups = Map<Int, Group>()
-  for donor, row in donors {
-    :number(x) = cells[row] else continue
+  donors.filter_map(row => number_in(cells[row])).map(x => {
     begun = ranges.count(answers => answers is :range(some(low), _) and x >= low)
     ended = ranges.count(answers => answers is :range(_, some(high)) and x > high)
-    groups.get_or_insert(begun + ended, []).push(donor)
-  }
-
-  groups.values()
+    begun + ended
+  })
 }
 
 // Returns what a column's values offer as predictors, as lists that have a number for each row: its

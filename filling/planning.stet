@@ -2,7 +2,6 @@
 
 import ../data/rules
 import ../data/tables { Column, Table }
-import ./categories { Group }
 import ./encoding { Target }
 
 pub type Count = Size where it >= 1
@@ -42,8 +41,20 @@ pub Shortage is Shown {
 pub data Pool {
   rows: List<Size>,
   target: Target,
-  // If skip rules give ranges for this column, the groups that their ends cut these donors into.
-  bands: List<Group>,
+  // If skip rules give ranges for this column, the band between their ends that each donor is in.
+  bands: List<Int>,
+}
+
+// Returns a pool of just these of its donors.
+pub fn Pool.select(self, donors: [Int]) -> Pool {
+  Pool {
+    rows: donors.map(i => @rows[i]),
+    target: match @target {
+      :numbers(values) => :numbers(donors.map(i => values[i]))
+      :labels(codes) => :labels(donors.map(i => codes[i]))
+    },
+    bands: if @bands.is_empty() { [] } else { donors.map(i => @bands[i]) },
+  }
 }
 
 pub type Plan {

@@ -95,6 +95,31 @@ pub fn Predictors.terms_for(self, step: Step, donors: [Size], gaps: [Size]) -> L
   terms
 }
 
+// Which of two sides each donor and each gap is on.
+pub data Divide { donors: List<Bool>, gaps: List<Bool> }
+
+// Returns the ways in which these rows might need different regressions: whether each column
+// applies, unless the step ignores that.
+pub fn Predictors.divides_for(self, step: Step, donors: [Size], gaps: [Size]) -> List<Divide> {
+  var divides = @inapplicable.map(values => divide_by(values, values, donors, gaps))
+  for column, blanks in @latest_blanks {
+    if not step.undecided.has(column)
+        and blanks is some(latest)
+        and @settled_blanks[column] is some(settled) {
+      divides.push(divide_by(settled, latest, donors, gaps))
+    }
+  }
+
+  divides
+}
+
+fn divide_by(settled: [F64], latest: [F64], donors: [Size], gaps: [Size]) -> Divide {
+  Divide {
+    donors: donors.map(row => settled[row] == 1.0),
+    gaps: gaps.map(row => latest[row] == 1.0),
+  }
+}
+
 // A term's values in the donors' rows and in the gaps' rows. They're shifted and scaled so that the
 // donors' values add up to 0 and their squares add up to 1, which makes units irrelevant.
 pub data Term { donors: List<F64>, gaps: List<F64> }

@@ -49,6 +49,18 @@ pub fn predict(terms: [Term], target: [F64], gap_count: Size, edit rng: Rng) -> 
   Predictions { donors, gaps, shifts }
 }
 
+// Returns just the donors' predictions.
+pub fn best_fit(terms: [Term], target: [F64]) -> List<F64> {
+  mean = math.sum(target) / F64(target.size)
+  fit = least_squares(terms, target.map(y => y - mean))
+  var donors = List.filled(target.size, 0.0)
+  for i, slope in solve_transposed(fit.factor, fit.effects) {
+    add_multiple(edit donors, slope, terms[fit.chosen[i]].donors)
+  }
+
+  donors
+}
+
 // If X has the chosen terms as its columns, `factor` has the rows of the lower triangular L for
 // which L L' = X'X, and `effects` is L' times the best slopes.
 type Fit { chosen: List<Int> = [], factor: List<List<F64>> = [], effects: List<F64> = [] }

@@ -35,7 +35,11 @@ fn any_design(edit rng: Rng) -> List<Finding> {
   x = normals(size, edit rng)
   share = uniform(0.15, 0.85, edit rng)
   is_paid = x.map(_ => rng.chance(share))
-  paid_slope = if rng.chance(0.5) { 1.0 } else { uniform(-1.0, 2.0, edit rng) }
+  (has_rule, pay_loss) = (rng.chance(0.5), if rng.chance(0.5) { 0.0 } else { 0.15 })
+
+  // With two slopes, a lost job would follow the product of x and y, which isn't in the table.
+  loses_job = has_rule and pay_loss > 0.0
+  paid_slope = if loses_job or rng.chance(0.5) { 1.0 } else { uniform(-1.0, 2.0, edit rng) }
   y = List.filled_by(
     size,
     row => (if is_paid[row] { paid_slope } else { 1.0 }) * x[row] + rng.normal(),
@@ -47,14 +51,13 @@ fn any_design(edit rng: Rng) -> List<Finding> {
     hiding("y", y, row => rng.chance(if x[row] < 0.0 { low_loss } else { high_loss })),
   ]
 
-  pay_loss = if rng.chance(0.5) { 0.0 } else { 0.15 }
   is_lost = x.map(_ => rng.chance(pay_loss))
   pay = hiding(
     "pay",
     noisy(y, uniform(0.3, 1.5, edit rng), edit rng),
     row => is_lost[row] or not is_paid[row],
   )
-  if rng.chance(0.5) {
+  if not has_rule {
     columns.push(pay.inapplicable_where(row => not is_paid[row]))
   } else {
     columns.push(pay.applies_when("job", :labels(["yes"])))
