@@ -139,3 +139,22 @@ test "a marked cell sends a deciding number outside the range, past either end" 
   expect_truth(studies.map(pooled => pooled[1]), 16.0 / 86.0, 0.01)
   expect_truth(studies.map(pooled => pooled[2]), 54.0 / 86.0, 0.01)
 }
+
+test "people who answered nothing get a job as often as those who answered have one" {
+  job = column_by("job", 1200, row => match row {
+    0..=199 => :label("yes")
+    400..=799 => :label("no")
+    else => :missing
+  })
+
+  pay = column_by("pay", 1200, row => if row < 400 {
+    :number(F64(30 + row % 20))
+  } else {
+    :missing
+  }).applies_when("job", :labels(["yes"]))
+
+  tables = fill([job, pay], seed: each(1, 2, 3)).tables
+  jobs =
+    tables.sum(completed => completed.column("job").labels()[800..].count(label => label == "yes"))
+  expect 0.45 <= F64(jobs) / (20.0 * 400.0) <= 0.55
+}

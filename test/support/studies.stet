@@ -11,6 +11,10 @@ pub fn noisy(values: [F64], spread: F64, edit rng: Rng) -> List<F64> {
   values.map(value => value + spread * rng.normal())
 }
 
+pub fn chances(size: Size, chance: F64, edit rng: Rng) -> List<Bool> {
+  List.filled_by(size, _ => rng.chance(chance))
+}
+
 // Makes a column of these values, with some of its rows missing.
 pub fn hiding(name: Str, values: [F64], is_hidden: fn(Int) -> Bool) -> Column {
   Column {
@@ -50,6 +54,12 @@ fn scores(completed: Completed, name: Str) -> List<F64?> {
     :label(label) => if label == "yes" { 1.0 } else { 0.0 }
     :missing | :inapplicable => none
   })
+}
+
+// A mean, or the share who said yes, in the chosen rows where the column applies.
+pub fn mean(completed: Completed, name: Str, is_chosen: fn(Int) -> Bool) -> Estimate {
+  all = scores(completed, name)
+  impute.mean(List.filled_by(all.size, row => if is_chosen(row) { all[row] } else { none }))
 }
 
 // The least-squares slope of y on x, in the chosen rows where both apply.
