@@ -16,6 +16,10 @@ import ./strata
 // A gap's donor, as one of its plan's pools and an index into that pool's rows.
 type Pick { pool: Size = 0, donor: Int = 0 }
 
+// A filled gap that a step treats as one more donor. It lends what it borrowed, from this index
+// into the step's pool.
+type StandIn { row: Size, donor: Int }
+
 pub fn complete(
   plans: [Plan],
   routing: Routing,
@@ -154,9 +158,17 @@ fn run(
   // Round 0 picks donors at random, so that the first regressions have a value for every cell.
   for round in 0..=options.rounds {
     for family in families {
+      // Like all that regressions learn from, these are taken before the family's rows change.
+      // There's nothing to learn from round 0's picks.
+      stand_ins = family.steps.map(step => if round <= 1 {
+        List<StandIn>()
+      } else {
+        stand_ins_for(step, plans[step.column], picks[step.column], columns[step.column])
+      })
+
       for column in family.columns {
         plan = plans[column]
-        for step in family.steps {
+        for at, step in family.steps {
           if step.column != column { continue }
           gaps = if plan.column.skip_rule.is_empty() {
             step.gaps
@@ -173,6 +185,7 @@ fn run(
             pick_donors(
               gaps.map(gap => plan.gaps[gap]),
               pool,
+              stand_ins[at],
               step,
               current,
               options.neighbors,
@@ -200,8 +213,42 @@ fn run(
   picks
 }
 
+// Leaves out those that are skipped, or that borrowed a value which wouldn't fit the step's gaps.
+fn stand_ins_for(step: Step, plan: Plan, picks: [Pick], column: CompletedColumn) -> List<StandIn> {
+  fitting = plan.pools[step.pool].rows
+  var found = List<StandIn>()
+  for gap in step.stand_ins {
+    row = plan.gaps[gap]
+    from = plan.pools[picks[gap].pool].rows[picks[gap].donor]
+    donor = fitting.partition_point(other => other < from)
+    if not column.is_skipped[row] and fitting.get(donor) == from {
+      found.push(StandIn { row, donor })
+    }
+  }
+
+  found
+}
+
 // Returns an index into the pool for each of these rows.
 fn pick_donors(
+  gap_rows: [Size],
+  pool: Pool,
+  stand_ins: [StandIn],
+  step: Step,
+  current: Predictors,
+  neighbors: Int,
+  edit rng: Rng,
+) -> List<Int> {
+  if stand_ins.is_empty() {
+    return pick_by_stratum(gap_rows, pool, step, current, neighbors, edit rng)
+  }
+
+  donors = List.filled_by(pool.rows.size, donor => donor) + stand_ins.map(each => each.donor)
+  widened = Pool { ..pool.select(donors), rows: pool.rows + stand_ins.map(each => each.row) }
+  pick_by_stratum(gap_rows, widened, step, current, neighbors, edit rng).map(pick => donors[pick])
+}
+
+fn pick_by_stratum(
   gap_rows: [Size],
   pool: Pool,
   step: Step,

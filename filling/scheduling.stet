@@ -29,6 +29,8 @@ pub data Step {
   marked: List<Size>,
   // Whether these gaps' rows have marked cells, which some of the pool's values would explain.
   has_marks: Bool,
+  // The column's other gaps that these ones learn from, as they were last filled.
+  stand_ins: List<Int> = [],
 }
 
 // Two columns that are less correlated than this forget 99% of their first guesses in ten rounds.
@@ -93,12 +95,28 @@ fn family(groups: [List<Int>], plans: [Plan], routing: Routing) -> Family {
         ignored = tail + silent.filter(other => not tail.has(other))
         undecided = ignored.filter(other => decides_any(ignored, [other], plans))
         marked = plans[column].decides.filter(other => not ignored.has(other))
-        steps.push(Step { column, gaps, pool, ignored, undecided, marked, has_marks })
+        step = Step { column, gaps, pool, ignored, undecided, marked, has_marks }
+        steps.push(Step { ..step, stand_ins: find_stand_ins(step, situations, plans) })
       }
     }
   }
 
   Family { columns: order, steps }
+}
+
+// An ignored column may explain why other rows lost this one. The donors alone are then a biased
+// sample, and those rows make up the rest of it, since they're filled with that column's help. So
+// are the rows where an observed value narrows the pool, even if its column isn't a predictor.
+fn find_stand_ins(step: Step, situations: [Situation], plans: [Plan]) -> List<Int> {
+  rows = plans[step.column].gaps
+  var stands_in = List.filled_by(rows.size, gap => {
+    pool = situations[gap].pool
+    (pool != 0 and pool != step.pool)
+      or step.ignored.any(other => plans[other].column.cells[rows[gap]] is not :missing)
+  })
+
+  for gap in step.gaps { stands_in[gap] = false }
+  List.filled_by(rows.size, gap => gap).filter(gap => stands_in[gap])
 }
 
 fn fill_order(groups: [List<Int>], plans: [Plan], routing: Routing) -> List<Int> {

@@ -153,7 +153,8 @@ test "people who answered nothing get a job as often as those who answered have 
     :missing
   }).applies_when("job", :labels(["yes"]))
 
-  tables = fill([job, pay], seed: each(1, 2, 3)).tables
+  tables =
+    fill([job, Column { ..pay, is_predictor: each(true, false) }], seed: each(1, 2, 3)).tables
   jobs =
     tables.sum(completed => completed.column("job").labels()[800..].count(label => label == "yes"))
   expect 0.45 <= F64(jobs) / (20.0 * 400.0) <= 0.55
