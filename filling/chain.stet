@@ -5,20 +5,13 @@ import ../data/completed { Completed, CompletedColumn }
 import ../data/conditions
 import ../data/routing { Link, Routing }
 import ../data/rules
-import ./categories { Group }
-import ./matching
-import ./planning { Options, Plan, Pool }
-import ./predictors { Predictors, Term }
-import ./regression
+import ./picking { Picker, StandIn }
+import ./planning { Options, Plan }
+import ./predictors { Predictors }
 import ./scheduling { Family, Step }
-import ./strata
 
 // A gap's donor, as one of its plan's pools and an index into that pool's rows.
 type Pick { pool: Size = 0, donor: Int = 0 }
-
-// A filled gap that a step treats as one more donor. It lends what it borrowed, from this index
-// into the step's pool.
-type StandIn { row: Size, donor: Int }
 
 pub fn complete(
   plans: [Plan],
@@ -182,15 +175,8 @@ fn run(
           new_picks = if round == 0 {
             gaps.map(_ => rng.below(pool.rows.size))
           } else {
-            pick_donors(
-              gaps.map(gap => plan.gaps[gap]),
-              pool,
-              stand_ins[at],
-              step,
-              current,
-              options.neighbors,
-              edit rng,
-            )
+            picker = Picker { step, current, neighbors: options.neighbors }
+            picker.pick(gaps.map(gap => plan.gaps[gap]), pool, stand_ins[at], edit rng)
           }
 
           for i, gap in gaps {
@@ -227,123 +213,4 @@ fn stand_ins_for(step: Step, plan: Plan, picks: [Pick], column: CompletedColumn)
   }
 
   found
-}
-
-// Returns an index into the pool for each of these rows.
-fn pick_donors(
-  gap_rows: [Size],
-  pool: Pool,
-  stand_ins: [StandIn],
-  step: Step,
-  current: Predictors,
-  neighbors: Int,
-  edit rng: Rng,
-) -> List<Int> {
-  if stand_ins.is_empty() {
-    return pick_by_stratum(gap_rows, pool, step, current, neighbors, edit rng)
-  }
-
-  donors = List.filled_by(pool.rows.size, donor => donor) + stand_ins.map(each => each.donor)
-  widened = Pool { ..pool.select(donors), rows: pool.rows + stand_ins.map(each => each.row) }
-  pick_by_stratum(gap_rows, widened, step, current, neighbors, edit rng).map(pick => donors[pick])
-}
-
-fn pick_by_stratum(
-  gap_rows: [Size],
-  pool: Pool,
-  step: Step,
-  current: Predictors,
-  neighbors: Int,
-  edit rng: Rng,
-) -> List<Int> {
-  divides = strata.usable(current.divides_for(step, pool.rows, gap_rows))
-  if divides.is_empty() {
-    return pick_in_stratum(gap_rows, pool, step, current, neighbors, edit rng)
-  }
-
-  terms = current.terms_for(step, pool.rows, [])
-  target = match pool.target {
-    :numbers(values) => copy values
-    :labels(codes) => categories.first_sides(categories.groups_of(codes), terms)
-  }
-
-  var picks = List.filled(gap_rows.size, 0)
-  for stratum in strata.find(divides, terms, target, gap_rows.size) {
-    rows = stratum.gaps.map(i => gap_rows[i])
-    for i, pick in pick_in_stratum(
-      rows,
-      pool.select(stratum.donors),
-      step,
-      current,
-      neighbors,
-      edit rng,
-    ) {
-      picks[stratum.gaps[i]] = stratum.donors[pick]
-    }
-  }
-
-  picks
-}
-
-fn pick_in_stratum(
-  gap_rows: [Size],
-  pool: Pool,
-  step: Step,
-  current: Predictors,
-  neighbors: Int,
-  edit rng: Rng,
-) -> List<Int> {
-  match pool.target {
-    :numbers(values) if step.has_marks and pool.bands.any(band => band != pool.bands[0]) =>
-      pick_by_band(
-        categories.groups_of(pool.bands),
-        values,
-        gap_rows.size,
-        neighbors,
-        edit rng,
-        (donors, gaps) => {
-          current.terms_for(step, donors.map(i => pool.rows[i]), gaps.map(i => gap_rows[i]))
-        },
-      )
-    :numbers(values) => {
-      terms = current.terms_for(step, pool.rows, gap_rows)
-      predictions = regression.predict(terms, values, gap_rows.size, edit rng)
-      matching.pick_donors(predictions, neighbors, edit rng)
-    }
-    :labels(codes) => categories.pick_donors(
-      categories.groups_of(codes),
-      gap_rows.size,
-      neighbors,
-      edit rng,
-      (donors, gaps) => {
-        current.terms_for(step, donors.map(i => pool.rows[i]), gaps.map(i => gap_rows[i]))
-      },
-    )
-  }
-}
-
-// A marked cell may mean that a number is either below a range or above it, which no line can say.
-// So a gap's band is chosen first, like a label, and then a donor within that band.
-fn pick_by_band(
-  bands: [Group],
-  values: [F64],
-  gap_count: Size,
-  neighbors: Int,
-  edit rng: Rng,
-  terms_for: fn([Int], [Int]) -> List<Term>,
-) -> List<Int> {
-  var picks = categories.pick_donors(bands, gap_count, neighbors, edit rng, terms_for)
-  for band in bands {
-    members = Set.of(band)
-    gaps = List.filled_by(gap_count, gap => gap).filter(gap => members.has(picks[gap]))
-    if gaps.is_empty() { continue }
-
-    target = band.map(donor => values[donor])
-    predictions = regression.predict(terms_for(band, gaps), target, gaps.size, edit rng)
-    for i, pick in matching.pick_donors(predictions, neighbors, edit rng) {
-      picks[gaps[i]] = band[pick]
-    }
-  }
-
-  picks
 }

@@ -1,0 +1,119 @@
+// Picks the donors for one step's gaps, from the table as it's filled so far.
+
+import random { Rng }
+import ./categories
+import ./matching
+import ./planning { Pool }
+import ./predictors { Predictors }
+import ./regression
+import ./scheduling { Step }
+import ./strata
+
+// A filled gap that a step treats as one more donor. It lends what it borrowed, from this index
+// into the step's pool.
+pub data StandIn { row: Size, donor: Int }
+
+pub data Picker { step: read Step, current: read Predictors, neighbors: Int }
+
+// Returns an index into the pool for each of these rows, as all of a picker's methods do.
+pub fn Picker.pick(
+  self,
+  gap_rows: [Size],
+  pool: Pool,
+  stand_ins: [StandIn],
+  edit rng: Rng,
+) -> List<Int> {
+  if stand_ins.is_empty() { return @pick_by_stratum(gap_rows, pool, edit rng) }
+
+  donors = List.filled_by(pool.rows.size, donor => donor) + stand_ins.map(each => each.donor)
+  widened = Pool { ..pool.select(donors), rows: pool.rows + stand_ins.map(each => each.row) }
+  @pick_by_stratum(gap_rows, widened, edit rng).map(pick => donors[pick])
+}
+
+fn Picker.pick_by_stratum(self, gap_rows: [Size], pool: Pool, edit rng: Rng) -> List<Int> {
+  divides = strata.usable(@current.divides_for(@step, pool.rows, gap_rows))
+  if divides.is_empty() { return @pick_nearest(gap_rows, pool, edit rng) }
+
+  terms = @current.terms_for(@step, pool.rows, [])
+  target = match pool.target {
+    :numbers(values) => copy values
+    :labels(codes) => categories.first_sides(categories.groups_of(codes), terms)
+  }
+
+  var picks = List.filled(gap_rows.size, 0)
+  for stratum in strata.find(divides, terms, target, gap_rows.size) {
+    rows = stratum.gaps.map(i => gap_rows[i])
+    for i, pick in @pick_nearest(rows, pool.select(stratum.donors), edit rng) {
+      picks[stratum.gaps[i]] = stratum.donors[pick]
+    }
+  }
+
+  picks
+}
+
+fn Picker.pick_nearest(self, gap_rows: [Size], pool: Pool, edit rng: Rng) -> List<Int> {
+  match pool.target {
+    :numbers(values) if @needs_bands(pool) => @pick_by_band(gap_rows, pool, values, edit rng)
+    :numbers(values) => @pick_number(gap_rows, pool.rows, values, edit rng)
+    :labels(codes) => @pick_label(gap_rows, pool.rows, codes, edit rng)
+  }
+}
+
+fn Picker.pick_number(
+  self,
+  gap_rows: [Size],
+  donor_rows: [Size],
+  values: [F64],
+  edit rng: Rng,
+) -> List<Int> {
+  terms = @current.terms_for(@step, donor_rows, gap_rows)
+  predictions = regression.predict(terms, values, gap_rows.size, edit rng)
+  matching.pick_donors(predictions, @neighbors, edit rng)
+}
+
+fn Picker.pick_label(
+  self,
+  gap_rows: [Size],
+  donor_rows: [Size],
+  codes: [Int],
+  edit rng: Rng,
+) -> List<Int> {
+  categories.pick_donors(
+    categories.groups_of(codes),
+    gap_rows.size,
+    @neighbors,
+    edit rng,
+    (donors, gaps) => {
+      @current.terms_for(@step, donors.map(i => donor_rows[i]), gaps.map(i => gap_rows[i]))
+    },
+  )
+}
+
+// A marked cell may mean that a number is either below a range or above it, which no line can say.
+fn Picker.needs_bands(self, pool: Pool) -> Bool {
+  @step.has_marks and pool.bands.any(band => band != pool.bands[0])
+}
+
+// Chooses a gap's band first, like a label, and then a donor within that band.
+fn Picker.pick_by_band(
+  self,
+  gap_rows: [Size],
+  pool: Pool,
+  values: [F64],
+  edit rng: Rng,
+) -> List<Int> {
+  var picks = @pick_label(gap_rows, pool.rows, pool.bands, edit rng)
+  for band in categories.groups_of(pool.bands) {
+    gaps = List
+      .filled_by(picks.size, gap => gap)
+      .filter(gap => pool.bands[picks[gap]] == pool.bands[band[0]])
+    if gaps.is_empty() { continue }
+
+    (rows, donor_rows) = (gaps.map(i => gap_rows[i]), band.map(i => pool.rows[i]))
+    for i, pick in @pick_number(rows, donor_rows, band.map(i => values[i]), edit rng) {
+      picks[gaps[i]] = band[pick]
+    }
+  }
+
+  picks
+}
