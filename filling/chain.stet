@@ -151,7 +151,7 @@ fn run(
   // Round 0 picks donors at random, so that the first regressions have a value for every cell.
   for round in 0..=options.rounds {
     for family in families {
-      // Like all that regressions learn from, these are taken before the family's rows change.
+      // These are taken before the family's rows change, so that they agree with what's settled.
       // There's nothing to learn from round 0's picks.
       stand_ins = family.steps.map(step => if round <= 1 {
         List<StandIn>()
@@ -185,14 +185,17 @@ fn run(
           }
         }
 
-        if plan.decides.is_empty() { continue }
-        for at in [Size(column)] + plan.decides {
-          columns[at] = complete_column(plans[at], picks[at], routing.links[at], columns)
-          current.skip(at, plans[at], columns[at].is_skipped)
+        if not plan.decides.is_empty() {
+          for at in [Size(column)] + plan.decides {
+            columns[at] = complete_column(plans[at], picks[at], routing.links[at], columns)
+            current.skip(at, plans[at], columns[at].is_skipped)
+          }
+        }
+
+        for settling in family.settlings {
+          if settling.after == column { current.settle(settling.column, settling.rows) }
         }
       }
-
-      for column in family.columns { current.settle(column, plans[column].gaps) }
     }
   }
 

@@ -9,7 +9,7 @@ pub data Predictors {
   // What gaps are predicted from.
   latest: List<List<List<F64>>>,
   // What regressions learn from. Halfway through a family of columns, a row's new values needn't
-  // agree with its old ones, so they only arrive here once the family is done.
+  // agree with its old ones, so they only arrive here once the row is done.
   settled: List<List<List<F64>>>,
   // For the columns with no skip rule, the indicators for being inapplicable. They're never
   // guesses, so they're never ignored.
@@ -61,7 +61,9 @@ pub fn Predictors.settle(edit self, column: Int, gaps: [Size]) {
     for gap in gaps { @settled[column][input][gap] = values[gap] }
   }
 
-  @settled_blanks[column] = @latest_blanks[column]
+  if @latest_blanks[column] is some(latest) and edit @settled_blanks[column] is some(settled) {
+    for gap in gaps { settled[gap] = latest[gap] }
+  }
 }
 
 // Returns the terms that the columns offer in these rows, apart from those that the step ignores.

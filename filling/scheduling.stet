@@ -12,7 +12,10 @@ import ./planning { Plan }
 import ./predictors
 
 // Some related columns, and the steps that fill them.
-pub data Family { columns: List<Int>, steps: List<Step> }
+pub data Family { columns: List<Int>, steps: List<Step>, settlings: List<Settling> }
+
+// Some of a column's gaps, whose rows have no more to fill in the family once `after` is filled.
+pub data Settling { after: Int, column: Int, rows: List<Size> }
 
 // One prediction, for some of a column's gaps.
 pub data Step {
@@ -101,7 +104,23 @@ fn family(groups: [List<Int>], plans: [Plan], routing: Routing) -> Family {
     }
   }
 
-  Family { columns: order, steps }
+  Family { columns: order, steps, settlings: settlings(order, plans) }
+}
+
+// Regressions learn from a row as soon as it's done. If they waited for the whole family, two
+// columns would each follow the other's last round. Each table would then average two separate
+// chains, and the tables would agree too well.
+fn settlings(order: [Int], plans: [Plan]) -> List<Settling> {
+  var last_lacked = Map<Size, Int>()
+  for column in order {
+    for row in plans[column].gaps { last_lacked[row] = column }
+  }
+
+  order.flat_map(column => {
+    plans[column].gaps
+      .group_by(row => last_lacked.get(row) else panic("each gap's row is listed"))
+      .map((after, rows) => Settling { after, column, rows })
+  })
 }
 
 // An ignored column may explain why other rows lost this one. The donors alone are then a biased

@@ -45,6 +45,23 @@ test "a round fills each gap once, and a guess that was ignored isn't used again
   }
 }
 
+test "each gap is settled once, as soon as its family has filled its row" (rows: List<[u8?; 6]>) {
+  input = table_of(rows)
+  plans = plans_for(input)
+  for Family { columns, settlings, .. } in families_for(input) {
+    for column in columns {
+      own = settlings.filter(settling => settling.column == column)
+      expect own.flat_map(settling => copy settling.rows).sorted() == plans[column].gaps
+    }
+
+    for settling in settlings {
+      for row in settling.rows {
+        expect columns.last_where(column => rows[row][column] is none) == settling.after
+      }
+    }
+  }
+}
+
 test "with too many patterns, the steps are limited and go to the commonest" {
   var rng = random.new(1)
   var rows = List<[u8?; 6]>.filled(2000, [none; 6])
