@@ -5,6 +5,7 @@ import ../data/completed { Completed, CompletedColumn }
 import ../data/conditions
 import ../data/routing { Link, Routing }
 import ../data/rules
+import ./overlaps
 import ./picking { Picker, StandIn }
 import ./planning { Options, Plan }
 import ./predictors { Predictors }
@@ -147,9 +148,11 @@ fn run(
 
   var picks = plans.map(plan => List.filled(plan.gaps.size, Pick {}))
   var current = Predictors.new(plans)
+  has_strangers = families.any(family => family.steps.any(step => step.overlap is not none))
+  stages = overlaps.stages(options.rounds, has_strangers)
 
   // Round 0 picks donors at random, so that the first regressions have a value for every cell.
-  for round in 0..=options.rounds {
+  for round in 0..=stages.size {
     for family in families {
       // These are taken before the family's rows change, so that they agree with what's settled.
       // There's nothing to learn from round 0's picks.
@@ -175,7 +178,13 @@ fn run(
           new_picks = if round == 0 {
             gaps.map(_ => rng.below(pool.rows.size))
           } else {
-            picker = Picker { step, current, neighbors: options.neighbors }
+            picker = Picker {
+              step,
+              current,
+              stage: stages[round - 1],
+              neighbors: options.neighbors,
+            }
+
             picker.pick(gaps.map(gap => plan.gaps[gap]), pool, stand_ins[at], edit rng)
           }
 

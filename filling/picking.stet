@@ -3,9 +3,10 @@
 import random { Rng }
 import ./categories
 import ./matching
+import ./overlaps { Stage }
 import ./planning { Pool }
 import ./predictors { Predictors }
-import ./regression
+import ./regression { Predictions }
 import ./scheduling { Step }
 import ./strata
 
@@ -13,7 +14,7 @@ import ./strata
 // into the step's pool.
 pub data StandIn { row: Size, donor: Int }
 
-pub data Picker { step: read Step, current: read Predictors, neighbors: Int }
+pub data Picker { step: read Step, current: read Predictors, stage: Stage, neighbors: Int }
 
 // Returns an index into the pool for each of these rows, as all of a picker's methods do.
 pub fn Picker.pick(
@@ -32,7 +33,7 @@ pub fn Picker.pick(
 
 fn Picker.pick_by_stratum(self, gap_rows: [Size], pool: Pool, edit rng: Rng) -> List<Int> {
   divides = strata.usable(@current.divides_for(@step, pool.rows, gap_rows))
-  if divides.is_empty() { return @pick_nearest(gap_rows, pool, edit rng) }
+  if divides.is_empty() { return @pick_by_stage(gap_rows, pool, edit rng) }
 
   terms = @current.terms_for(@step, pool.rows, [])
   target = match pool.target {
@@ -43,12 +44,34 @@ fn Picker.pick_by_stratum(self, gap_rows: [Size], pool: Pool, edit rng: Rng) -> 
   var picks = List.filled(gap_rows.size, 0)
   for stratum in strata.find(divides, terms, target, gap_rows.size) {
     rows = stratum.gaps.map(i => gap_rows[i])
-    for i, pick in @pick_nearest(rows, pool.select(stratum.donors), edit rng) {
+    for i, pick in @pick_by_stage(rows, pool.select(stratum.donors), edit rng) {
       picks[stratum.gaps[i]] = stratum.donors[pick]
     }
   }
 
   picks
+}
+
+fn Picker.pick_by_stage(self, gap_rows: [Size], pool: Pool, edit rng: Rng) -> List<Int> {
+  if @stage is :matching { return @pick_nearest(gap_rows, pool, edit rng) }
+  overlap = @step.overlap else return @pick_nearest(gap_rows, pool, edit rng)
+
+  var teachers = List.filled_by(pool.rows.size, donor => donor)
+  if @stage is :warming_up and pool.rows.any(row => overlap[row]) {
+    teachers.retain(donor => overlap[pool.rows[donor]])
+  }
+
+  // A number that's drawn can borrow from any donor, and so isn't held within the overlap's range.
+  if pool.target is :numbers(values) and not @needs_bands(pool) {
+    terms = @current.terms_for(@step, teachers.map(i => pool.rows[i]), gap_rows)
+    if regression.draw(terms, teachers.map(i => values[i]), gap_rows.size, edit rng)
+        is some(drawn) {
+      shifts = List.filled(gap_rows.size, 0.0)
+      return matching.pick_donors(Predictions { donors: values, gaps: drawn, shifts }, 1, edit rng)
+    }
+  }
+
+  @pick_nearest(gap_rows, pool.select(teachers), edit rng).map(pick => teachers[pick])
 }
 
 fn Picker.pick_nearest(self, gap_rows: [Size], pool: Pool, edit rng: Rng) -> List<Int> {

@@ -15,6 +15,8 @@ pub data Predictions {
   gaps: List<F64>,
   // How far the draw moved each gap's prediction from the best fit's.
   shifts: List<F64>,
+  // The standard deviation of the errors in that draw, or none if nothing was fitted.
+  noise: F64? = none,
 }
 
 // Predicts how far each row is from the mean of `target`, which has the donors' values. With
@@ -46,7 +48,15 @@ pub fn predict(terms: [Term], target: [F64], gap_count: Size, edit rng: Rng) -> 
   }
 
   add_multiple(edit gaps, 1.0, shifts)
-  Predictions { donors, gaps, shifts }
+  Predictions { donors, gaps, shifts, noise }
+}
+
+// Draws a value for each gap, with a normal error. Returns none with nothing to predict from.
+pub fn draw(terms: [Term], target: [F64], gap_count: Size, edit rng: Rng) -> List<F64>? {
+  predictions = predict(terms, target, gap_count, edit rng)
+  noise = try predictions.noise
+  mean = math.sum(target) / F64(target.size)
+  predictions.gaps.map(prediction => mean + prediction + noise * rng.normal())
 }
 
 // Returns just the donors' predictions.

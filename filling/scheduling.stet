@@ -8,6 +8,7 @@
 import math
 import ../data/routing { Routing }
 import ./deciding { Situation }
+import ./overlaps
 import ./planning { Plan }
 import ./predictors
 
@@ -34,6 +35,8 @@ pub data Step {
   has_marks: Bool,
   // The column's other gaps that these ones learn from, as they were last filled.
   stand_ins: List<Int> = [],
+  // If these gaps are predicted from strangers, whether each row has one of those.
+  overlap: List<Bool>?,
 }
 
 // Two columns that are less correlated than this forget 99% of their first guesses in ten rounds.
@@ -90,6 +93,7 @@ fn family(groups: [List<Int>], plans: [Plan], routing: Routing) -> Family {
   var steps = List<Step>()
   for column in order {
     situations = deciding.situations(column, plans, routing)
+    strangers = overlaps.strangers(column, plans)
     for tail, rows in batches {
       if tail[0] != column { continue }
       batch = rows.map(row => Int(plans[column].gaps.partition_point(gap => gap < row)))
@@ -98,7 +102,8 @@ fn family(groups: [List<Int>], plans: [Plan], routing: Routing) -> Family {
         ignored = tail + silent.filter(other => not tail.has(other))
         undecided = ignored.filter(other => decides_any(ignored, [other], plans))
         marked = plans[column].decides.filter(other => not ignored.has(other))
-        step = Step { column, gaps, pool, ignored, undecided, marked, has_marks }
+        overlap = overlaps.rows_with(strangers.filter(other => not ignored.has(other)), plans)
+        step = Step { column, gaps, pool, ignored, undecided, marked, has_marks, overlap }
         steps.push(Step { ..step, stand_ins: find_stand_ins(step, situations, plans) })
       }
     }
