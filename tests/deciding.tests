@@ -159,3 +159,32 @@ test "people who answered nothing get a job as often as those who answered have 
     tables.sum(completed => completed.column("job").labels()[800..].count(label => label == "yes"))
   expect 0.45 <= F64(jobs) / (20.0 * 400.0) <= 0.55
 }
+
+test "a mark gives the answer away where the rule's other condition holds" {
+  is_female = List.filled_by(2400, row => row / 80 % 2 == 0)
+  is_fertile = List.filled_by(2400, row => 15 <= row % 80 <= 49)
+  columns = [
+    column_by("age", 2400, row => :number(F64(row % 80))),
+    column_by("score", 2400, row => :number(F64(row * 37 % 101))),
+    column_by("sex", 2400, row => if row % 3 == 0 {
+      :missing
+    } else {
+      :label(if is_female[row] { "f" } else { "m" })
+    }),
+    column_by("pregnant", 2400, row => if is_female[row] and is_fertile[row] {
+      :label("no")
+    } else {
+      :inapplicable
+    })
+      .applies_when("sex", :labels(["f"]))
+      .applies_when("age", :range(15, 49)),
+  ]
+
+  men = List.filled_by(800, i => 3 * i).filter(row => is_fertile[row] and not is_female[row])
+  expect men.size == 175
+
+  tables = fill(columns, seed: each(1, 2, 3)).tables
+  wrong =
+    tables.sum(completed => men.count(row => completed.column("sex").cell(row) == :label("f")))
+  expect F64(wrong) / (20.0 * 175.0) < 0.02
+}
