@@ -39,6 +39,7 @@ Skip rules:
 - A missing cell whose rule fails on the given cells, directly or down a chain, is inapplicable from the start, and isn't a gap. Each table decides the others by its own final values.
 - An observed value shows that its rule holds, so the deciding gaps in its row borrow only values that fit, all the way up the chain. Their regressions learn from just the donors that fit.
 - A cell that I marked inapplicable helps to predict the deciding column. A missing one doesn't. Beside a marked cell, a deciding number's gap first chooses between the bands that the ranges' ends make, as if they were labels, and then a donor within its band.
+- A deciding gap's rows may also be divided by whether a rule's other conditions hold, since a blank says nothing where they fail. That goes even for a condition on a column that isn't a predictor.
 - If a column that had enough donors is left unfilled, its report names the first unfilled column in the table that its rule names.
 - A table is refused if a condition names no column, has no labels, has an end that isn't finite or ends in the wrong order, or is of the wrong kind for its column. It's also refused if rules form a circle, or if no donors could make the rules of a row's observed values all hold.
 - A deciding column with no observed values holds neither kind, so a condition may give it labels or a range. A range with neither end holds wherever its column has a number.

@@ -65,6 +65,18 @@ pub fn Routing.answers_asked_of(self, column: Size) -> List<Answers> {
   @links.flat_map(own => own.filter(link => link.decider == column)).map(link => link.answers)
 }
 
+// Returns the different answers that are asked of this column by rules with several conditions.
+pub fn Routing.answers_asked_jointly_of(self, column: Size) -> List<Answers> {
+  var found = List<Answers>()
+  for own in @links {
+    for link in own {
+      if link.decider == column and own.size > 1 { found.push_unique(link.answers) }
+    }
+  }
+
+  found
+}
+
 fn find_links(column: Column, columns: [Column]) -> List<Link> fails TableError {
   claim if succeeds { rules.are_links_of(result, column, columns) }
   claim if column.skip_rule.is_empty() { succeeds }

@@ -63,3 +63,31 @@ fn left_in_doubt(column: Int, donors: [Size], plans: [Plan], routing: Routing) -
 
   found.filter(other => plans[other].predicts())
 }
+
+// A condition, as its deciding column and an index into that plan's `fits`.
+pub data Fit { column: Size, index: Size }
+
+// A blank says nothing about this column in a row where another of its conditions fails. So this
+// returns those other conditions, for each rule that has some which aren't ignored.
+pub fn other_conditions(
+  column: Int,
+  ignored: [Int],
+  plans: [Plan],
+  routing: Routing,
+) -> List<List<Fit>> {
+  var found = List<List<Fit>>()
+  for decided in plans[column].decides {
+    links = routing.links[decided]
+    others = links.filter(link => not ignored.has(link.decider))
+    if links.size == 1 or others.is_empty() { continue }
+
+    found.push_unique(others.map(link => {
+      index = routing.answers_asked_jointly_of(link.decider).find(link.answers)
+        else panic("this rule has several conditions")
+
+      Fit { column: link.decider, index }
+    }))
+  }
+
+  found
+}

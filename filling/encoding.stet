@@ -62,6 +62,11 @@ pub fn blank_input(cells: [Cell], is_skipped: [Bool]) -> List<F64> {
   })
 }
 
+// Returns whether each cell has one of these answers. For a gap, that's replaced like an input.
+pub fn fits(cells: [Cell], answers: Answers) -> List<Bool> {
+  cells.map(cell => cell.has_value() and not conditions.rejects(answers, cell))
+}
+
 // Returns each row's scaled number, or none if the column has no numbers. A blank gets the mean,
 // which moves no slope.
 fn scaled_numbers(cells: [Cell]) -> List<F64>? {

@@ -74,6 +74,8 @@ pub type Plan {
   pub readonly inapplicable_input: List<F64>?,
   // With a skip rule, an indicator for the cells that are inapplicable for either reason.
   pub readonly blank_input: List<F64>?,
+  // For each of the answers that are asked of it jointly with other columns, the rows that fit.
+  pub readonly fits: List<List<Bool>>,
 }
   claim @is_skipped.size == @column.cells.size
   claim every row in @donors { rules.may_lend(@column, row) }
@@ -164,6 +166,7 @@ fn Plan.new(input: Table, at: Size, is_left_unfilled: Bool, options: Options) ->
     inputs,
     inapplicable_input,
     blank_input,
+    fits: routing.answers_asked_jointly_of(at).map(answers => encoding.fits(column.cells, answers)),
   }
 }
 

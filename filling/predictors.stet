@@ -19,11 +19,15 @@ pub data Predictors {
   settled_blanks: List<List<F64>?>,
   // For the same columns, an indicator for just the cells that the caller marked.
   marks: List<List<F64>?>,
+  // Each plan's `fits`, which follow its guesses too.
+  latest_fits: List<List<List<Bool>>>,
+  settled_fits: List<List<List<Bool>>>,
 }
 
 pub fn Predictors.new(plans: [Plan]) -> Predictors {
   inputs = plans.map(plan => copy plan.inputs)
   blanks = plans.map(plan => copy plan.blank_input)
+  fits = plans.map(plan => copy plan.fits)
   Predictors {
     settled: inputs,
     latest: inputs,
@@ -39,15 +43,24 @@ pub fn Predictors.new(plans: [Plan]) -> Predictors {
     } else {
       copy plan.inapplicable_input
     }),
+    settled_fits: fits,
+    latest_fits: fits,
   }
 }
 
 pub fn Predictors.borrow(edit self, column: Int, gap: Size, donor: Size) {
   for edit values in @latest[column] { values[gap] = values[donor] }
+  for edit fits in @latest_fits[column] { fits[gap] = fits[donor] }
 }
 
 // Records which of a column's gaps its rule now skips. Those go back to a blank's values.
 pub fn Predictors.skip(edit self, column: Int, plan: Plan, is_skipped: [Bool]) {
+  for edit fits in @latest_fits[column] {
+    for gap in plan.gaps {
+      if is_skipped[gap] { fits[gap] = false }
+    }
+  }
+
   edit blanks = @latest_blanks[column] else return
   for gap in plan.gaps {
     blanks[gap] = if is_skipped[gap] { 1.0 } else { 0.0 }
@@ -59,6 +72,10 @@ pub fn Predictors.skip(edit self, column: Int, plan: Plan, is_skipped: [Bool]) {
 pub fn Predictors.settle(edit self, column: Int, gaps: [Size]) {
   for input, values in @latest[column] {
     for gap in gaps { @settled[column][input][gap] = values[gap] }
+  }
+
+  for index, fits in @latest_fits[column] {
+    for gap in gaps { @settled_fits[column][index][gap] = fits[gap] }
   }
 
   if @latest_blanks[column] is some(latest) and edit @settled_blanks[column] is some(settled) {
@@ -101,7 +118,7 @@ pub fn Predictors.terms_for(self, step: Step, donors: [Size], gaps: [Size]) -> L
 pub data Divide { donors: List<Bool>, gaps: List<Bool> }
 
 // Returns the ways in which these rows might need different regressions: whether each column
-// applies, unless the step ignores that.
+// applies, unless the step ignores that, and whether a rule's other conditions hold.
 pub fn Predictors.divides_for(self, step: Step, donors: [Size], gaps: [Size]) -> List<Divide> {
   var divides = @inapplicable.map(values => divide_by(values, values, donors, gaps))
   for column, blanks in @latest_blanks {
@@ -110,6 +127,13 @@ pub fn Predictors.divides_for(self, step: Step, donors: [Size], gaps: [Size]) ->
         and @settled_blanks[column] is some(settled) {
       divides.push(divide_by(settled, latest, donors, gaps))
     }
+  }
+
+  for others in step.other_conditions {
+    divides.push(Divide {
+      donors: donors.map(row => others.all(fit => @settled_fits[fit.column][fit.index][row])),
+      gaps: gaps.map(row => others.all(fit => @latest_fits[fit.column][fit.index][row])),
+    })
   }
 
   divides

@@ -7,7 +7,7 @@
 
 import math
 import ../data/routing { Routing }
-import ./deciding { Situation }
+import ./deciding { Fit, Situation }
 import ./overlaps
 import ./planning { Plan }
 import ./predictors
@@ -33,6 +33,8 @@ pub data Step {
   marked: List<Size>,
   // Whether these gaps' rows have marked cells, which some of the pool's values would explain.
   has_marks: Bool,
+  // What else has to hold, for each of the decided columns to apply.
+  other_conditions: List<List<Fit>>,
   // The column's other gaps that these ones learn from, as they were last filled.
   stand_ins: List<Int> = [],
   // If these gaps are predicted from strangers, whether each row has one of those.
@@ -103,7 +105,19 @@ fn family(groups: [List<Int>], plans: [Plan], routing: Routing) -> Family {
         undecided = ignored.filter(other => decides_any(ignored, [other], plans))
         marked = plans[column].decides.filter(other => not ignored.has(other))
         overlap = overlaps.rows_with(strangers.filter(other => not ignored.has(other)), plans)
-        step = Step { column, gaps, pool, ignored, undecided, marked, has_marks, overlap }
+        other_conditions = deciding.other_conditions(column, ignored, plans, routing)
+        step = Step {
+          column,
+          gaps,
+          pool,
+          ignored,
+          undecided,
+          marked,
+          has_marks,
+          other_conditions,
+          overlap,
+        }
+
         steps.push(Step { ..step, stand_ins: find_stand_ins(step, situations, plans) })
       }
     }
