@@ -46,7 +46,10 @@ Skip rules:
 
 Kept-back values:
 - A kept-back value stays where it is, and reads as any observed value does. It goes by the cell, so an equal value in another row still lends, and so do the row's other columns.
-- Its column's regressions learn from just the donors. It still predicts the other columns, unless its own is left unfilled or isn't a predictor.
+- Its column's regressions learn from just the donors. It still predicts its row's other columns, unless its own is left unfilled or isn't a predictor.
+- It's an outlier if it's beyond its column's donors, and beyond their middle half by 1.5 times its width. With fewer than 10 donors, that's the middle half of all of the column's numbers.
+- Other columns' regressions leave out an outlier's row, which then lends to the gaps that are predicted near its own value. If there are 10 or more such rows, they're learned from as if the outliers were blank. A gap in such a row is still predicted from it, and borrows from the column's other outliers' rows if there are at least `neighbors` of them.
+- If 10 or more rows with a kept-back value plainly differ from the rest, the two kinds get separate regressions and donors.
 - Skip rules read it as any observed value: it decides its row's other cells, and shows that its own rule holds.
 - The correlation that makes two columns related leaves out the rows where either is kept back.
 - Choosing a blank cell does nothing, and choices add up.

@@ -47,6 +47,23 @@ pub fn inputs(cells: [Cell], label_limit: Size) -> List<List<F64>> {
   lists
 }
 
+// A number that's this many times the others' size says no more by being larger, and could
+// overflow.
+const largest_input = 1e30
+
+// Returns the rows whose numbers are left out of `usual`, with those on the scale of its input.
+pub fn outlier_inputs(cells: [Cell], usual: [Cell]) -> List<(Size, F64)> {
+  exponent = scale_of(usual.filter_map(number_in)) else return []
+  var found = List<(Size, F64)>()
+  for row, cell in cells {
+    if cell is :number(x) and not usual[row].has_value() {
+      found.push((row, x.ldexp(-exponent).clamp(-largest_input, largest_input)))
+    }
+  }
+
+  found
+}
+
 // Returns an indicator for being inapplicable, or none if every cell applies.
 pub fn inapplicable_input(cells: [Cell]) -> List<F64>? {
   if not cells.has(:inapplicable) { return none }
@@ -83,7 +100,7 @@ fn scale_of(numbers: [F64]) -> Int? {
   exponent
 }
 
-fn number_in(cell: Cell) -> F64? {
+pub fn number_in(cell: Cell) -> F64? {
   if cell is :number(x) { x } else { none }
 }
 

@@ -24,11 +24,31 @@ pub fn Picker.pick(
   stand_ins: [StandIn],
   edit rng: Rng,
 ) -> List<Int> {
-  if stand_ins.is_empty() { return @pick_by_stratum(gap_rows, pool, edit rng) }
+  if stand_ins.is_empty() { return @pick_outliers_apart(gap_rows, pool, edit rng) }
 
   donors = List.filled_by(pool.rows.size, donor => donor) + stand_ins.map(each => each.donor)
   widened = Pool { ..pool.select(donors), rows: pool.rows + stand_ins.map(each => each.row) }
-  @pick_by_stratum(gap_rows, widened, edit rng).map(pick => donors[pick])
+  @pick_outliers_apart(gap_rows, widened, edit rng).map(pick => donors[pick])
+}
+
+// A gap beside a kept-back outlier borrows from that column's other outliers' rows, if there are
+// enough of them. Otherwise it's predicted from its outlier by the usual rows' regression.
+fn Picker.pick_outliers_apart(self, gap_rows: [Size], pool: Pool, edit rng: Rng) -> List<Int> {
+  var picks = @pick_by_stratum(gap_rows, pool, edit rng)
+
+  // A row goes by just its first outlier, so that no row is in more than one further regression.
+  (gap_columns, donor_columns) =
+    (@current.first_outliers(gap_rows), @current.first_outliers(pool.rows))
+  for column, gaps in gap_columns {
+    donors = donor_columns.get(column) else continue
+    if donors.size < @neighbors { continue }
+
+    for i, pick in @pick_by_stratum(gaps.map(gap => gap_rows[gap]), pool.select(donors), edit rng) {
+      picks[gaps[i]] = donors[pick]
+    }
+  }
+
+  picks
 }
 
 fn Picker.pick_by_stratum(self, gap_rows: [Size], pool: Pool, edit rng: Rng) -> List<Int> {

@@ -3,6 +3,7 @@
 import ../data/rules
 import ../data/tables { Column, Table }
 import ./encoding { Target }
+import ./keeping { KeptBack }
 
 pub type Count = Size where it >= 1
 
@@ -70,6 +71,10 @@ pub type Plan {
   pub readonly decides: List<Size>,
   // What the column offers for predicting others. One whose gaps stay open offers nothing.
   pub readonly inputs: List<List<F64>>,
+  // If it's a predictor, the values that it keeps back. Its outliers are blanks in `inputs`, and
+  // what they offer for their own rows is listed apart.
+  pub readonly kept_back: KeptBack?,
+  pub readonly outlier_inputs: List<(Size, F64)>,
   // An indicator for the cells that the caller marked inapplicable.
   pub readonly inapplicable_input: List<F64>?,
   // With a skip rule, an indicator for the cells that are inapplicable for either reason.
@@ -147,7 +152,9 @@ fn Plan.new(input: Table, at: Size, is_left_unfilled: Bool, options: Options) ->
   })
 
   can_predict = column.is_predictor and not is_left_unfilled
-  inputs = if can_predict { encoding.inputs(column.cells, options.predictor_labels) } else { [] }
+  kept_back = if can_predict { keeping.find(column, donors) } else { none }
+  usual = keeping.without_outliers(column.cells, kept_back)
+  inputs = if can_predict { encoding.inputs(usual, options.predictor_labels) } else { [] }
   inapplicable_input = if can_predict { encoding.inapplicable_input(column.cells) } else { none }
   blank_input = if can_predict and not column.skip_rule.is_empty() {
     some(encoding.blank_input(column.cells, is_skipped))
@@ -164,6 +171,8 @@ fn Plan.new(input: Table, at: Size, is_left_unfilled: Bool, options: Options) ->
     pools,
     decides: routing.decided_by(at),
     inputs,
+    kept_back,
+    outlier_inputs: encoding.outlier_inputs(column.cells, usual),
     inapplicable_input,
     blank_input,
     fits: routing.answers_asked_jointly_of(at).map(answers => encoding.fits(column.cells, answers)),

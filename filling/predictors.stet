@@ -1,12 +1,13 @@
 // The table as its regressions see it. A term is one input of a regression.
 
 import math
+import ./keeping { KeptBack }
 import ./planning { Plan }
 import ./scheduling { Step }
 
 // Each column's encoded inputs, with its gaps as they're filled so far.
 pub data Predictors {
-  // What gaps are predicted from.
+  // What gaps are predicted from. Only this has the outliers that are kept back.
   latest: List<List<List<F64>>>,
   // What regressions learn from. Halfway through a family of columns, a row's new values needn't
   // agree with its old ones, so they only arrive here once the row is done.
@@ -22,15 +23,20 @@ pub data Predictors {
   // Each plan's `fits`, which follow its guesses too.
   latest_fits: List<List<List<Bool>>>,
   settled_fits: List<List<List<Bool>>>,
+  kept_back: List<KeptBack?>,
 }
 
 pub fn Predictors.new(plans: [Plan]) -> Predictors {
-  inputs = plans.map(plan => copy plan.inputs)
+  var latest = plans.map(plan => copy plan.inputs)
+  for column, plan in plans {
+    for (row, value) in plan.outlier_inputs { latest[column][0][row] = value }
+  }
+
   blanks = plans.map(plan => copy plan.blank_input)
   fits = plans.map(plan => copy plan.fits)
   Predictors {
-    settled: inputs,
-    latest: inputs,
+    settled: plans.map(plan => copy plan.inputs),
+    latest,
     inapplicable: plans.filter_map(plan => if plan.blank_input is none {
       copy plan.inapplicable_input
     } else {
@@ -45,6 +51,7 @@ pub fn Predictors.new(plans: [Plan]) -> Predictors {
     }),
     settled_fits: fits,
     latest_fits: fits,
+    kept_back: plans.map(plan => copy plan.kept_back),
   }
 }
 
@@ -91,10 +98,12 @@ pub fn Predictors.terms_for(self, step: Step, donors: [Size], gaps: [Size]) -> L
 
   for column, inputs in @latest {
     if step.ignored.has(column) { continue }
+
+    // Outliers may teach a regression that has no other rows for them to drown.
+    are_outliers = @kept_back[column] is some(kept) and donors.all(row => kept.is_outlier[row])
     for input, values in inputs {
-      term =
-        standardize(@settled[column][input], donors, gaps.map(row => values[row])) else continue
-      terms.push(term)
+      taught = if are_outliers { values[..] } else { @settled[column][input][..] }
+      terms.push(standardize(taught, donors, gaps.map(row => values[row])) else continue)
     }
   }
 
@@ -111,14 +120,55 @@ pub fn Predictors.terms_for(self, step: Step, donors: [Size], gaps: [Size]) -> L
     terms.push(standardize(values, donors, gaps.map(row => values[row])) else continue)
   }
 
-  terms
+  terms + @outlier_terms(step, donors, gaps.size)
+}
+
+// More rows than this would cost too many terms, and are enough to have a stratum of their own.
+const most_outlier_terms = 9
+
+// With its outlier as a blank, a donor would pass for an average row, and lend to average gaps. An
+// indicator for just its row takes it out of the fit, and predicts it by its own value.
+fn Predictors.outlier_terms(self, step: Step, donors: [Size], gap_count: Size) -> List<Term> {
+  var blanked = Set<Size>()
+  for column, kept_back in @kept_back {
+    kept = kept_back else continue
+    rows = donors.filter(row => kept.is_outlier[row])
+    if not step.ignored.has(column) and rows.size < donors.size { blanked.extend(rows) }
+  }
+
+  if blanked.is_empty() or blanked.size > most_outlier_terms { return [] }
+
+  everyone = List<Size>.filled_by(donors.size, i => i)
+  blanked.keys().filter_map(outlier => {
+    standardize(donors.map(row => F64(Int(row == outlier))), everyone, List.filled(gap_count, 0.0))
+  })
+}
+
+// Groups the positions of those of these rows that have an outlier, by the first column that does.
+pub fn Predictors.first_outliers(self, rows: [Size]) -> Map<Int, List<Int>> {
+  var found = Map<Int, List<Int>>()
+  if @kept_back.all(kept => kept is none) { return found }
+
+  for i, row in rows {
+    column =
+      @kept_back.find_where(each => each is some(kept) and kept.is_outlier[row]) else continue
+    found.get_or_insert(column, []).push(i)
+  }
+
+  found
 }
 
 // Which of two sides each donor and each gap is on.
-pub data Divide { donors: List<Bool>, gaps: List<Bool> }
+pub data Divide {
+  donors: List<Bool>,
+  gaps: List<Bool>,
+  // Whether the sides should lend to each other unless they plainly differ.
+  needs_proof: Bool = false,
+}
 
 // Returns the ways in which these rows might need different regressions: whether each column
-// applies, unless the step ignores that, and whether a rule's other conditions hold.
+// applies, unless the step ignores that, whether a rule's other conditions hold, and whether a
+// value is kept back.
 pub fn Predictors.divides_for(self, step: Step, donors: [Size], gaps: [Size]) -> List<Divide> {
   var divides = @inapplicable.map(values => divide_by(values, values, donors, gaps))
   for column, blanks in @latest_blanks {
@@ -136,7 +186,21 @@ pub fn Predictors.divides_for(self, step: Step, donors: [Size], gaps: [Size]) ->
     })
   }
 
+  for kept_back in @kept_back {
+    kept = kept_back else continue
+    divides.push(kept_divide(kept.is_outlier, donors, gaps))
+    divides.push(kept_divide(kept.is_kept, donors, gaps))
+  }
+
   divides
+}
+
+fn kept_divide(sides: [Bool], donors: [Size], gaps: [Size]) -> Divide {
+  Divide {
+    donors: donors.map(row => sides[row]),
+    gaps: gaps.map(row => sides[row]),
+    needs_proof: true,
+  }
 }
 
 fn divide_by(settled: [F64], latest: [F64], donors: [Size], gaps: [Size]) -> Divide {
@@ -150,8 +214,8 @@ fn divide_by(settled: [F64], latest: [F64], donors: [Size], gaps: [Size]) -> Div
 // donors' values add up to 0 and their squares add up to 1, which makes units irrelevant.
 pub data Term { donors: List<F64>, gaps: List<F64> }
 
-// Makes a term from the donors' rows of `values`, and the gaps' values. They should be between -1
-// and 1. Returns none if the donors don't differ, since nothing can be learned from them.
+// Makes a term from the donors' rows of `values`, and the gaps' values. Their squares mustn't
+// overflow. Returns none if the donors don't differ, since nothing can be learned from them.
 pub fn standardize(values: [F64], donors: [Size], take gaps: List<F64>) -> Term? {
   // Subtracting one of the values first makes a constant exactly 0, however its mean would round.
   origin = values[try donors.first()]

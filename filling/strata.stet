@@ -14,6 +14,9 @@ pub data Stratum { donors: List<Int>, gaps: List<Int> }
 
 const fewest_donors = 10
 
+// By chance, a misfit is above this about once in a thousand times.
+const plain_misfit = 4.0
+
 // `terms` and `target` are those of one regression for all of the donors.
 pub fn find(divides: [Divide], terms: [Term], target: [F64], gap_count: Size) -> List<Stratum> {
   symptoms = symptoms_of_misfit(terms, target)
@@ -34,6 +37,7 @@ pub fn find(divides: [Divide], terms: [Term], target: [F64], gap_count: Size) ->
   chance_misfit = 2.0 * F64(divides.size).ln().sqrt()
   for at in misfits.sorted_indexes((a, b) => a > b) {
     if misfits[at] < chance_misfit { break }
+    if divides[at].needs_proof and misfits[at] < plain_misfit { continue }
     strata = divided(strata, divides[at], stratum => F64(stratum.donors.size) * misfits[at] > price)
   }
 

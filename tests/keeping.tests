@@ -133,3 +133,40 @@ fn donors_beside(kept: F64) -> List<List<Size?>> {
 test "a column's gaps get the same donors, however large its kept-back value is" {
   expect donors_beside(each(5000.0, -1e200, F64.max_value())) == donors_beside(0.0)
 }
+
+// x is the row's number and y is twice that, apart from the rows where y is changed and kept back.
+fn with_outliers(x: [F64], outliers: [(Int, F64)], lacks_x: fn(Int) -> Bool) -> Imputation {
+  var y = x.map(value => 2.0 * value)
+  for (row, value) in outliers { y[row] = value }
+  fill([hiding("x", x, lacks_x), keeping(whole("y", y), outliers.map(((row, _)) => row))])
+}
+
+fn row_numbers(size: Size) -> List<F64> { List.filled_by(size, row => F64(row)) }
+
+test "a huge kept-back value predicts its own row, and no other" {
+  huge = each(5000.0, -1e200, F64.max_value())
+  outliers = [(50, huge), (101, -huge), (151, huge)]
+  for completed in with_outliers(row_numbers(200), outliers, row => row % 5 == 0).tables {
+    for row, value in values_of(completed, "x") {
+      expected = if row != 50 { F64(row) } else if huge > 0.0 { 199.0 } else { 0.0 }
+      expect (value - expected).abs() <= 10.0
+    }
+  }
+}
+
+test "a group of huge values that are kept back predict each other's rows" {
+  x = row_numbers(200) + row_numbers(40).map(value => 1000.0 + value)
+  outliers = List.filled_by(40, i => (200 + i, 2.0 * x[200 + i]))
+  for completed in with_outliers(x, outliers, row => row % 5 == 2).tables {
+    for row, value in values_of(completed, "x") { expect (value - x[row]).abs() <= 10.0 }
+  }
+}
+
+test "a row with a huge kept-back value still lends its other columns" {
+  var rng = random.new(1)
+  x = row_numbers(200)
+  pays = List.filled_by(200, row => if row % 10 == 1 { 5000.0 } else { 40.0 + rng.normal() })
+  pay = whole("pay", pays).kept_back_where(row => row % 10 == 1)
+  imputation = fill([whole("x", x), hiding("y", x, row => row == 100), pay])
+  expect donors_of(imputation, "y", 100).has(101)
+}
