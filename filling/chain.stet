@@ -155,8 +155,8 @@ fn run(
   for round in 0..=stages.size {
     for family in families {
       // These are taken before the family's rows change, so that they agree with what's settled.
-      // There's nothing to learn from round 0's picks.
-      stand_ins = family.steps.map(step => if round <= 1 {
+      // There's nothing to learn from round 0's picks, and a warm-up wants observed values.
+      stand_ins = family.steps.map(step => if round <= 1 or stages[round - 1] is :warming_up {
         List<StandIn>()
       } else {
         stand_ins_for(step, plans[step.column], picks[step.column], columns[step.column])
@@ -217,11 +217,12 @@ fn stand_ins_for(step: Step, plan: Plan, picks: [Pick], column: CompletedColumn)
   var found = List<StandIn>()
   for gap in step.stand_ins {
     row = plan.gaps[gap]
-    from = plan.pools[picks[gap].pool].rows[picks[gap].donor]
-    donor = fitting.partition_point(other => other < from)
-    if not column.is_skipped[row] and fitting.get(donor) == from {
-      found.push(StandIn { row, donor })
-    }
+    Pick { pool, donor } = picks[gap]
+    if column.is_skipped[row] { continue }
+
+    from = plan.pools[pool].rows[donor]
+    at = if pool == step.pool { donor } else { fitting.partition_point(other => other < from) }
+    if fitting.get(at) == from { found.push(StandIn { row, donor: at }) }
   }
 
   found

@@ -26,8 +26,13 @@ pub fn Picker.pick(
 ) -> List<Int> {
   if stand_ins.is_empty() { return @pick_outliers_apart(gap_rows, pool, edit rng) }
 
-  donors = List.filled_by(pool.rows.size, donor => donor) + stand_ins.map(each => each.donor)
-  widened = Pool { ..pool.select(donors), rows: pool.rows + stand_ins.map(each => each.row) }
+  // Stand-ins only repeat the donors' values, so a sample that's twice the pool's size will do.
+  var lenders = List.filled_by(pool.rows.size, donor => StandIn { row: pool.rows[donor], donor })
+  lenders.extend(stand_ins)
+  if stand_ins.size > pool.rows.size { lenders = rng.sample(lenders, 2 * pool.rows.size) }
+
+  donors = lenders.map(lender => lender.donor)
+  widened = Pool { ..pool.select(donors), rows: lenders.map(lender => lender.row) }
   @pick_outliers_apart(gap_rows, widened, edit rng).map(pick => donors[pick])
 }
 
