@@ -126,6 +126,41 @@ test "any table is completed by the rules" (
   }
 }
 
+// Its numbers are mostly of one size, and the rest may be of any size and are often kept back.
+fn rough_column(name: Str, size: Size, edit rng: random.Rng) -> Column {
+  sizes = [0.0, 5e-324, 1e-200, 1.0, 1e9, 1e200, F64.max_value()]
+  (usual, odd_share) = (sizes[rng.below(7)], 0.3 * rng.float())
+  (loss, blank_share) = (rng.float(), 0.5 * rng.float())
+  var column = Column { name, cells: [] }
+  for row in 0..size {
+    is_odd = rng.chance(odd_share)
+    x = (if is_odd { sizes[rng.below(7)] } else { usual }) * (2.0 * rng.float() - 1.0)
+    column.cells.push(
+      if rng.chance(blank_share) {
+        :inapplicable
+      } else if rng.chance(loss) {
+        :missing
+      } else {
+        :number(x)
+      }
+    )
+    if rng.chance(if is_odd { 0.9 } else { 0.1 }) { column.kept_back.add(row) }
+  }
+
+  column
+}
+
+test "a sparse table is filled, whatever the sizes of the values that it keeps back" (seed: Int) {
+  var rng = random.new(seed)
+  size = rng.between(1, 200)
+  columns = List.filled_by(rng.between(2, 4), at => rough_column("c{at}", size, edit rng))
+  imputation = fill(columns, Options { tables: 1, rounds: 5, min_donors: 1 }, seed)
+  for column in imputation.tables[0].columns {
+    is_reported = imputation.unfilled.any(shortage => shortage.column == column.name())
+    expect column.cells().has(:missing) == is_reported
+  }
+}
+
 test "a table with every kind of column gets the same tables from the same random numbers" {
   var rng = random.new(1)
   x = List.filled_by(200, _ => rng.normal())

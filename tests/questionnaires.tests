@@ -96,8 +96,8 @@ fn invent_answers(has_labels: Bool, edit rng: Rng) -> Answers {
 }
 
 // People answer by the rules, apart from a rare slip, and then some of the cells are lost.
-fn invent_survey(edit rng: Rng) -> List<Column> {
-  size = rng.between(1, 24)
+fn invent_survey(edit rng: Rng, most_rows: Int = 24, slip: F64 = 0.02) -> List<Column> {
+  size = rng.between(1, most_rows)
   has_labels = List.filled_by(rng.between(2, 5), _ => rng.chance(0.5))
   var columns = List.filled_by(has_labels.size, at => {
     skip_rule = List.filled_by(if at == 0 { 0 } else { rng.below(3) }, _ => {
@@ -113,7 +113,7 @@ fn invent_survey(edit rng: Rng) -> List<Column> {
     var cells = List<Cell>()
     for at in 0..columns.size {
       value = rng.below(3)
-      is_asked = (holds(columns, at, cells) and rng.chance(0.95)) or rng.chance(0.02)
+      is_asked = (holds(columns, at, cells) and rng.chance(0.95)) or rng.chance(slip)
       cells.push(
         if not is_asked {
           :inapplicable
@@ -207,6 +207,21 @@ test "of a thousand questionnaires, plenty are accepted and plenty refused" {
 test "the same goes for a thousand that keep values back" {
   set_time_limit(120s)
   expect 500 < positions(1000).count(seed => try_survey(seed, keeps_back: true)) < 900
+}
+
+test "questionnaires with enough rows to be divided into strata are completed by their rules" {
+  set_time_limit(120s)
+  var accepted = 0
+  for seed in 0..150 {
+    var rng = random.new(seed)
+    var columns = invent_survey(edit rng, most_rows: 200, slip: 0.0)
+    for edit column in columns { keep_some_back(edit column, edit rng) }
+    _ = Table.new(columns) catch :cannot_apply(_, _) { continue }
+    expect_model(columns, 2, seed)
+    accepted += 1
+  }
+
+  expect accepted > 100
 }
 
 test "a questionnaire gets the same tables from the same random numbers" {
