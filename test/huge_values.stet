@@ -3,7 +3,8 @@
 import impute { Column, Pooled }
 import random { Rng }
 import ./support/studies {
-  Finding, Report, few_tables, fill, findings, hiding, mean, noisy, shuffled, slope, uniform,
+  Finding, Report, chances, few_tables, fill, findings, hiding, mean, noisy, shuffled, slope,
+  uniform,
 }
 
 // Returns the slope of pay on age among all but row 0, who earns this much.
@@ -35,9 +36,10 @@ fn any_outliers(edit rng: Rng) -> List<Finding> {
 
     (loss, keeps) =
       (if rng.chance(0.3) { 0.0 } else { 0.3 }, if rng.chance(0.7) { 0.0 } else { 0.2 })
+    is_kept = chances(size, keeps, edit rng)
     columns.push(
       hiding("y {at}", values, row => row >= odd_rows and rng.chance(loss))
-        .kept_back_where(row => row < odd_rows or rng.chance(keeps))
+        .kept_back_where(row => row < odd_rows or is_kept[row])
     )
   }
 
