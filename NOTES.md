@@ -23,7 +23,7 @@ None.
 - A column that's not a predictor is filled from the others' final values. If it decides other gaps, it's filled as late as it can be before them.
 - A regression leaves out predictors that are constant or that repeat others. It has at most one coefficient for every two donors, and keeps the most correlated predictors.
 - Two incomplete columns are related if their correlation is beyond 0.8 either way, or if one is known less than half as often in the other's gaps as in its donors' rows. A family is the columns that are linked by such pairs.
-- Rows where a predictor applies and rows where it doesn't get separate regressions and donors, if one regression suits them badly enough and each kind has 10 donors. The worst misfit is divided first.
+- Rows where a predictor applies and rows where it doesn't get separate regressions and donors, if one regression suits them badly enough and each kind has 10 donors. The worst misfit is divided first. A number's gap that's predicted at the edge of its kind's donors borrows from whichever row has the nearest value to what it's predicted, plus a near donor's error.
 - A gap that's predicted without some columns also learns from its column's other gaps, where those columns were known. It may borrow what they borrowed, from the same donor. That begins in the second round. If they outnumber the donors, each round takes a sample of both, twice as large as the donors.
 - Two incomplete predictors are strangers if they overlap, but the shares of each one's donors in which the other is a gap multiply to more than a half. The table then gets half as many rounds again, at the start, in which they learn from just their overlap. Until the last four rounds, their numbers are drawn from the regression, and borrow the nearest observed value.
 - A column's labels are split where they differ the most for a gap's first five splits, and in the middle after that.

@@ -8,9 +8,9 @@ test "filling the gaps recovers the mean that dropping them misses" {
   expect printed.lines()[..6] == [
     "Mean pay if everyone had answered: 42.8",
     "Dropping the gaps: 39.2",
-    "Filling them: 42.3 (95% interval 40.8 to 43.7)",
-    "The gaps caused 40% of the variance.",
+    "Filling them: 42.3 (95% interval 41.1 to 43.5)",
+    "The gaps caused 18% of the variance.",
     "commute was left unfilled, with 3 donors for 597 gaps.",
-    "In table 0, row 0 borrowed a pay of 46 from row 112.",
+    "In table 0, row 0 borrowed a pay of 41 from row 126.",
   ]
 }

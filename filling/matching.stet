@@ -59,6 +59,44 @@ pub fn pick_donors(predictions: Predictions, neighbors: Int, edit rng: Rng) -> L
   })
 }
 
+// For each wanted number, picks a donor that has the nearest one.
+pub fn pick_by_value(values: [F64], wanted: [F64], edit rng: Rng) -> List<Int> {
+  require not values.is_empty()
+
+  shifts = List.filled(wanted.size, 0.0)
+  pick_donors(Predictions { donors: values, gaps: wanted, shifts }, 1, edit rng)
+}
+
+// Returns whether each gap's best prediction has fewer than `count` donors at or beyond it.
+pub fn are_at_edge(predictions: Predictions, count: Int) -> List<Bool> {
+  require count >= 1, not predictions.donors.is_empty()
+
+  low = nth_lowest(predictions.donors, count)
+  high = -nth_lowest(predictions.donors.map(prediction => -prediction), count)
+
+  // Taking a shift off again leaves a rounding error, which mustn't part a gap from its ties.
+  margin = 1e-9 * (low.abs() + high.abs())
+  List.filled_by(predictions.gaps.size, gap => {
+    not (low - margin <= predictions.gaps[gap] - predictions.shifts[gap] <= high + margin)
+  })
+}
+
+// Counts from 1, and returns the highest if there are too few.
+fn nth_lowest(values: [F64], count: Int) -> F64 {
+  var lowest = Heap<F64>()
+  for x in values {
+    if lowest.size < count {
+      lowest.push(x, is_higher)
+    } else if lowest.peek() is some(top) and x < top {
+      _ = lowest.replace_first(x, is_higher)
+    }
+  }
+
+  lowest.peek() else panic("there's at least one value")
+}
+
+fn is_higher(a: F64, b: F64) -> Bool { a > b }
+
 // Picks one of the spans between these running totals, in proportion to its length.
 fn pick_weighted(totals: [F64], edit rng: Rng) -> Int {
   require totals.size >= 2

@@ -66,3 +66,14 @@ test "a gap also chooses among the donors that are within its shift" {
   picked = List.filled_by(200, _ => pick_donors(predictions, 1, edit rng)[0])
   expect Set.of(picked) == Set.of([8, 9, 10, 11, 12])
 }
+
+test "a gap is at an edge if too few donors are at or beyond its best prediction" {
+  shift = each(0.0, 0.7, -0.1)
+  predictions = Predictions {
+    donors: [0.3, 0.3, 0.3, 4.0, 2.0, 5.0, 1.0],
+    gaps: [0.2, 0.3, 2.0, 2.5, 9.0].map(best => best + shift),
+    shifts: List.filled(5, shift),
+  }
+
+  expect are_at_edge(predictions, 3) == [true, false, false, true, true]
+}

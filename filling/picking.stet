@@ -6,9 +6,9 @@ import ./matching
 import ./overlaps { Stage }
 import ./planning { Pool }
 import ./predictors { Predictors }
-import ./regression { Predictions }
+import ./regression
 import ./scheduling { Step }
-import ./strata
+import ./strata { Stratum }
 
 // A filled gap that a step treats as one more donor. It lends what it borrowed, from this index
 // into the step's pool.
@@ -66,8 +66,17 @@ fn Picker.pick_by_stratum(self, gap_rows: [Size], pool: Pool, edit rng: Rng) -> 
     :labels(codes) => categories.first_sides(categories.groups_of(codes), terms)
   }
 
+  parts = strata.find(divides, terms, target, gap_rows.size)
+  is_divided = parts.any(stratum => stratum.donors.size < pool.rows.size)
+  if is_divided
+      and pool.target is :numbers(values)
+      and @overlap_in_use() is none
+      and not @needs_bands(pool) {
+    return @pick_past_edges(gap_rows, pool.rows, values, parts, edit rng)
+  }
+
   var picks = List.filled(gap_rows.size, 0)
-  for stratum in strata.find(divides, terms, target, gap_rows.size) {
+  for stratum in parts {
     rows = stratum.gaps.map(i => gap_rows[i])
     for i, pick in @pick_by_stage(rows, pool.select(stratum.donors), edit rng) {
       picks[stratum.gaps[i]] = stratum.donors[pick]
@@ -77,9 +86,41 @@ fn Picker.pick_by_stratum(self, gap_rows: [Size], pool: Pool, edit rng: Rng) -> 
   picks
 }
 
+// At a stratum's edge, a gap's nearest donors are all on one side, which flattens slopes. So such a
+// gap moves its donor's number by the difference in their predictions, and borrows the nearest
+// number in the whole pool.
+fn Picker.pick_past_edges(
+  self,
+  gap_rows: [Size],
+  donor_rows: [Size],
+  values: [F64],
+  parts: [Stratum],
+  edit rng: Rng,
+) -> List<Int> {
+  var picks = List.filled(gap_rows.size, 0), edge_gaps = List<Int>(), wanted = List<F64>()
+  for Stratum { donors, gaps } in parts {
+    terms = @current.terms_for(@step, donors.map(i => donor_rows[i]), gaps.map(i => gap_rows[i]))
+    predictions = regression.predict(terms, donors.map(i => values[i]), gaps.size, edit rng)
+    is_at_edge = matching.are_at_edge(predictions, @neighbors)
+    for i, pick in matching.pick_donors(predictions, @neighbors, edit rng) {
+      picks[gaps[i]] = donors[pick]
+      if not is_at_edge[i] { continue }
+      edge_gaps.push(gaps[i])
+      wanted.push(values[donors[pick]] + predictions.gaps[i] - predictions.donors[pick])
+    }
+  }
+
+  for i, pick in matching.pick_by_value(values, wanted, edit rng) { picks[edge_gaps[i]] = pick }
+  picks
+}
+
+// Returns none if this round just matches the step's gaps.
+fn Picker.overlap_in_use(self) -> read List<Bool>? {
+  if @stage is :matching { none } else { @step.overlap }
+}
+
 fn Picker.pick_by_stage(self, gap_rows: [Size], pool: Pool, edit rng: Rng) -> List<Int> {
-  if @stage is :matching { return @pick_nearest(gap_rows, pool, edit rng) }
-  overlap = @step.overlap else return @pick_nearest(gap_rows, pool, edit rng)
+  overlap = @overlap_in_use() else return @pick_nearest(gap_rows, pool, edit rng)
 
   var teachers = List.filled_by(pool.rows.size, donor => donor)
   if @stage is :warming_up and pool.rows.any(row => overlap[row]) {
@@ -91,8 +132,7 @@ fn Picker.pick_by_stage(self, gap_rows: [Size], pool: Pool, edit rng: Rng) -> Li
     terms = @current.terms_for(@step, teachers.map(i => pool.rows[i]), gap_rows)
     if regression.draw(terms, teachers.map(i => values[i]), gap_rows.size, edit rng)
         is some(drawn) {
-      shifts = List.filled(gap_rows.size, 0.0)
-      return matching.pick_donors(Predictions { donors: values, gaps: drawn, shifts }, 1, edit rng)
+      return matching.pick_by_value(values, drawn, edit rng)
     }
   }
 

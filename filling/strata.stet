@@ -1,9 +1,8 @@
 // Divides a step's rows into strata, which each get a regression and a match of their own.
 //
 // Where a predictor doesn't apply, the others have different slopes, and leave more unexplained.
-// One regression for all of the rows would suit neither kind. But every stratum has its own edges,
-// where matching flattens a slope a little, so rows are only divided where that does more good than
-// harm.
+// One regression for all of the rows would suit neither kind. But a regression on few donors is a
+// poor one, so rows are only divided where that does more good than harm.
 
 import math
 import ./predictors { Divide, Term }
@@ -24,7 +23,7 @@ pub fn find(divides: [Divide], terms: [Term], target: [F64], gap_count: Size) ->
 
   // In simulations, dividing a stratum did more good than harm if its donors, times the misfit,
   // came to more than this.
-  price = (15.0 + 1.3 * F64(terms.size)) * F64(target.size).sqrt()
+  price = (7.0 + 0.6 * F64(terms.size)) * F64(target.size).sqrt()
 
   var strata: List<Stratum> = [
     Stratum {

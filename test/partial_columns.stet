@@ -79,6 +79,20 @@ fn any_design(edit rng: Rng) -> List<Finding> {
   findings(answers, [1.0, paid_slope, 1.0])
 }
 
+// Four columns follow y, and their blanks make up to 16 patterns.
+fn many_patterns(edit rng: Rng) -> List<Finding> {
+  x = normals(2000, edit rng)
+  y = noisy(x, 1.0, edit rng)
+  columns = [whole("x", x), hiding("y", y, _ => rng.chance(0.3))]
+    + List.filled_by(4, at => partial("{at}", y, edit rng))
+  answers = fill(columns, edit rng, few_tables).pool_each(completed => [
+    slope(completed, "0", "y", _ => true),
+    slope(completed, "y", "x", _ => true),
+  ])
+
+  findings(answers, [1.0, 1.0])
+}
+
 // Makes a column that follows these values, and is marked inapplicable in some rows.
 fn partial(name: Str, values: [F64], edit rng: Rng) -> Column {
   share = uniform(0.2, 0.8, edit rng)
@@ -93,5 +107,6 @@ fn main() -> u8 {
   report.check_case("close pay", 1.0, 0.02, (edit rng) => half_paid(0.3, false, edit rng))
   report.check_case("skipped pay", 1.0, 0.02, (edit rng) => half_paid(1.0, true, edit rng))
   report.check_kind("any design", (edit rng) => any_design(edit rng))
+  report.check_kind("many patterns", (edit rng) => many_patterns(edit rng))
   report.exit_code()
 }
