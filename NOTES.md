@@ -1,7 +1,7 @@
 # Notes
 
 ## Open questions
-None.
+1. Are README.md's last three limits acceptable? They're where the fixes stop short: very many patterns of blanks, skewed or numerous columns that are seldom observed together, and a single round. For now nothing is reported in such tables.
 
 ## Rules that must always hold
 1. A cell that I observed never changes.
@@ -9,7 +9,7 @@ None.
 3. Every filled value was observed in the same column, and I can see which row it came from. It never comes from a cell that I kept back.
 4. A column with gaps is reported and left unfilled if it has too few donors, or if its skip rule names a column that's left unfilled. All of its gaps stay missing. Every other gap is filled where its rule holds.
 5. Gaps never make me look more certain: the pooled variance is at least the average variance of my analyses, and I'm told how much of it the gaps caused.
-6. Filled values follow the other columns, so a 95% interval holds the truth about 95% of the time, if what I observed explains which values are missing, and the gaps are like the rows that may lend. That goes for a deciding column and the columns that it decides too, if a missing cell says nothing about whether its rule holds. Rule 3 wins where they clash, as they do in small tables.
+6. Filled values follow the other columns, so a 95% interval holds the truth about 95% of the time, if what I observed explains which values are missing, and the gaps are like the rows that may lend. That goes for a deciding column and the columns that it decides too, if a missing cell says nothing about whether its rule holds. Rule 3 wins where they clash, as they do in small tables. README.md's limits are the other exceptions.
 7. The same table, options and random numbers give the same completed tables. They needn't match an earlier version's.
 8. No completed table has a value in a cell whose skip rule fails in that table, and a missing cell becomes inapplicable only where its rule fails.
 
@@ -56,7 +56,7 @@ Kept-back values:
 - Keeping a value back is my word that no gap is like it, and nothing warns me if one is.
 - A table is refused if only kept-back values would fit a deciding gap.
 
-Limits that the owner has accepted:
+Limits that the owner has accepted, besides the first five in README.md:
 - With 40 rows and most gaps at one end, a slope comes out too flat, and its interval holds the truth only 90% of the time. That falls to about 80% with 30 unrelated columns, or with a restated column and over half of the values missing. Such columns are still filled.
 - Intervals may be a little too wide. With only an unrelated predictor and 2,000 rows, they hold the truth 97% to 98% of the time, and the gaps are blamed for 49% of a mean's variance when 40% of the values are missing.
 - A family of related columns gets three regressions a round for each column, so a large one's rarer patterns of gaps can only confirm each other.

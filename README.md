@@ -32,14 +32,14 @@ demo/main.stet is a longer example, which compares filling the gaps with droppin
 
 **Build a table** from `Column.numbers` and `Column.labels`, where a `none` is missing until `inapplicable_where` says otherwise. Or write `Column { name, cells }`, with each cell a `:number(x)`, `:label(text)`, `:missing` or `:inapplicable`. Rows count from 0.
 
-**Keep a value back** if it belongs in your results but is nobody else's, as in `pay.kept_back_where(row => row == 2)`. It stays in place and helps to predict the other columns, but it isn't a donor, and its own column's regressions leave it out. Choices add up, and choosing a blank cell does nothing.
+**Keep a value back** if it belongs in your results but is nobody else's, as in `pay.kept_back_where(row => row == 2)`. It stays in place and helps to predict the rest of its row, but it isn't a donor, and its own column's regressions leave it out. If it's far from the column's other values, so do the regressions for other rows' gaps. Choices add up, and choosing a blank cell does nothing.
 
 **Fill it** with `impute.fill(table, edit rng, Options { … })`. The result has the completed `tables`, and lists in `unfilled` the columns that had too few donors, or whose skip rule names an unfilled column.
 
 | Option | Default | Meaning |
 |-|-|-|
 | `tables` | 20 | How many completed tables to make. Pooling needs two or more |
-| `rounds` | 10 | How many times each table's columns are predicted in turn |
+| `rounds` | 10 | How many times each table's columns are predicted in turn. Half as many again are added if two columns are seldom observed together |
 | `neighbors` | 5 | How many of the nearest donors a gap chooses among, at least. It adds any that are within the doubt about its prediction |
 | `min_donors` | 10 | A column with fewer observed values, not counting those kept back, is left unfilled |
 | `predictor_labels` | 50 | How many of a column's commonest labels are told apart when it predicts others |
@@ -89,7 +89,7 @@ Each `applies_when` adds a condition to the column's `skip_rule`, and they all h
 | Missing, where the rule already fails, directly or down a chain | It's inapplicable in every table, and isn't counted as a gap |
 | Any other missing cell | Each table goes by its own final values. It's filled where the rule holds, and is inapplicable, with no donor, where it fails |
 | A value | It shows that the rule holds, so the deciding gaps in its row borrow only values that fit, all the way up the chain |
-| Inapplicable | It stays blank even where the rule holds, and helps to predict the deciding column |
+| Inapplicable | It stays blank even where the rule holds. It helps to predict a deciding column, by whether the rule's other conditions hold |
 
 A column with gaps is left unfilled if its rule names one that is, and all of its gaps stay missing. If it had enough donors itself, its report's `unfilled_decider` is the first such column in the table.
 
@@ -105,15 +105,19 @@ Each table starts with donors picked at random. Then each incomplete column is r
 
 Incomplete columns that are highly correlated, or that tend to be missing together, form a family. Where a row lacks several of them, the first is predicted without the others, which then follow it. So a total and its parts, or one height in two units, can't just confirm each other's guesses.
 
-In the same way, a deciding gap is filled before the gaps that it decides, and without their guesses.
+In the same way, a deciding gap is filled before the gaps that it decides, and without their guesses. A gap that's predicted without some columns learns from the donors, and also from the gaps that those columns helped to fill. So someone who answered nothing is filled like everyone who answered anything.
 
-With the defaults, 100,000 rows of 10 incomplete columns take about 6 seconds on four cores, and 420 MB. A family's columns take up to three times as long. A deciding column takes a regression for each different set of donors that fit its gaps, and more beside inapplicable cells, so 30 columns with a different range each took two to eight times as long as with no rules. Time grows with the rows, and with up to the cube of the columns, where each label that's told apart counts as a column.
+Where a column applies to only some rows, one regression may not suit both kinds of row. They then get a regression and donors each. So do the rows where a rule's other conditions hold and those where they fail, and rows with kept-back values that plainly differ from the rest.
+
+Two columns that are seldom observed together start from just the rows that have both, since the other rows only echo the last guess.
+
+With the defaults, 100,000 rows of 10 incomplete columns take about 6 seconds on four cores, and 420 MB. A family's columns take up to three times as long. A deciding column takes a regression for each different set of donors that fit its gaps, and more beside inapplicable cells, so 30 columns with a different range each took two to eight times as long as with no rules. Tables with inapplicable cells, kept-back values or very many gaps can take about twice as long as plainer ones of their size. Time grows with the rows, and with up to the cube of the columns, where each label that's told apart counts as a column.
 
 ## What the method assumes
 
 - What you observed explains which values are missing. If high earners keep quiet, and no other column shows who they are, the answer is biased.
 - A missing cell says nothing about whether its skip rule holds. If job is lost by itself, and you give every blank pay as missing, then a missing pay does hint at no job, and too many people are given one. So mark a cell inapplicable wherever you know that its question was skipped.
-- No gap is like the values that you kept back. If you keep back every high pay, no gap can get one. A huge value also still flattens the regressions of other incomplete columns, whose poorer guesses then loosen the match in its own.
+- No gap is like the values that you kept back. If you keep back every high pay, no gap can get one.
 - Relations are roughly linear. Include every column that your analysis uses, and any product or square that it looks for.
 - Gaps have similar donors, since a filled value never lies outside the observed range. Where donors are scarce, slopes come out too flat, and more `neighbors` make that worse.
 - Columns that determine each other are filled as a family. That misses some that are neither correlated in pairs nor often missing together, and a large family's rarer patterns of gaps. Those gaps only predict each other, which weakens their relations to the rest of the row. So it's safest to work out a total after filling. If columns are just very close, use more `rounds`.
@@ -126,12 +130,25 @@ This is how often 95% intervals held the truth, with the default options. Each f
 | y, 60% of the time where x > 0 and 10% elsewhere | Mean of y | 93% | 96% | 96% |
 | The same | Slope of y on x | 90% | 94% | 96% |
 | x, 60% of the time where y > 0 and 10% elsewhere | Slope of y on x | 96% | 94% | 94% |
-| 30% of each, at random | Slope of y on x | 94% | 94% | 95% |
-| 25% of each, and their total whenever either is | Slope of y on x | 94% | 94% | 94% |
+| 30% of each, at random | Slope of y on x | 93% | 95% | 95% |
+| 25% of each, and their total whenever either is | Slope of y on x | 93% | 94% | 94% |
+
+## Limits
+
+Nothing warns you of these, and each can give a biased answer or too narrow an interval.
+
+- **Two columns' difference is lost if they range far more widely than it does,** like the start and end times of a year's phone calls. Add the difference as a column.
+- **Marking the skipped cells can leave a bias,** since a missing answer then hints that its rule holds. If you know that every skipped cell is marked, and the rule leaves just one deciding answer, fill that answer in yourself beside each missing cell.
+- **`min_donors` counts a whole column's donors.** So a group that has none, or a gap that only one donor fits, is filled with too little doubt. Count the donors in each group that you report on, and leave out a group that has too few.
+- **Ten donors are too few for a large table.** In 1,000 rows, they gave a slope of 0.45 for 1, and 50 gave 0.87. Raise `min_donors`.
+- **A predictor's rarer labels are lumped together** past `predictor_labels`, so raise it if they matter. But **many unrelated labels flatten a small table's slopes,** so turn off `is_predictor` for such a column.
+- **Very many patterns of blanks can't all have a regression.** Each needs 10 donors, and more in a table with many columns. With 2,000 rows, that allows for about five columns that each apply to a different half of the rows and follow the column that's filled. With six, a slope on one of them came out 2% too flat and 81% of its intervals held the truth, and with eight 76% did. With 20,000 rows, eight gave about 86%. Columns that apply to the same rows count as one. Turn off `is_predictor` for those that your analysis doesn't use.
+- **Columns that are seldom observed together need a relation that's linear both ways.** With a very skewed one, 70% to 85% of a slope's intervals held the truth, so take its logarithm first. With three such columns, about 90% did for the weakest relation. Many close columns that each lack over 80% of their values still get flat slopes, so give them more `rounds`: 60 were enough for ten of them. Two that are never observed together are filled as if only the other columns linked them.
+- **With `rounds: 1`,** people who answered nothing are filled from the donors alone, who may be a biased sample.
 
 ## What's proved
 
-The proofs say which cells are filled, where their values may come from, and that pooling keeps your analyses' own doubt. They don't say that a donor is a good match, or that an interval holds the truth. That's only tested, and REVIEWS.md has cases where it fails. They cover calls that finish without a panic.
+The proofs say which cells are filled, where their values may come from, and that pooling keeps your analyses' own doubt. They don't say that a donor is a good match, or that an interval holds the truth. That's only tested, and the limits above are cases where it fails. They cover calls that finish without a panic.
 
 When you build a table:
 - `Column.numbers` and `Column.labels` keep each value in its row, make each `none` missing, and keep nothing back.
@@ -170,7 +187,8 @@ The compiler also checks that `fill` can't reach a clock, a file or another sour
 - With skip rules, they hold it 92% to 98% of the time for the share with a job and their mean pay, and for the mean and the shares of an age that decides by a range (300 rows).
 - A deciding gap borrows a value that fits its row's observed answers. It goes by prediction among those donors, and learns from the cells that you marked inapplicable.
 - `Table.new` refuses bad lists and ranges, conditions of the wrong kind and rows that no donors could fit, and accepts other skip rules. Random questionnaires are compared with a slow model that tries every choice of donors.
-- A kept-back value is left out of its own column's regressions, and still predicts the other columns. Equal values and the row's other columns still lend. With a quarter of the rows kept back, intervals for a mean hold the truth 92% to 98% of the time (120 rows).
+- A kept-back value is left out of its own column's regressions, and still predicts its row's other columns. Equal values and the row's other columns still lend. With a quarter of the rows kept back, intervals for a mean hold the truth 92% to 98% of the time (120 rows).
+- In studies whose designs are drawn at random, intervals hold the truth 92% to 98% of the time, and the average error is under 0.3 standard errors. The scripts in test/ check that where columns apply to only some rows, some people answered nothing, columns are seldom observed together, a rule has several conditions, or huge values are kept back.
 - A refusal names the right reason.
 - Calls finish without a panic.
 

@@ -1,5 +1,7 @@
 # Reviews
 
+What these reviews found has since been fixed, or is among the limits in README.md.
+
 ## 2027-01-08, at e12b68f
 
 Two bugs. Both break rule 6 in NOTES.md (95% intervals), and nothing is reported in either. The options are the defaults unless I say otherwise, rows count from 0, and each average comes from 100 or 200 simulated studies.
