@@ -32,7 +32,7 @@ demo/main.stet is a longer example, which compares filling the gaps with droppin
 
 **Build a table** from `Column.numbers` and `Column.labels`, where a `none` is missing until `inapplicable_where` says otherwise. Or write `Column { name, cells }`, with each cell a `:number(x)`, `:label(text)`, `:missing` or `:inapplicable`. Rows count from 0.
 
-**Keep a value back** if it belongs in your results but is nobody else's, as in `pay.kept_back_where(row => row == 2)`. It stays in place and helps to predict the rest of its row, but it isn't a donor, and its own column's regressions leave it out. If it's far from the column's other values, so do the regressions for other rows' gaps. Choices add up, and choosing a blank cell does nothing.
+**Keep a value back** if it belongs in your results but is nobody else's, as in `pay.kept_back_where(row => row == 2)`. It stays in place and helps to predict the rest of its row, but it isn't a donor, and its own column's regressions leave it out. If it's far from the column's other values, so do the regressions for other rows' gaps. Otherwise it's read like any observed value, by skip rules too. An equal value in another row still lends, and so do the row's other columns. Choices add up, and choosing a blank cell does nothing.
 
 **Fill it** with `impute.fill(table, edit rng, Options { … })`. The result has the completed `tables`, and lists in `unfilled` the columns that had too few donors, or whose skip rule names an unfilled column.
 
@@ -135,7 +135,7 @@ This is how often 95% intervals held the truth, with the default options. Each f
 
 ## Limits
 
-Nothing warns you of these, and each can give a biased answer or too narrow an interval.
+Nothing warns you of these. Each can give a biased answer, or an interval of the wrong width.
 
 - **Two columns' difference is lost if they range far more widely than it does,** like the start and end times of a year's phone calls. Add the difference as a column.
 - **Marking the skipped cells can leave a bias,** since a missing answer then hints that its rule holds. If you know that every skipped cell is marked, and the rule leaves just one deciding answer, fill that answer in yourself beside each missing cell.
@@ -144,7 +144,11 @@ Nothing warns you of these, and each can give a biased answer or too narrow an i
 - **A predictor's rarer labels are lumped together** past `predictor_labels`, so raise it if they matter. But **many unrelated labels flatten a small table's slopes,** so turn off `is_predictor` for such a column.
 - **Very many patterns of blanks can't all have a regression.** Each needs 10 donors, and more in a table with many columns. With 2,000 rows, that allows for about five columns that each apply to a different half of the rows and follow the column that's filled. With six, a slope on one of them came out 2% too flat and 81% of its intervals held the truth, and with eight 76% did. With 20,000 rows, eight gave about 86%. Columns that apply to the same rows count as one. Turn off `is_predictor` for those that your analysis doesn't use.
 - **Columns that are seldom observed together need a relation that's linear both ways.** With a very skewed one, 70% to 85% of a slope's intervals held the truth, so take its logarithm first. With three such columns, about 90% did for the weakest relation. Many close columns that each lack over 80% of their values still get flat slopes, so give them more `rounds`: 60 were enough for ten of them. Two that are never observed together are filled as if only the other columns linked them.
-- **With `rounds: 1`,** people who answered nothing are filled from the donors alone, who may be a biased sample.
+- **With `rounds: 1`,** people who answered nothing are filled from the donors alone, who may be a biased sample. Use two rounds or more.
+- **A small table's slopes come out too flat if most of its gaps are at one end.** With 40 rows, 90% of a slope's intervals held the truth. That fell to about 80% with 30 unrelated columns, or with a restated column and over half of the values missing. Such columns are still filled, so leave the unrelated and restated ones out of a small table.
+- **A large family's rarer patterns of gaps can only confirm each other,** since a family of related columns gets three regressions a round for each column. Work out totals and restated columns after filling.
+- **Intervals may be a little too wide.** With only an unrelated predictor and 2,000 rows, they held the truth 97% to 98% of the time, and the gaps were blamed for 49% of a mean's variance when 40% of the values were missing. That errs on the safe side.
+- **Estimates that differ by less than about 1e-160 get a variance of 0,** and so look exact. They aren't refused, so measure them in smaller units.
 
 ## What's proved
 
