@@ -1,6 +1,6 @@
 // What a caller can rely on for any table.
 
-import impute { Cell, Column, Imputation, Options, Shortage, Table }
+import impute { Cell, Column, Estimate, Imputation, Options, Shortage, Table }
 import random
 import ./helpers { fill, hiding }
 
@@ -41,6 +41,23 @@ test "nine donors are too few, and ten are enough" {
 
 test "a short column with no gaps isn't reported" {
   expect fill([counting("a", 2, 5).inapplicable_where(row => row >= 2)]).unfilled.is_empty()
+}
+
+test "a table with no columns is completed, and has nothing to report or pool" {
+  imputation = fill([])
+  expect imputation.tables.size == 20 and imputation.unfilled.is_empty()
+  expect imputation.tables.all(completed => completed.columns.is_empty())
+  expect imputation.pool_each(_ => List<Estimate>()).is_empty()
+}
+
+test "two columns that are never observed together are both filled" {
+  values = List.filled_by(40, row => F64(row))
+  imputation =
+    fill([hiding("x", values, row => row % 2 == 0), hiding("y", values, row => row % 2 == 1)])
+  expect imputation.unfilled.is_empty()
+  for completed in imputation.tables {
+    for column in completed.columns { expect column.cells().all(cell => cell.has_value()) }
+  }
 }
 
 fn first_donors(imputation: Imputation) -> List<List<Size?>> {

@@ -134,6 +134,25 @@ test "a column's gaps get the same donors, however large its kept-back value is"
   expect donors_beside(each(5000.0, -1e200, F64.max_value())) == donors_beside(0.0)
 }
 
+// Returns both columns' donors in each table, when both have gaps and y's row 1 is kept back.
+fn all_donors_beside(kept: F64, seed: Int) -> List<List<Size?>> {
+  var y = List.filled_by(100, row => F64(2 * row + 37 * row % 11))
+  y[1] = kept
+
+  columns = [
+    hiding("x", row_numbers(100), row => row % 5 == 0),
+    keeping(hiding("y", y, row => row % 7 == 0), [1]),
+  ]
+
+  fill(columns, seed: seed).tables
+    .flat_map(completed => completed.columns.map(column => copy column.donors))
+}
+
+test "so do the other columns' gaps, however huge it is" {
+  seed = each(1..=5)
+  expect all_donors_beside(each(-1e200, 1e300), seed) == all_donors_beside(5000.0, seed)
+}
+
 // x is the row's number and y is twice that, apart from the rows where y is changed and kept back.
 fn with_outliers(x: [F64], outliers: [(Int, F64)], lacks_x: fn(Int) -> Bool) -> Imputation {
   var y = x.map(value => 2.0 * value)

@@ -146,3 +146,15 @@ test "a marked cell stays blank where its rule holds, and fails the rules that n
     expect completed.column("bonus").cells() == cells_of("1 2 - -")
   }
 }
+
+test "a cell counts as skipped if it was missing and its rule fails, but not if it was marked" {
+  imputation = fill([written("job", "yes yes no no yes ?"), pay_of("30 40 ? - - ?")], two_donors)
+  var answers = Set<Text>()
+  for completed in imputation.tables {
+    answer = completed.column("job").labels()[5] else panic("job always applies")
+    expect completed.column("pay").is_skipped == [false, false, true, false, false, answer == "no"]
+    answers.add(answer)
+  }
+
+  expect answers == Set.of(["yes", "no"])
+}
