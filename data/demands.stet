@@ -2,6 +2,7 @@
 // may borrow, all the way up the chain.
 
 import ./conditions
+import ./lists { indexes }
 import ./routing { Link }
 import ./tables { Column, TableError }
 
@@ -24,7 +25,7 @@ pub fn find(links: [List<Link>], order: [Size], columns: [Column]) -> List<Deman
   claim if links.all(own => own.is_empty()) { succeeds }
 
   donors = columns.map(column => tables.donor_rows(column))
-  var demands = donors.map(rows => Demands { pools: [List.filled_by(rows.size, donor => donor)] })
+  var demands = donors.map(rows => Demands { pools: [indexes(rows.size)] })
   for _, column in reverse order {
     for link in links[column] {
       deciding = columns[link.decider].cells

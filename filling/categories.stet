@@ -4,12 +4,13 @@
 
 import math
 import random { Rng }
+import ../data/lists { indexes }
 import ./matching
-import ./predictors { Term }
 import ./regression
+import ./terms { Term }
 
 // The donors that have one label.
-pub type Group = List<Int>
+pub type Group = List<Size>
 
 // Some gaps, and the labels that they may still get after `depth` splits.
 type Choice { groups: List<Group>, gaps: List<Int>, depth: Int = 0 }
@@ -20,7 +21,7 @@ const clean_cut_depth = 5
 
 // Groups the donors, given a code for each one's label.
 pub fn groups_of(codes: [Int]) -> List<Group> {
-  List.filled_by(codes.size, donor => donor).group_by(donor => codes[donor]).values()
+  indexes(codes.size).group_by(donor => codes[donor]).values()
 }
 
 // Returns a donor for each gap. Both are numbered from 0, and `terms_for` returns the terms for
@@ -35,7 +36,7 @@ pub fn pick_donors(
   claim result.size == gap_count
 
   var picks = List.filled(gap_count, 0)
-  var pending: List<Choice> = [Choice { groups, gaps: List.filled_by(gap_count, gap => gap) }]
+  var pending: List<Choice> = [Choice { groups, gaps: indexes(gap_count) }]
   while pending.pop() is some(choice) {
     donors = choice.groups.flatten()
     terms = terms_for(donors, choice.gaps)
@@ -87,7 +88,7 @@ fn split(groups: [Group], terms: [Term], depth: Int) -> List<F64> {
     start += group.size
   }
 
-  var order = List.filled_by(groups.size, at => at)
+  var order = indexes(groups.size)
   standout = order.find_max_by(at => F64(groups[at].size) * math.dot(centers[at], centers[at]))
     else panic("a choice has at least one label")
 

@@ -4,6 +4,7 @@
 // rows are like that, the first guesses take very many rounds to wear off. So those guesses have to
 // be good ones, and come from the rows that have both.
 
+import ../data/lists { indexes }
 import ./planning { Plan }
 
 // If a round leaves more than this share of a wrong guess, ten rounds may not be enough.
@@ -11,9 +12,7 @@ const tolerable_echo = 0.5
 
 // Returns a column's strangers, which are the ones that are seldom observed together with it.
 pub fn strangers(column: Int, plans: [Plan]) -> List<Int> {
-  List
-    .filled_by(plans.size, other => other)
-    .filter(other => are_strangers(plans[column], plans[other]))
+  indexes(plans.size).filter(other => are_strangers(plans[column], plans[other]))
 }
 
 fn are_strangers(a: Plan, b: Plan) -> Bool {

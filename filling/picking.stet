@@ -1,6 +1,7 @@
 // Picks the donors for one step's gaps, from the table as it's filled so far.
 
 import random { Rng }
+import ../data/lists { indexes }
 import ./categories
 import ./matching
 import ./overlaps { Stage }
@@ -122,7 +123,7 @@ fn Picker.overlap_in_use(self) -> read List<Bool>? {
 fn Picker.pick_by_stage(self, gap_rows: [Size], pool: Pool, edit rng: Rng) -> List<Int> {
   overlap = @overlap_in_use() else return @pick_nearest(gap_rows, pool, edit rng)
 
-  var teachers = List.filled_by(pool.rows.size, donor => donor)
+  var teachers = indexes(pool.rows.size)
   if @stage is :warming_up and pool.rows.any(row => overlap[row]) {
     teachers.retain(donor => overlap[pool.rows[donor]])
   }
@@ -192,9 +193,7 @@ fn Picker.pick_by_band(
 ) -> List<Int> {
   var picks = @pick_label(gap_rows, pool.rows, pool.bands, edit rng)
   for band in categories.groups_of(pool.bands) {
-    gaps = List
-      .filled_by(picks.size, gap => gap)
-      .filter(gap => pool.bands[picks[gap]] == pool.bands[band[0]])
+    gaps = indexes(picks.size).filter(gap => pool.bands[picks[gap]] == pool.bands[band[0]])
     if gaps.is_empty() { continue }
 
     (rows, donor_rows) = (gaps.map(i => gap_rows[i]), band.map(i => pool.rows[i]))

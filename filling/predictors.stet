@@ -1,9 +1,10 @@
-// The table as its regressions see it. A term is one input of a regression.
+// The table as its regressions see it.
 
-import math
+import ../data/lists { indexes }
 import ./keeping { KeptBack }
 import ./planning { Plan }
 import ./scheduling { Step }
+import ./terms { Term, standardize }
 
 // Each column's encoded inputs, with its gaps as they're filled so far.
 pub data Predictors {
@@ -138,7 +139,7 @@ fn Predictors.outlier_terms(self, step: Step, donors: [Size], gap_count: Size) -
 
   if blanked.is_empty() or blanked.size > most_outlier_terms { return [] }
 
-  everyone = List<Size>.filled_by(donors.size, i => i)
+  everyone = indexes(donors.size)
   blanked.keys().filter_map(outlier => {
     standardize(donors.map(row => F64(Int(row == outlier))), everyone, List.filled(gap_count, 0.0))
   })
@@ -208,24 +209,4 @@ fn divide_by(settled: [F64], latest: [F64], donors: [Size], gaps: [Size]) -> Div
     donors: donors.map(row => settled[row] == 1.0),
     gaps: gaps.map(row => latest[row] == 1.0),
   }
-}
-
-// A term's values in the donors' rows and in the gaps' rows. They're shifted and scaled so that the
-// donors' values add up to 0 and their squares add up to 1, which makes units irrelevant.
-pub data Term { donors: List<F64>, gaps: List<F64> }
-
-// Makes a term from the donors' rows of `values`, and the gaps' values. Their squares mustn't
-// overflow. Returns none if the donors don't differ, since nothing can be learned from them.
-pub fn standardize(values: [F64], donors: [Size], take gaps: List<F64>) -> Term? {
-  // Subtracting one of the values first makes a constant exactly 0, however its mean would round.
-  origin = values[try donors.first()]
-  var known = donors.map(row => values[row] - origin)
-  mean = math.sum(known) / F64(known.size)
-  squares = math.sum_of(known, x => (x - mean) * (x - mean))
-  if squares < F64.smallest_normal() { return none }
-
-  scale = 1.0 / squares.sqrt()
-  for edit x in known { x = (x - mean) * scale }
-  for edit x in gaps { x = (x - origin - mean) * scale }
-  Term { donors: known, gaps }
 }

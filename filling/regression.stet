@@ -3,7 +3,7 @@
 
 import math
 import random { Rng }
-import ./predictors { Term }
+import ./terms { Term }
 
 // A term is left out if the ones before it explain all but this share of its variance.
 const collinearity_tolerance = 1e-10

@@ -1,7 +1,10 @@
+import ../data/lists { indexes }
+import ./terms { of_donors, standardize }
+
 // The first rows are the donors, and the last one is a gap.
 fn predict_last(inputs: [List<F64>], target: [F64], edit rng: Rng) -> Predictions {
-  donors = List<Size>.filled_by(target.size, row => row)
-  terms = inputs.filter_map(values => predictors.standardize(values, donors, [values[target.size]]))
+  donors = indexes(target.size)
+  terms = inputs.filter_map(values => standardize(values, donors, [values[target.size]]))
   predict(terms, target, 1, edit rng)
 }
 
@@ -33,10 +36,7 @@ test "with more terms than donors, the useful one is kept and the fit isn't perf
   expect 1e-5 < math.sum_of_pairs(target, guesses, (y, guess) => (y - mean - guess).powi(2)) < 1e-2
 }
 
-fn terms_of(inputs: [List<F64>]) -> List<Term> {
-  rows = List<Size>.filled_by(inputs[0].size, row => row)
-  inputs.filter_map(values => predictors.standardize(values, rows, []))
-}
+fn terms_of(inputs: [List<F64>]) -> List<Term> { inputs.filter_map(of_donors) }
 
 test "there's a coefficient for every two donors, and the strongest term goes first" {
   (size, sign) = (each(4, 5, 12, 60), each(1.0, -1.0))

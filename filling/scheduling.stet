@@ -6,11 +6,12 @@
 // a deciding column and those that it decides.
 
 import math
+import ../data/lists { indexes }
 import ../data/routing { Routing }
 import ./deciding { Fit, Situation }
 import ./overlaps
 import ./planning { Plan }
-import ./predictors
+import ./terms
 
 // Some related columns, and the steps that fill them.
 pub data Family { columns: List<Int>, steps: List<Step>, settlings: List<Settling> }
@@ -154,7 +155,7 @@ fn find_stand_ins(step: Step, situations: [Situation], plans: [Plan]) -> List<In
   })
 
   for gap in step.gaps { stands_in[gap] = false }
-  List.filled_by(rows.size, gap => gap).filter(gap => stands_in[gap])
+  indexes(rows.size).filter(gap => stands_in[gap])
 }
 
 fn fill_order(groups: [List<Int>], plans: [Plan], routing: Routing) -> List<Int> {
@@ -233,8 +234,8 @@ fn is_lost_with(plan: Plan, other: Plan) -> Bool {
 // One odd value can hide any correlation, so those that are kept back are left out.
 fn are_close(plan: Plan, other: Plan) -> Bool {
   rows = plan.donors.filter(row => is_known(other, row) and not other.column.is_kept_back(row))
-  own = plan.inputs.filter_map(values => predictors.standardize(values, rows, []))
-  others = other.inputs.filter_map(values => predictors.standardize(values, rows, []))
+  own = plan.inputs.filter_map(values => terms.standardize(values, rows, []))
+  others = other.inputs.filter_map(values => terms.standardize(values, rows, []))
   own.any(a => others.any(b => math.dot(a.donors, b.donors).abs() > close_correlation))
 }
 

@@ -5,8 +5,10 @@
 // poor one, so rows are only divided where that does more good than harm.
 
 import math
-import ./predictors { Divide, Term }
+import ../data/lists { indexes }
+import ./predictors { Divide }
 import ./regression
+import ./terms { Term, of_donors }
 
 // Some of a step's donors and gaps, which are both numbered from 0.
 pub data Stratum { donors: List<Int>, gaps: List<Int> }
@@ -25,12 +27,7 @@ pub fn find(divides: [Divide], terms: [Term], target: [F64], gap_count: Size) ->
   // came to more than this.
   price = (7.0 + 0.6 * F64(terms.size)) * F64(target.size).sqrt()
 
-  var strata: List<Stratum> = [
-    Stratum {
-      donors: List.filled_by(target.size, i => i),
-      gaps: List.filled_by(gap_count, i => i),
-    },
-  ]
+  var strata: List<Stratum> = [Stratum { donors: indexes(target.size), gaps: indexes(gap_count) }]
 
   // The more divides there are, the worse a misfit one of them shows by chance.
   chance_misfit = 2.0 * F64(divides.size).ln().sqrt()
@@ -89,12 +86,11 @@ fn symptoms_of_misfit(terms: [Term], target: [F64]) -> List<Term> {
   mean = math.sum(target) / F64(target.size)
   guesses = regression.best_fit(terms, target)
   errors = List.filled_by(target.size, i => target[i] - mean - guesses[i])
-  everyone = List<Size>.filled_by(target.size, i => i)
   [
     errors,
     List.filled_by(target.size, i => errors[i] * guesses[i]),
     errors.map(error => error.abs()),
-  ].filter_map(values => predictors.standardize(values, everyone, []))
+  ].filter_map(of_donors)
 }
 
 // Returns how far apart the two sides' symptoms are, in standard errors.

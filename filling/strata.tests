@@ -5,8 +5,7 @@ const size = 2000
 // A hundred gaps are on the same sides as the first hundred donors.
 fn strata_for(sides: [List<Bool>], x: [F64], y: [F64]) -> List<Stratum> {
   divides = usable(sides.map(donors => Divide { donors, gaps: donors[..100] }))
-  term =
-    predictors.standardize(x, List<Size>.filled_by(size, row => row), []) else panic("x varies")
+  term = of_donors(x) else panic("x varies")
   find(divides, [term], y, 100)
 }
 
@@ -33,7 +32,7 @@ test "rows are divided where one regression doesn't suit them, and seldom elsewh
     )
 
     found = strata_for(sides, x, y)
-    expect found.flat_map(stratum => copy stratum.gaps).sorted() == List.filled_by(100, gap => gap)
+    expect found.flat_map(stratum => copy stratum.gaps).sorted() == indexes(100)
     for stratum in found {
       expect Set.of((stratum.donors + stratum.gaps).map(row => sides[7][row])).size == 1
     }
