@@ -24,31 +24,24 @@ pub data Predictions {
 pub fn predict(terms: [Term], target: [F64], gap_count: Size, edit rng: Rng) -> Predictions {
   require not target.is_empty()
 
-  size = F64(target.size)
-  mean = math.sum(target) / size
-  centered = target.map(y => y - mean)
-  fit = least_squares(terms, centered)
-
-  var donors = List.filled(target.size, 0.0), gaps = List.filled(gap_count, 0.0)
+  BestFit { fit, slopes, centered, guesses } = best_fit(terms, target)
+  var gaps = List.filled(gap_count, 0.0)
   if fit.chosen.is_empty() {
-    return Predictions { donors, gaps, shifts: List.filled(gap_count, 0.0) }
+    return Predictions { donors: guesses, gaps, shifts: List.filled(gap_count, 0.0) }
   }
 
-  for i, slope in solve_transposed(fit.factor, fit.effects) {
-    add_multiple(edit donors, slope, terms[fit.chosen[i]].donors)
-    add_multiple(edit gaps, slope, terms[fit.chosen[i]].gaps)
-  }
+  for i, slope in slopes { add_multiple(edit gaps, slope, terms[fit.chosen[i]].gaps) }
 
-  squared_error = math.sum_of_pairs(centered, donors, (y, guess) => (y - guess) * (y - guess))
+  squared_error = math.sum_of_pairs(centered, guesses, (y, guess) => (y - guess) * (y - guess))
   noise = (squared_error / chi_squared(target.size - 1 - fit.chosen.size, edit rng)).sqrt()
   effect_shifts = fit.effects.map(_ => noise * rng.normal())
-  var shifts = List.filled(gap_count, noise * rng.normal() / size.sqrt())
+  var shifts = List.filled(gap_count, noise * rng.normal() / F64(target.size).sqrt())
   for i, slope in solve_transposed(fit.factor, effect_shifts) {
     add_multiple(edit shifts, slope, terms[fit.chosen[i]].gaps)
   }
 
   add_multiple(edit gaps, 1.0, shifts)
-  Predictions { donors, gaps, shifts, noise }
+  Predictions { donors: guesses, gaps, shifts, noise }
 }
 
 // Draws a value for each gap, with a normal error. Returns none with nothing to predict from.
@@ -59,16 +52,26 @@ pub fn draw(terms: [Term], target: [F64], gap_count: Size, edit rng: Rng) -> Lis
   predictions.gaps.map(prediction => mean + prediction + noise * rng.normal())
 }
 
-// Returns just the donors' predictions.
-pub fn best_fit(terms: [Term], target: [F64]) -> List<F64> {
+pub type BestFit {
+  fit: Fit,
+  // One for each of the fit's chosen terms.
+  slopes: List<F64>,
+  // How far each donor is from the target's mean, and how far it's predicted to be.
+  pub readonly centered: List<F64>,
+  pub readonly guesses: List<F64>,
+}
+
+pub fn best_fit(terms: [Term], target: [F64]) -> BestFit {
   mean = math.sum(target) / F64(target.size)
-  fit = least_squares(terms, target.map(y => y - mean))
-  var donors = List.filled(target.size, 0.0)
-  for i, slope in solve_transposed(fit.factor, fit.effects) {
-    add_multiple(edit donors, slope, terms[fit.chosen[i]].donors)
+  centered = target.map(y => y - mean)
+  fit = least_squares(terms, centered)
+  slopes = solve_transposed(fit.factor, fit.effects)
+  var guesses = List.filled(target.size, 0.0)
+  for i, slope in slopes {
+    add_multiple(edit guesses, slope, terms[fit.chosen[i]].donors)
   }
 
-  donors
+  BestFit { fit, slopes, centered, guesses }
 }
 
 // If X has the chosen terms as its columns, `factor` has the rows of the lower triangular L for

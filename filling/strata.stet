@@ -83,12 +83,11 @@ fn has_enough(on_one_side: Int, donors: Int) -> Bool {
 // Returns measures that would average the same on both sides of a divide, if one regression suited
 // them: the donors' errors, how those go with their predictions, and their sizes.
 fn symptoms_of_misfit(terms: [Term], target: [F64]) -> List<Term> {
-  mean = math.sum(target) / F64(target.size)
-  guesses = regression.best_fit(terms, target)
-  errors = List.filled_by(target.size, i => target[i] - mean - guesses[i])
+  best = regression.best_fit(terms, target)
+  errors = List.filled_by(target.size, i => best.centered[i] - best.guesses[i])
   [
     errors,
-    List.filled_by(target.size, i => errors[i] * guesses[i]),
+    List.filled_by(target.size, i => errors[i] * best.guesses[i]),
     errors.map(error => error.abs()),
   ].filter_map(of_donors)
 }
