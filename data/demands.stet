@@ -6,9 +6,12 @@ import ./lists { indexes }
 import ./routing { Link }
 import ./tables { Column, TableError }
 
+// Each column's first pool has all of its donors. A gap borrows from it unless there's a demand.
+pub const whole_pool: Size = 0
+
 // What one column's gaps may borrow.
 pub data Demands {
-  // Different sets of donors, as indexes into the column's donor rows. The first has them all.
+  // Different sets of donors, as indexes into the column's donor rows.
   pools: List<List<Int>>,
   by_row: Map<Size, Demand> = Map(),
 }
@@ -16,7 +19,7 @@ pub data Demands {
 // A gap has to borrow from this pool. `cause` is a column whose observed value needs that.
 pub data Demand { pool: Size, cause: Size }
 
-pub fn Demands.pool_for(self, row: Size) -> Size { @by_row.get(row)?.pool else 0 }
+pub fn Demands.pool_for(self, row: Size) -> Size { @by_row.get(row)?.pool else whole_pool }
 
 // Returns each column's demands. Every condition is about one cell, so a row's rules can all hold
 // exactly when each of its deciding cells fits or has a donor that does.

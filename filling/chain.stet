@@ -3,6 +3,7 @@
 import random { Rng }
 import ../data/completed { Completed, CompletedColumn }
 import ../data/conditions
+import ../data/demands { whole_pool }
 import ../data/routing { Link, Routing }
 import ../data/rules
 import ./overlaps
@@ -12,7 +13,7 @@ import ./predictors { Predictors }
 import ./scheduling { Family, Step }
 
 // A gap's donor, as one of its plan's pools and an index into that pool's rows.
-type Pick { pool: Size = 0, donor: Int = 0 }
+type Pick { pool: Size = whole_pool, donor: Int = 0 }
 
 pub fn complete(
   plans: [Plan],

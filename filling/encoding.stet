@@ -80,7 +80,7 @@ pub fn blank_input(cells: [Cell], is_skipped: [Bool]) -> List<F64> {
 }
 
 // Returns whether each cell has one of these answers. For a gap, that's replaced like an input.
-pub fn fits(cells: [Cell], answers: Answers) -> List<Bool> {
+pub fn has_answer(cells: [Cell], answers: Answers) -> List<Bool> {
   cells.map(cell => cell.has_value() and not conditions.rejects(answers, cell))
 }
 

@@ -58,10 +58,10 @@ fn Picker.pick_outliers_apart(self, gap_rows: [Size], pool: Pool, edit rng: Rng)
 }
 
 fn Picker.pick_by_stratum(self, gap_rows: [Size], pool: Pool, edit rng: Rng) -> List<Int> {
-  divides = strata.usable(@current.divides_for(@step, pool.rows, gap_rows))
+  divides = strata.usable(@current.divides_for(@step.evidence, pool.rows, gap_rows))
   if divides.is_empty() { return @pick_by_stage(gap_rows, pool, edit rng) }
 
-  terms = @current.terms_for(@step, pool.rows, [])
+  terms = @current.terms_for(@step.evidence, pool.rows, [])
   target = match pool.target {
     :numbers(values) => copy values
     :labels(codes) => categories.first_sides(categories.groups_of(codes), terms)
@@ -100,7 +100,8 @@ fn Picker.pick_past_edges(
 ) -> List<Int> {
   var picks = List.filled(gap_rows.size, 0), edge_gaps = List<Int>(), wanted = List<F64>()
   for Stratum { donors, gaps } in parts {
-    terms = @current.terms_for(@step, donors.map(i => donor_rows[i]), gaps.map(i => gap_rows[i]))
+    terms =
+      @current.terms_for(@step.evidence, donors.map(i => donor_rows[i]), gaps.map(i => gap_rows[i]))
     predictions = regression.predict(terms, donors.map(i => values[i]), gaps.size, edit rng)
     is_at_edge = matching.are_at_edge(predictions, @neighbors)
     for i, pick in matching.pick_donors(predictions, @neighbors, edit rng) {
@@ -130,7 +131,7 @@ fn Picker.pick_by_stage(self, gap_rows: [Size], pool: Pool, edit rng: Rng) -> Li
 
   // A number that's drawn can borrow from any donor, and so isn't held within the overlap's range.
   if pool.target is :numbers(values) and not @needs_bands(pool) {
-    terms = @current.terms_for(@step, teachers.map(i => pool.rows[i]), gap_rows)
+    terms = @current.terms_for(@step.evidence, teachers.map(i => pool.rows[i]), gap_rows)
     if regression.draw(terms, teachers.map(i => values[i]), gap_rows.size, edit rng)
         is some(drawn) {
       return matching.pick_by_value(values, drawn, edit rng)
@@ -155,7 +156,7 @@ fn Picker.pick_number(
   values: [F64],
   edit rng: Rng,
 ) -> List<Int> {
-  terms = @current.terms_for(@step, donor_rows, gap_rows)
+  terms = @current.terms_for(@step.evidence, donor_rows, gap_rows)
   predictions = regression.predict(terms, values, gap_rows.size, edit rng)
   matching.pick_donors(predictions, @neighbors, edit rng)
 }
@@ -173,14 +174,14 @@ fn Picker.pick_label(
     @neighbors,
     edit rng,
     (donors, gaps) => {
-      @current.terms_for(@step, donors.map(i => donor_rows[i]), gaps.map(i => gap_rows[i]))
+      @current.terms_for(@step.evidence, donors.map(i => donor_rows[i]), gaps.map(i => gap_rows[i]))
     },
   )
 }
 
 // A marked cell may mean that a number is either below a range or above it, which no line can say.
 fn Picker.needs_bands(self, pool: Pool) -> Bool {
-  @step.has_marks and pool.bands.any(band => band != pool.bands[0])
+  @step.evidence.is_beside_mark and pool.bands.any(band => band != pool.bands[0])
 }
 
 // Chooses a gap's band first, like a label, and then a donor within that band.

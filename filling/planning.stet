@@ -79,8 +79,8 @@ pub type Plan {
   pub readonly inapplicable_input: List<F64>?,
   // With a skip rule, an indicator for the cells that are inapplicable for either reason.
   pub readonly blank_input: List<F64>?,
-  // For each of the answers that are asked of it jointly with other columns, the rows that fit.
-  pub readonly fits: List<List<Bool>>,
+  // For each condition that a rule with several of them puts on it, whether each row meets it.
+  pub readonly conditions_met: List<List<Bool>>,
 }
   claim @is_skipped.size == @column.cells.size
   claim every row in @donors { rules.may_lend(@column, row) }
@@ -175,7 +175,8 @@ fn Plan.new(input: Table, at: Size, is_left_unfilled: Bool, options: Options) ->
     outlier_inputs: encoding.outlier_inputs(column.cells, usual),
     inapplicable_input,
     blank_input,
-    fits: routing.answers_asked_jointly_of(at).map(answers => encoding.fits(column.cells, answers)),
+    conditions_met: routing.answers_asked_jointly_of(at)
+      .map(answers => encoding.has_answer(column.cells, answers)),
   }
 }
 

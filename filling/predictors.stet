@@ -1,9 +1,9 @@
 // The table as its regressions see it.
 
 import ../data/lists { indexes }
+import ./deciding { Evidence }
 import ./keeping { KeptBack }
 import ./planning { Plan }
-import ./scheduling { Step }
 import ./terms { Term, standardize }
 
 // Each column's encoded inputs, with its gaps as they're filled so far.
@@ -21,7 +21,7 @@ pub data Predictors {
   settled_blanks: List<List<F64>?>,
   // For the same columns, an indicator for just the cells that the caller marked.
   marks: List<List<F64>?>,
-  // Each plan's `fits`, which follow its guesses too.
+  // Each plan's `conditions_met`, which follow its guesses too.
   latest_fits: List<List<List<Bool>>>,
   settled_fits: List<List<List<Bool>>>,
   kept_back: List<KeptBack?>,
@@ -34,7 +34,7 @@ pub fn Predictors.new(plans: [Plan]) -> Predictors {
   }
 
   blanks = plans.map(plan => copy plan.blank_input)
-  fits = plans.map(plan => copy plan.fits)
+  fits = plans.map(plan => copy plan.conditions_met)
   Predictors {
     settled: plans.map(plan => copy plan.inputs),
     latest,
@@ -92,13 +92,13 @@ pub fn Predictors.settle(edit self, column: Int, gaps: [Size]) {
 }
 
 // Returns the terms that the columns offer in these rows, apart from those that the step ignores.
-pub fn Predictors.terms_for(self, step: Step, donors: [Size], gaps: [Size]) -> List<Term> {
+pub fn Predictors.terms_for(self, evidence: Evidence, donors: [Size], gaps: [Size]) -> List<Term> {
   var terms = @inapplicable.filter_map(values => {
     standardize(values, donors, gaps.map(row => values[row]))
   })
 
   for column, inputs in @latest {
-    if step.ignored.has(column) { continue }
+    if evidence.ignored_values.has(column) { continue }
 
     // Outliers may teach a regression that has no other rows for them to drown.
     are_outliers = @kept_back[column] is some(kept) and donors.all(row => kept.is_outlier[row])
@@ -109,19 +109,19 @@ pub fn Predictors.terms_for(self, step: Step, donors: [Size], gaps: [Size]) -> L
   }
 
   for column, blanks in @latest_blanks {
-    if not step.undecided.has(column)
+    if not evidence.ignored_blanks.has(column)
         and blanks is some(values)
         and @settled_blanks[column] is some(settled) {
       terms.push(standardize(settled, donors, gaps.map(row => values[row])) else continue)
     }
   }
 
-  for column in step.marked {
+  for column in evidence.heeded_marks {
     values = @marks[column] else continue
     terms.push(standardize(values, donors, gaps.map(row => values[row])) else continue)
   }
 
-  terms + @outlier_terms(step, donors, gaps.size)
+  terms + @outlier_terms(evidence, donors, gaps.size)
 }
 
 // More rows than this would cost too many terms, and are enough to have a stratum of their own.
@@ -129,12 +129,17 @@ const most_outlier_terms = 9
 
 // With its outlier as a blank, a donor would pass for an average row, and lend to average gaps. An
 // indicator for just its row takes it out of the fit, and predicts it by its own value.
-fn Predictors.outlier_terms(self, step: Step, donors: [Size], gap_count: Size) -> List<Term> {
+fn Predictors.outlier_terms(
+  self,
+  evidence: Evidence,
+  donors: [Size],
+  gap_count: Size,
+) -> List<Term> {
   var blanked = Set<Size>()
   for column, kept_back in @kept_back {
     kept = kept_back else continue
     rows = donors.filter(row => kept.is_outlier[row])
-    if not step.ignored.has(column) and rows.size < donors.size { blanked.extend(rows) }
+    if not evidence.ignored_values.has(column) and rows.size < donors.size { blanked.extend(rows) }
   }
 
   if blanked.is_empty() or blanked.size > most_outlier_terms { return [] }
@@ -170,20 +175,27 @@ pub data Divide {
 // Returns the ways in which these rows might need different regressions: whether each column
 // applies, unless the step ignores that, whether a rule's other conditions hold, and whether a
 // value is kept back.
-pub fn Predictors.divides_for(self, step: Step, donors: [Size], gaps: [Size]) -> List<Divide> {
+pub fn Predictors.divides_for(
+  self,
+  evidence: Evidence,
+  donors: [Size],
+  gaps: [Size],
+) -> List<Divide> {
   var divides = @inapplicable.map(values => divide_by(values, values, donors, gaps))
   for column, blanks in @latest_blanks {
-    if not step.undecided.has(column)
+    if not evidence.ignored_blanks.has(column)
         and blanks is some(latest)
         and @settled_blanks[column] is some(settled) {
       divides.push(divide_by(settled, latest, donors, gaps))
     }
   }
 
-  for others in step.other_conditions {
+  for others in evidence.other_conditions {
     divides.push(Divide {
-      donors: donors.map(row => others.all(fit => @settled_fits[fit.column][fit.index][row])),
-      gaps: gaps.map(row => others.all(fit => @latest_fits[fit.column][fit.index][row])),
+      donors: donors.map(
+        row => others.all(other => @settled_fits[other.decider][other.index][row])
+      ),
+      gaps: gaps.map(row => others.all(other => @latest_fits[other.decider][other.index][row])),
     })
   }
 

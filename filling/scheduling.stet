@@ -6,9 +6,10 @@
 // a deciding column and those that it decides.
 
 import math
+import ../data/demands { whole_pool }
 import ../data/lists { indexes }
 import ../data/routing { Routing }
-import ./deciding { Fit, Situation }
+import ./deciding { Evidence, Situation, decides_any }
 import ./overlaps
 import ./planning { Plan }
 import ./terms
@@ -26,16 +27,7 @@ pub data Step {
   gaps: List<Int>,
   // Which of the plan's pools they borrow from.
   pool: Size,
-  // The columns that don't predict these gaps. Each one is missing or silent in all of their rows.
-  ignored: List<Int>,
-  // Those of them that another one decides, so that even whether they apply is a guess to ignore.
-  undecided: List<Int>,
-  // The decided columns whose marked cells are told apart from their skipped ones.
-  marked: List<Size>,
-  // Whether these gaps' rows have marked cells, which some of the pool's values would explain.
-  has_marks: Bool,
-  // What else has to hold, for each of the decided columns to apply.
-  other_conditions: List<List<Fit>>,
+  evidence: Evidence,
   // The column's other gaps that these ones learn from, as they were last filled.
   stand_ins: List<Int> = [],
   // If these gaps are predicted from strangers, whether each row has one of those.
@@ -85,10 +77,6 @@ fn decides_gaps(column: Int, plans: [Plan]) -> Bool {
   plans[column].decides.any(other => plans[other].is_filled())
 }
 
-fn decides_any(deciders: [Int], others: [Int], plans: [Plan]) -> Bool {
-  deciders.any(column => plans[column].decides.any(other => others.has(other)))
-}
-
 // Each of the groups has related columns, and skip rules join them.
 fn family(groups: [List<Int>], plans: [Plan], routing: Routing) -> Family {
   order = fill_order(groups, plans, routing)
@@ -101,24 +89,10 @@ fn family(groups: [List<Int>], plans: [Plan], routing: Routing) -> Family {
       if tail[0] != column { continue }
       batch = rows.map(row => Int(plans[column].gaps.partition_point(gap => gap < row)))
       for situation, gaps in batch.group_by(gap => copy situations[gap]) {
-        Situation { pool, silent, has_marks } = situation
-        ignored = tail + silent.filter(other => not tail.has(other))
-        undecided = ignored.filter(other => decides_any(ignored, [other], plans))
-        marked = plans[column].decides.filter(other => not ignored.has(other))
-        overlap = overlaps.rows_with(strangers.filter(other => not ignored.has(other)), plans)
-        other_conditions = deciding.other_conditions(column, ignored, plans, routing)
-        step = Step {
-          column,
-          gaps,
-          pool,
-          ignored,
-          undecided,
-          marked,
-          has_marks,
-          other_conditions,
-          overlap,
-        }
-
+        evidence = deciding.evidence(column, tail, situation, plans, routing)
+        heeded = strangers.filter(other => not evidence.ignored_values.has(other))
+        overlap = overlaps.rows_with(heeded, plans)
+        step = Step { column, gaps, pool: situation.pool, evidence, overlap }
         steps.push(Step { ..step, stand_ins: find_stand_ins(step, situations, plans) })
       }
     }
@@ -150,8 +124,10 @@ fn find_stand_ins(step: Step, situations: [Situation], plans: [Plan]) -> List<In
   rows = plans[step.column].gaps
   var stands_in = List.filled_by(rows.size, gap => {
     pool = situations[gap].pool
-    (pool != 0 and pool != step.pool)
-      or step.ignored.any(other => plans[other].column.cells[rows[gap]] is not :missing)
+    (pool != whole_pool and pool != step.pool)
+      or step.evidence.ignored_values.any(
+        other => plans[other].column.cells[rows[gap]] is not :missing
+      )
   })
 
   for gap in step.gaps { stands_in[gap] = false }

@@ -29,10 +29,10 @@ test "a round fills each gap once, and a guess that was ignored isn't used again
   var stale = rows.map(_ => Set<Int>())
   for each_family in families_for(input) {
     for step in each_family.steps {
-      expect step.ignored.has(step.column)
+      expect step.evidence.ignored_values.has(step.column)
       for row in step.gaps.map(gap => plans[step.column].gaps[gap]) {
-        expect stale[row].all(column => step.ignored.has(column))
-        stale[row] = Set.of(step.ignored.filter(column => column != step.column))
+        expect stale[row].all(column => step.evidence.ignored_values.has(column))
+        stale[row] = Set.of(step.evidence.ignored_values.filter(column => column != step.column))
         filled[step.column].push(row)
       }
     }
@@ -73,7 +73,7 @@ test "with too many patterns, the steps are limited and go to the commonest" {
 
   [only] = families_for(table_of(rows)) else panic("the columns are missing together")
   expect only.steps.size == 18
-  expect only.steps.any(step => step.ignored.size == 6 and step.gaps.size >= 1000)
+  expect only.steps.any(step => step.evidence.ignored_values.size == 6 and step.gaps.size >= 1000)
 }
 
 test "with too many patterns of marks, a decider's steps are limited too" {
