@@ -9,6 +9,7 @@ import ./data/conditions
 import ./data/rules
 import ./data/tables
 import ./filling/chain
+import ./filling/completing
 import ./filling/planning
 import ./filling/scheduling
 import ./pooling/rubin
@@ -61,10 +62,10 @@ pub fn fill(input: Table, edit rng: Rng, options: Options = Options {}) -> Imput
 
   // Each table has its own stream, so the result doesn't depend on how the threads run.
   seed = rng.next()
-  outputs = parallel.filled_by(
-    options.tables,
-    i => chain.complete(plans, routing, families, options, random.stream(seed, i)),
-  )
+  outputs = parallel.filled_by(options.tables, i => {
+    picks = chain.run(plans, routing, families, options, random.stream(seed, i))
+    completing.complete(plans, routing, picks)
+  })
 
   prove every output in outputs { rules.skips_only_by_rule(output, input) } by {
     rules.completing_skips_by_rule(output, input, shortages)
