@@ -1,18 +1,33 @@
 // Picks the donors for one completed table, by predicting each incomplete column from the others in
-// turn.
+// turn. Nothing here is proved, since completing.stet keeps the rules whatever is picked.
 
 import random { Rng }
 import ../data/completed { CompletedColumn }
 import ../data/routing { Routing }
-import ./completing { Pick, complete_column }
-import ./overlaps
-import ./picking { Picker, StandIn }
+import ./completing { Pick }
+import ./overlaps { Stage }
+import ./picking { Picker }
 import ./planning { Options, Plan }
 import ./predictors { Predictors }
 import ./scheduling { Family, Step }
+import ./stand_ins { Lender }
 
-// Returns a pick for each of each column's gaps. It keeps `columns` up to date only as far as it
-// needs them to tell which gaps apply.
+// How one pass over all of the gaps picks their donors.
+type Round = at_random | predicted(stage: Stage, has_stand_ins: Bool)
+
+// One table, as it's filled so far.
+type Chain {
+  plans: [Plan],
+  routing: read Routing,
+  neighbors: Int,
+  // A pick for each of each column's gaps.
+  picks: List<List<Pick>>,
+  // These are kept up to date only as far as they're needed to tell which gaps are skipped.
+  columns: List<CompletedColumn>,
+  predictors: Predictors,
+}
+
+// Returns a pick for each of each column's gaps.
 pub fn run(
   plans: [Plan],
   routing: Routing,
@@ -21,85 +36,85 @@ pub fn run(
   stream: Rng,
 ) -> List<List<Pick>> {
   var rng = copy stream
-  var columns = plans.map(plan => completed.start(plan.column, plan.is_skipped))
-  var picks = plans.map(plan => List.filled(plan.gaps.size, Pick {}))
-  var current = Predictors.new(plans)
+  var chain = Chain {
+    plans,
+    routing,
+    neighbors: options.neighbors,
+    picks: plans.map(plan => List.filled(plan.gaps.size, Pick {})),
+    columns: plans.map(plan => completed.start(plan.column, plan.is_skipped)),
+    predictors: Predictors.new(plans),
+  }
+
+  for round in rounds_for(families, options.rounds) {
+    for family in families { chain.fill_family(family, round, edit rng) }
+  }
+
+  take chain.picks
+}
+
+// A random start gives the first regressions a value for every cell. Stand-ins have nothing to
+// teach straight after it, and a warm-up wants observed values.
+fn rounds_for(families: [Family], count: Size) -> List<Round> {
   has_strangers = families.any(family => family.steps.any(step => step.overlap is not none))
-  stages = overlaps.stages(options.rounds, has_strangers)
+  var rounds: List<Round> = [:at_random]
+  for stage in overlaps.stages(count, has_strangers) {
+    is_after_start = rounds.last() is some(:at_random)
+    rounds.push(:predicted(stage, not is_after_start and stage is not :warming_up))
+  }
 
-  // Round 0 picks donors at random, so that the first regressions have a value for every cell.
-  for round in 0..=stages.size {
-    for family in families {
-      // These are taken before the family's rows change, so that they agree with what's settled.
-      // There's nothing to learn from round 0's picks, and a warm-up wants observed values.
-      stand_ins = family.steps.map(step => if round <= 1 or stages[round - 1] is :warming_up {
-        List<StandIn>()
-      } else {
-        stand_ins_for(step, plans[step.column], picks[step.column], columns[step.column])
-      })
+  rounds
+}
 
-      for column in family.columns {
-        plan = plans[column]
-        for at, step in family.steps {
-          if step.column != column { continue }
-          gaps = if plan.column.skip_rule.is_empty() {
-            step.gaps
-          } else {
-            step.gaps.filter(gap => not columns[column].is_skipped[plan.gaps[gap]])
-          }
+fn Chain.fill_family(edit self, family: Family, round: Round, edit rng: Rng) {
+  // These are taken before the family's rows change, so that they agree with what's settled.
+  stand_ins_by_step = family.steps.map(step => @stand_ins_for(step, round))
 
-          if gaps.is_empty() { continue }
+  for column in family.columns {
+    for at, step in family.steps {
+      if step.column == column { @fill_step(step, round, stand_ins_by_step[at], edit rng) }
+    }
 
-          pool = plan.pools[step.pool]
-          new_picks = if round == 0 {
-            gaps.map(_ => rng.below(pool.rows.size))
-          } else {
-            picker = Picker {
-              step,
-              current,
-              stage: stages[round - 1],
-              neighbors: options.neighbors,
-            }
+    @apply_skip_rules(column)
+    for settling in family.settlings {
+      if settling.after == column { @predictors.settle(settling.column, settling.rows) }
+    }
+  }
+}
 
-            picker.pick(gaps.map(gap => plan.gaps[gap]), pool, stand_ins[at], edit rng)
-          }
+fn Chain.stand_ins_for(self, step: Step, round: Round) -> List<Lender> {
+  if round is not :predicted(_, true) { return [] }
 
-          for i, gap in gaps {
-            picks[column][gap] = Pick { pool: step.pool, donor: new_picks[i] }
-            current.borrow(column, plan.gaps[gap], pool.rows[new_picks[i]])
-          }
-        }
+  column = step.column
+  stand_ins.as_filled(step, @plans[column], @picks[column], @columns[column].is_skipped)
+}
 
-        if not plan.decides.is_empty() {
-          for at in [Size(column)] + plan.decides {
-            columns[at] = complete_column(plans[at], picks[at], routing.links[at], columns)
-            current.skip(at, plans[at], columns[at].is_skipped)
-          }
-        }
+fn Chain.fill_step(edit self, step: Step, round: Round, standing_in: [Lender], edit rng: Rng) {
+  plan = @plans[step.column]
+  gaps = step.gaps.filter(gap => not @columns[step.column].is_skipped[plan.gaps[gap]])
+  if gaps.is_empty() { return }
 
-        for settling in family.settlings {
-          if settling.after == column { current.settle(settling.column, settling.rows) }
-        }
-      }
+  pool = plan.pools[step.pool]
+  donors = match round {
+    :at_random => gaps.map(_ => rng.below(pool.rows.size))
+    :predicted(stage, _) => {
+      picker = Picker { step, current: @predictors, stage, neighbors: @neighbors }
+      picker.pick(gaps.map(gap => plan.gaps[gap]), pool, standing_in, edit rng)
     }
   }
 
-  picks
+  for i, gap in gaps {
+    @picks[step.column][gap] = Pick { pool: step.pool, donor: donors[i] }
+    @predictors.borrow(step.column, plan.gaps[gap], pool.rows[donors[i]])
+  }
 }
 
-// Leaves out those that are skipped, or that borrowed a value which wouldn't fit the step's gaps.
-fn stand_ins_for(step: Step, plan: Plan, picks: [Pick], column: CompletedColumn) -> List<StandIn> {
-  fitting = plan.pools[step.pool].rows
-  var found = List<StandIn>()
-  for gap in step.stand_ins {
-    row = plan.gaps[gap]
-    Pick { pool, donor } = picks[gap]
-    if column.is_skipped[row] { continue }
+// Works out again which gaps are skipped, all the way down from a column that has just been filled.
+fn Chain.apply_skip_rules(edit self, decider: Size) {
+  decided = @plans[decider].decides
+  if decided.is_empty() { return }
 
-    from = plan.pools[pool].rows[donor]
-    at = if pool == step.pool { donor } else { fitting.partition_point(other => other < from) }
-    if fitting.get(at) == from { found.push(StandIn { row, donor: at }) }
+  for at in [decider] + decided {
+    @columns[at] = completing.complete_column(@plans[at], @picks[at], @routing.links[at], @columns)
+    @predictors.skip(at, @plans[at], @columns[at].is_skipped)
   }
-
-  found
 }

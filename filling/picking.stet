@@ -9,11 +9,8 @@ import ./planning { Pool }
 import ./predictors { Predictors }
 import ./regression
 import ./scheduling { Step }
+import ./stand_ins { Lender, with_donors }
 import ./strata { Stratum }
-
-// A filled gap that a step treats as one more donor. It lends what it borrowed, from this index
-// into the step's pool.
-pub data StandIn { row: Size, donor: Int }
 
 pub data Picker { step: read Step, current: read Predictors, stage: Stage, neighbors: Int }
 
@@ -22,16 +19,12 @@ pub fn Picker.pick(
   self,
   gap_rows: [Size],
   pool: Pool,
-  stand_ins: [StandIn],
+  stand_ins: [Lender],
   edit rng: Rng,
 ) -> List<Int> {
   if stand_ins.is_empty() { return @pick_outliers_apart(gap_rows, pool, edit rng) }
 
-  // Stand-ins only repeat the donors' values, so a sample that's twice the pool's size will do.
-  var lenders = List.filled_by(pool.rows.size, donor => StandIn { row: pool.rows[donor], donor })
-  lenders.extend(stand_ins)
-  if stand_ins.size > pool.rows.size { lenders = rng.sample(lenders, 2 * pool.rows.size) }
-
+  lenders = with_donors(stand_ins, pool, edit rng)
   donors = lenders.map(lender => lender.donor)
   widened = Pool { ..pool.select(donors), rows: lenders.map(lender => lender.row) }
   @pick_outliers_apart(gap_rows, widened, edit rng).map(pick => donors[pick])

@@ -6,12 +6,11 @@
 // a deciding column and those that it decides.
 
 import math
-import ../data/demands { whole_pool }
-import ../data/lists { indexes }
 import ../data/routing { Routing }
 import ./deciding { Evidence, Situation, decides_any }
 import ./overlaps
 import ./planning { Plan }
+import ./stand_ins
 import ./terms
 
 // Some related columns, and the steps that fill them.
@@ -93,7 +92,7 @@ fn family(groups: [List<Int>], plans: [Plan], routing: Routing) -> Family {
         heeded = strangers.filter(other => not evidence.ignored_values.has(other))
         overlap = overlaps.rows_with(heeded, plans)
         step = Step { column, gaps, pool: situation.pool, evidence, overlap }
-        steps.push(Step { ..step, stand_ins: find_stand_ins(step, situations, plans) })
+        steps.push(Step { ..step, stand_ins: stand_ins.find(step, situations, plans) })
       }
     }
   }
@@ -115,23 +114,6 @@ fn settlings(order: [Int], plans: [Plan]) -> List<Settling> {
       .group_by(row => last_lacked.get(row) else panic("each gap's row is listed"))
       .map((after, rows) => Settling { after, column, rows })
   })
-}
-
-// An ignored column may explain why other rows lost this one. The donors alone are then a biased
-// sample, and those rows make up the rest of it, since they're filled with that column's help. So
-// are the rows where an observed value narrows the pool, even if its column isn't a predictor.
-fn find_stand_ins(step: Step, situations: [Situation], plans: [Plan]) -> List<Int> {
-  rows = plans[step.column].gaps
-  var stands_in = List.filled_by(rows.size, gap => {
-    pool = situations[gap].pool
-    (pool != whole_pool and pool != step.pool)
-      or step.evidence.ignored_values.any(
-        other => plans[other].column.cells[rows[gap]] is not :missing
-      )
-  })
-
-  for gap in step.gaps { stands_in[gap] = false }
-  indexes(rows.size).filter(gap => stands_in[gap])
 }
 
 fn fill_order(groups: [List<Int>], plans: [Plan], routing: Routing) -> List<Int> {
