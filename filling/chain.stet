@@ -4,13 +4,14 @@
 import random { Rng }
 import ../data/completed { CompletedColumn }
 import ../data/routing { Routing }
+import ./batches { Gap, Lender, Loan }
 import ./completing { Pick }
 import ./overlaps { Stage }
 import ./picking { Picker }
 import ./planning { Options, Plan }
 import ./predictors { Predictors }
 import ./scheduling { Family, Step }
-import ./stand_ins { Lender }
+import ./stand_ins
 
 // How one pass over all of the gaps picks their donors.
 type Round = at_random | predicted(stage: Stage, has_stand_ins: Bool)
@@ -90,21 +91,22 @@ fn Chain.stand_ins_for(self, step: Step, round: Round) -> List<Lender> {
 
 fn Chain.fill_step(edit self, step: Step, round: Round, standing_in: [Lender], edit rng: Rng) {
   plan = @plans[step.column]
-  gaps = step.gaps.filter(gap => not @columns[step.column].is_skipped[plan.gaps[gap]])
+  var gaps = step.gaps.map(place => Gap { row: plan.gaps[place], place })
+  gaps.retain(gap => not @columns[step.column].is_skipped[gap.row])
   if gaps.is_empty() { return }
 
   pool = plan.pools[step.pool]
-  donors = match round {
-    :at_random => gaps.map(_ => rng.below(pool.rows.size))
+  loans = match round {
+    :at_random => gaps.map(gap => Loan { gap, lender: pool.lender(rng.below(pool.rows.size)) })
     :predicted(stage, _) => {
-      picker = Picker { step, current: @predictors, stage, neighbors: @neighbors }
-      picker.pick(gaps.map(gap => plan.gaps[gap]), pool, standing_in, edit rng)
+      picker = Picker { step, pool, predictors: @predictors, stage, neighbors: @neighbors }
+      picker.pick(gaps, standing_in, edit rng)
     }
   }
 
-  for i, gap in gaps {
-    @picks[step.column][gap] = Pick { pool: step.pool, donor: donors[i] }
-    @predictors.borrow(step.column, plan.gaps[gap], pool.rows[donors[i]])
+  for Loan { gap, lender } in loans {
+    @picks[step.column][gap.place] = Pick { pool: step.pool, donor: lender.donor }
+    @predictors.borrow(step.column, gap.row, pool.rows[lender.donor])
   }
 }
 

@@ -1,7 +1,22 @@
 // Picks the donors for one step's gaps, from the table as it's filled so far.
+//
+// First it settles who may lend to whom, in this order:
+// 1. The lenders are the step's pool, along with its stand-ins (stand_ins.stet).
+// 2. All of the gaps are one batch. Those beside a kept-back outlier may be picked again, in a
+//    batch of just such rows (keeping.stet).
+// 3. A batch is divided into strata, if one regression doesn't suit it (strata.stet).
+//
+// Then each stratum's gaps get lenders, in the first of these ways that applies:
+// 4. A number that's predicted from strangers is drawn, until the last rounds (overlaps.stet).
+// 5. Otherwise a gap is matched with a lender whose prediction is near its own: by label, by band
+//    and then by number, or just by number.
+//
+// Last, if the batch was divided, and so has more lenders than any one stratum:
+// 6. A number that was matched at its stratum's edge borrows from the whole batch instead.
 
 import random { Rng }
 import ../data/lists { indexes }
+import ./batches { Batch, Gap, Lender, Loan }
 import ./categories
 import ./matching
 import ./overlaps { Stage }
@@ -9,192 +24,184 @@ import ./planning { Pool }
 import ./predictors { Predictors }
 import ./regression
 import ./scheduling { Step }
-import ./stand_ins { Lender, with_donors }
-import ./strata { Stratum }
+import ./stand_ins { with_donors }
+import ./strata
+import ./terms { Term }
 
-pub data Picker { step: read Step, current: read Predictors, stage: Stage, neighbors: Int }
-
-// Returns an index into the pool for each of these rows, as all of a picker's methods do.
-pub fn Picker.pick(
-  self,
-  gap_rows: [Size],
-  pool: Pool,
-  stand_ins: [Lender],
-  edit rng: Rng,
-) -> List<Int> {
-  if stand_ins.is_empty() { return @pick_outliers_apart(gap_rows, pool, edit rng) }
-
-  lenders = with_donors(stand_ins, pool, edit rng)
-  donors = lenders.map(lender => lender.donor)
-  widened = Pool { ..pool.select(donors), rows: lenders.map(lender => lender.row) }
-  @pick_outliers_apart(gap_rows, widened, edit rng).map(pick => donors[pick])
+pub data Picker {
+  step: read Step,
+  pool: read Pool,
+  predictors: read Predictors,
+  stage: Stage,
+  neighbors: Int,
 }
 
-// A gap beside a kept-back outlier borrows from that column's other outliers' rows, if there are
-// enough of them. Otherwise it's predicted from its outlier by the usual rows' regression.
-fn Picker.pick_outliers_apart(self, gap_rows: [Size], pool: Pool, edit rng: Rng) -> List<Int> {
-  var picks = @pick_by_stratum(gap_rows, pool, edit rng)
-
-  // A row goes by just its first outlier, so that no row is in more than one further regression.
-  (gap_columns, donor_columns) =
-    (@current.first_outliers(gap_rows), @current.first_outliers(pool.rows))
-  for column, gaps in gap_columns {
-    donors = donor_columns.get(column) else continue
-    if donors.size < @neighbors { continue }
-
-    for i, pick in @pick_by_stratum(gaps.map(gap => gap_rows[gap]), pool.select(donors), edit rng) {
-      picks[gaps[i]] = donors[pick]
-    }
+// Returns a loan for each gap. If a gap has more than one, the last one counts.
+pub fn Picker.pick(self, take gaps: List<Gap>, stand_ins: [Lender], edit rng: Rng) -> List<Loan> {
+  everyone = Batch { gaps, lenders: with_donors(stand_ins, @pool, edit rng) }
+  var loans = @pick_batch(everyone, edit rng)
+  for batch in @predictors.outlier_batches(everyone, @neighbors) {
+    loans.append(@pick_batch(batch, edit rng))
   }
 
-  picks
+  loans
 }
 
-fn Picker.pick_by_stratum(self, gap_rows: [Size], pool: Pool, edit rng: Rng) -> List<Int> {
-  divides = strata.usable(@current.divides_for(@step.evidence, pool.rows, gap_rows))
-  if divides.is_empty() { return @pick_by_stage(gap_rows, pool, edit rng) }
+fn Picker.pick_batch(self, batch: Batch, edit rng: Rng) -> List<Loan> {
+  parts = @strata_of(batch) else return @pick_stratum(batch, false, edit rng).loans
 
-  terms = @current.terms_for(@step.evidence, pool.rows, [])
-  target = match pool.target {
-    :numbers(values) => copy values
-    :labels(codes) => categories.first_sides(categories.groups_of(codes), terms)
-  }
-
-  parts = strata.find(divides, terms, target, gap_rows.size)
-  is_divided = parts.any(stratum => stratum.donors.size < pool.rows.size)
-  if is_divided
-      and pool.target is :numbers(values)
-      and @overlap_in_use() is none
-      and not @needs_bands(pool) {
-    return @pick_past_edges(gap_rows, pool.rows, values, parts, edit rng)
-  }
-
-  var picks = List.filled(gap_rows.size, 0)
+  passes_edges = @may_pass_edges(batch)
+  var loans = List<Loan>(), wishes = List<Wish>()
   for stratum in parts {
-    rows = stratum.gaps.map(i => gap_rows[i])
-    for i, pick in @pick_by_stage(rows, pool.select(stratum.donors), edit rng) {
-      picks[stratum.gaps[i]] = stratum.donors[pick]
+    picked = @pick_stratum(stratum, passes_edges, edit rng)
+    loans.extend(picked.loans)
+    wishes.extend(picked.wishes)
+  }
+
+  if passes_edges and @pool.target is :numbers(numbers) {
+    loans.append(grant(wishes, batch.lenders, numbers, edit rng))
+  }
+
+  loans
+}
+
+// Returns none if the batch isn't divided.
+fn Picker.strata_of(self, batch: Batch) -> List<Batch>? {
+  divides = strata.usable(@predictors.divides_for(@step.evidence, batch))
+  if divides.is_empty() { return none }
+
+  terms = @terms_for(batch)
+  target = match @pool.target {
+    :numbers(numbers) => batch.lent(numbers)
+    :labels(codes) => categories.first_sides(categories.groups_of(batch.lent(codes)), terms)
+  }
+
+  found = strata.find(divides, terms, target, batch.gaps.size)
+  if found.all(stratum => stratum.donors.size == batch.lenders.size) { return none }
+  found.map(stratum => batch.select(stratum.donors, stratum.gaps))
+}
+
+// A loan for each of a stratum's gaps, and the wishes of those that should look past its edges.
+type Picked { loans: List<Loan>, wishes: List<Wish> = [] }
+
+// A gap that would like a lender with this number.
+type Wish { gap: Gap, number: F64 }
+
+fn Picker.pick_stratum(self, stratum: Batch, passes_edges: Bool, edit rng: Rng) -> Picked {
+  warm_up = @warm_up_for(stratum)
+  taught = if warm_up is some(part) { part } else { stratum }
+  if @draw(stratum, taught, edit rng) is some(loans) { return Picked { loans } }
+
+  match @pool.target {
+    :labels(codes) => Picked { loans: @match_labels(taught, codes, edit rng) }
+    :numbers(numbers) if @needs_bands(taught) => Picked {
+      loans: @match_bands(taught, numbers, edit rng),
     }
-  }
-
-  picks
-}
-
-// At a stratum's edge, a gap's nearest donors are all on one side, which flattens slopes. So such a
-// gap moves its donor's number by the difference in their predictions, and borrows the nearest
-// number in the whole pool.
-fn Picker.pick_past_edges(
-  self,
-  gap_rows: [Size],
-  donor_rows: [Size],
-  values: [F64],
-  parts: [Stratum],
-  edit rng: Rng,
-) -> List<Int> {
-  var picks = List.filled(gap_rows.size, 0), edge_gaps = List<Int>(), wanted = List<F64>()
-  for Stratum { donors, gaps } in parts {
-    terms =
-      @current.terms_for(@step.evidence, donors.map(i => donor_rows[i]), gaps.map(i => gap_rows[i]))
-    predictions = regression.predict(terms, donors.map(i => values[i]), gaps.size, edit rng)
-    is_at_edge = matching.are_at_edge(predictions, @neighbors)
-    for i, pick in matching.pick_donors(predictions, @neighbors, edit rng) {
-      picks[gaps[i]] = donors[pick]
-      if not is_at_edge[i] { continue }
-      edge_gaps.push(gaps[i])
-      wanted.push(values[donors[pick]] + predictions.gaps[i] - predictions.donors[pick])
-    }
-  }
-
-  for i, pick in matching.pick_by_value(values, wanted, edit rng) { picks[edge_gaps[i]] = pick }
-  picks
-}
-
-// Returns none if this round just matches the step's gaps.
-fn Picker.overlap_in_use(self) -> read List<Bool>? {
-  if @stage is :matching { none } else { @step.overlap }
-}
-
-fn Picker.pick_by_stage(self, gap_rows: [Size], pool: Pool, edit rng: Rng) -> List<Int> {
-  overlap = @overlap_in_use() else return @pick_nearest(gap_rows, pool, edit rng)
-
-  var teachers = indexes(pool.rows.size)
-  if @stage is :warming_up and pool.rows.any(row => overlap[row]) {
-    teachers.retain(donor => overlap[pool.rows[donor]])
-  }
-
-  // A number that's drawn can borrow from any donor, and so isn't held within the overlap's range.
-  if pool.target is :numbers(values) and not @needs_bands(pool) {
-    terms = @current.terms_for(@step.evidence, teachers.map(i => pool.rows[i]), gap_rows)
-    if regression.draw(terms, teachers.map(i => values[i]), gap_rows.size, edit rng)
-        is some(drawn) {
-      return matching.pick_by_value(values, drawn, edit rng)
-    }
-  }
-
-  @pick_nearest(gap_rows, pool.select(teachers), edit rng).map(pick => teachers[pick])
-}
-
-fn Picker.pick_nearest(self, gap_rows: [Size], pool: Pool, edit rng: Rng) -> List<Int> {
-  match pool.target {
-    :numbers(values) if @needs_bands(pool) => @pick_by_band(gap_rows, pool, values, edit rng)
-    :numbers(values) => @pick_number(gap_rows, pool.rows, values, edit rng)
-    :labels(codes) => @pick_label(gap_rows, pool.rows, codes, edit rng)
+    :numbers(numbers) => @match_numbers(taught, numbers, passes_edges, edit rng)
   }
 }
 
-fn Picker.pick_number(
-  self,
-  gap_rows: [Size],
-  donor_rows: [Size],
-  values: [F64],
-  edit rng: Rng,
-) -> List<Int> {
-  terms = @current.terms_for(@step.evidence, donor_rows, gap_rows)
-  predictions = regression.predict(terms, values, gap_rows.size, edit rng)
-  matching.pick_donors(predictions, @neighbors, edit rng)
+// A warm-up learns from just the lenders whose rows have a stranger. Returns none in other rounds,
+// or if there are no such lenders.
+fn Picker.warm_up_for(self, stratum: Batch) -> Batch? {
+  if @stage is not :warming_up { return none }
+
+  has_stranger = try @step.overlap
+  lenders = stratum.lenders.filter(lender => has_stranger[lender.row])
+  if lenders.is_empty() { none } else { Batch { gaps: stratum.gaps, lenders } }
 }
 
-fn Picker.pick_label(
-  self,
-  gap_rows: [Size],
-  donor_rows: [Size],
-  codes: [Int],
-  edit rng: Rng,
-) -> List<Int> {
-  categories.pick_donors(
-    categories.groups_of(codes),
-    gap_rows.size,
+fn Picker.is_drawing(self) -> Bool { @step.overlap is not none and @stage is not :matching }
+
+// Returns none if the stratum has to be matched instead. A number that's drawn can borrow from any
+// of its lenders, and so isn't held within the range of those that taught it.
+fn Picker.draw(self, stratum: Batch, taught: Batch, edit rng: Rng) -> List<Loan>? {
+  :numbers(numbers) = @pool.target else return none
+  if not @is_drawing() or @needs_bands(stratum) { return none }
+
+  drawn = try regression.draw(@terms_for(taught), taught.lent(numbers), taught.gaps.size, edit rng)
+  wishes = List.filled_by(drawn.size, i => Wish { gap: taught.gaps[i], number: drawn[i] })
+  grant(wishes, stratum.lenders, numbers, edit rng)
+}
+
+// `codes` has a code for each of the pool's donors.
+fn Picker.match_labels(self, batch: Batch, codes: [Int], edit rng: Rng) -> List<Loan> {
+  picks = categories.pick_donors(
+    categories.groups_of(batch.lent(codes)),
+    batch.gaps.size,
     @neighbors,
     edit rng,
-    (donors, gaps) => {
-      @current.terms_for(@step.evidence, donors.map(i => donor_rows[i]), gaps.map(i => gap_rows[i]))
-    },
+    (lenders, gaps) => @terms_for(batch.select(lenders, gaps)),
   )
+
+  batch.loans(picks)
 }
 
 // A marked cell may mean that a number is either below a range or above it, which no line can say.
-fn Picker.needs_bands(self, pool: Pool) -> Bool {
-  @step.evidence.is_beside_mark and pool.bands.any(band => band != pool.bands[0])
+fn Picker.needs_bands(self, batch: Batch) -> Bool {
+  @step.evidence.is_beside_mark
+    and not @pool.bands.is_empty()
+    and batch.lenders.any(lender => @band_of(lender) != @band_of(batch.lenders[0]))
 }
 
-// Chooses a gap's band first, like a label, and then a donor within that band.
-fn Picker.pick_by_band(
-  self,
-  gap_rows: [Size],
-  pool: Pool,
-  values: [F64],
-  edit rng: Rng,
-) -> List<Int> {
-  var picks = @pick_label(gap_rows, pool.rows, pool.bands, edit rng)
-  for band in categories.groups_of(pool.bands) {
-    gaps = indexes(picks.size).filter(gap => pool.bands[picks[gap]] == pool.bands[band[0]])
+fn Picker.band_of(self, lender: Lender) -> Int { @pool.bands[lender.donor] }
+
+// Chooses a gap's band first, like a label, and then a lender within that band.
+fn Picker.match_bands(self, batch: Batch, numbers: [F64], edit rng: Rng) -> List<Loan> {
+  chosen = @match_labels(batch, @pool.bands, edit rng)
+  var loans = List<Loan>()
+  for band, lenders in batch.lenders.group_by(lender => @band_of(lender)) {
+    gaps = chosen.filter(loan => @band_of(loan.lender) == band).map(loan => loan.gap)
     if gaps.is_empty() { continue }
 
-    (rows, donor_rows) = (gaps.map(i => gap_rows[i]), band.map(i => pool.rows[i]))
-    for i, pick in @pick_number(rows, donor_rows, band.map(i => values[i]), edit rng) {
-      picks[gaps[i]] = band[pick]
-    }
+    loans.extend(@match_numbers(Batch { gaps, lenders }, numbers, false, edit rng).loans)
   }
 
-  picks
+  loans
+}
+
+// `numbers` has a number for each of the pool's donors.
+fn Picker.match_numbers(
+  self,
+  batch: Batch,
+  numbers: [F64],
+  passes_edges: Bool,
+  edit rng: Rng,
+) -> Picked {
+  lent = batch.lent(numbers)
+  predictions = regression.predict(@terms_for(batch), lent, batch.gaps.size, edit rng)
+  picks = matching.pick_donors(predictions, @neighbors, edit rng)
+  loans = batch.loans(picks)
+  if not passes_edges { return Picked { loans } }
+
+  // A gap at the edge wishes for its lender's number, moved by the difference in their predictions.
+  is_at_edge = matching.are_at_edge(predictions, @neighbors)
+  wishes = indexes(picks.size).filter(i => is_at_edge[i]).map(i => Wish {
+    gap: batch.gaps[i],
+    number: lent[picks[i]] + predictions.gaps[i] - predictions.donors[picks[i]],
+  })
+
+  Picked { loans, wishes }
+}
+
+// At a stratum's edge, a gap's nearest lenders are all on one side, which flattens slopes. Returns
+// whether such gaps should look to the rest of their batch.
+fn Picker.may_pass_edges(self, batch: Batch) -> Bool {
+  // A number that's drawn isn't held back by its nearest lenders, so it meets no edge.
+  if @is_drawing() { return false }
+
+  // A label can't be moved along, and a number mustn't be moved out of the band that it chose.
+  @pool.target is :numbers(_) and not @needs_bands(batch)
+}
+
+// Gives each wish a lender whose number is the nearest to it.
+fn grant(wishes: [Wish], lenders: [Lender], numbers: [F64], edit rng: Rng) -> List<Loan> {
+  batch = Batch { gaps: wishes.map(wish => wish.gap), lenders }
+  batch.loans(
+    matching.pick_by_value(batch.lent(numbers), wishes.map(wish => wish.number), edit rng)
+  )
+}
+
+fn Picker.terms_for(self, batch: Batch) -> List<Term> {
+  @predictors.terms_for(@step.evidence, batch)
 }

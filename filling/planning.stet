@@ -2,6 +2,7 @@
 
 import ../data/rules
 import ../data/tables { Column, Table }
+import ./batches { Lender }
 import ./encoding { Target }
 import ./keeping { KeptBack }
 
@@ -46,17 +47,7 @@ pub data Pool {
   bands: List<Int>,
 }
 
-// Returns a pool of just these of its donors.
-pub fn Pool.select(self, donors: [Int]) -> Pool {
-  Pool {
-    rows: donors.map(i => @rows[i]),
-    target: match @target {
-      :numbers(values) => :numbers(donors.map(i => values[i]))
-      :labels(codes) => :labels(donors.map(i => codes[i]))
-    },
-    bands: if @bands.is_empty() { [] } else { donors.map(i => @bands[i]) },
-  }
-}
+pub fn Pool.lender(self, donor: Int) -> Lender { Lender { row: @rows[donor], donor } }
 
 pub type Plan {
   pub readonly column: Frozen<Column>,

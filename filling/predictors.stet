@@ -1,6 +1,6 @@
 // The table as its regressions see it.
 
-import ../data/lists { indexes }
+import ./batches { Batch }
 import ./deciding { Evidence }
 import ./keeping { KeptBack }
 import ./planning { Plan }
@@ -92,19 +92,20 @@ pub fn Predictors.settle(edit self, column: Int, gaps: [Size]) {
 }
 
 // Returns the terms that the columns offer in these rows, apart from those that the step ignores.
-pub fn Predictors.terms_for(self, evidence: Evidence, donors: [Size], gaps: [Size]) -> List<Term> {
+pub fn Predictors.terms_for(self, evidence: Evidence, batch: Batch) -> List<Term> {
   var terms = @inapplicable.filter_map(values => {
-    standardize(values, donors, gaps.map(row => values[row]))
+    standardize(batch.at_lenders(values), batch.at_gaps(values))
   })
 
   for column, inputs in @latest {
     if evidence.ignored_values.has(column) { continue }
 
     // Outliers may teach a regression that has no other rows for them to drown.
-    are_outliers = @kept_back[column] is some(kept) and donors.all(row => kept.is_outlier[row])
+    are_outliers =
+      @kept_back[column] is some(kept) and batch.lenders.all(lender => kept.is_outlier[lender.row])
     for input, values in inputs {
       taught = if are_outliers { values[..] } else { @settled[column][input][..] }
-      terms.push(standardize(taught, donors, gaps.map(row => values[row])) else continue)
+      terms.push(standardize(batch.at_lenders(taught), batch.at_gaps(values)) else continue)
     }
   }
 
@@ -112,16 +113,16 @@ pub fn Predictors.terms_for(self, evidence: Evidence, donors: [Size], gaps: [Siz
     if not evidence.ignored_blanks.has(column)
         and blanks is some(values)
         and @settled_blanks[column] is some(settled) {
-      terms.push(standardize(settled, donors, gaps.map(row => values[row])) else continue)
+      terms.push(standardize(batch.at_lenders(settled), batch.at_gaps(values)) else continue)
     }
   }
 
   for column in evidence.heeded_marks {
     values = @marks[column] else continue
-    terms.push(standardize(values, donors, gaps.map(row => values[row])) else continue)
+    terms.push(standardize(batch.at_lenders(values), batch.at_gaps(values)) else continue)
   }
 
-  terms + @outlier_terms(evidence, donors, gaps.size)
+  terms + @outlier_terms(evidence, batch)
 }
 
 // More rows than this would cost too many terms, and are enough to have a stratum of their own.
@@ -129,39 +130,44 @@ const most_outlier_terms = 9
 
 // With its outlier as a blank, a donor would pass for an average row, and lend to average gaps. An
 // indicator for just its row takes it out of the fit, and predicts it by its own value.
-fn Predictors.outlier_terms(
-  self,
-  evidence: Evidence,
-  donors: [Size],
-  gap_count: Size,
-) -> List<Term> {
+fn Predictors.outlier_terms(self, evidence: Evidence, batch: Batch) -> List<Term> {
   var blanked = Set<Size>()
   for column, kept_back in @kept_back {
     kept = kept_back else continue
-    rows = donors.filter(row => kept.is_outlier[row])
-    if not evidence.ignored_values.has(column) and rows.size < donors.size { blanked.extend(rows) }
+    rows = batch.lenders.filter(lender => kept.is_outlier[lender.row]).map(lender => lender.row)
+    if not evidence.ignored_values.has(column) and rows.size < batch.lenders.size {
+      blanked.extend(rows)
+    }
   }
 
   if blanked.is_empty() or blanked.size > most_outlier_terms { return [] }
 
-  everyone = indexes(donors.size)
   blanked.keys().filter_map(outlier => {
-    standardize(donors.map(row => F64(Int(row == outlier))), everyone, List.filled(gap_count, 0.0))
+    standardize(
+      batch.lenders.map(lender => F64(Int(lender.row == outlier))),
+      List.filled(batch.gaps.size, 0.0),
+    )
   })
 }
 
-// Groups the positions of those of these rows that have an outlier, by the first column that does.
-pub fn Predictors.first_outliers(self, rows: [Size]) -> Map<Int, List<Int>> {
-  var found = Map<Int, List<Int>>()
-  if @kept_back.all(kept => kept is none) { return found }
+// A gap beside a kept-back outlier borrows from that column's other outliers' rows, if there are
+// enough of them. Otherwise it's predicted from its outlier by the usual rows' regression.
+pub fn Predictors.outlier_batches(self, batch: Batch, fewest_lenders: Int) -> List<Batch> {
+  if @kept_back.all(kept => kept is none) { return [] }
 
-  for i, row in rows {
-    column =
-      @kept_back.find_where(each => each is some(kept) and kept.is_outlier[row]) else continue
-    found.get_or_insert(column, []).push(i)
+  lenders_by_column = batch.lenders.group_by(lender => @first_outlier(lender.row))
+  var found = List<Batch>()
+  for column, gaps in batch.gaps.group_by(gap => @first_outlier(gap.row)) {
+    lenders = lenders_by_column.get(column) else continue
+    if column is not none and lenders.size >= fewest_lenders { found.push(Batch { gaps, lenders }) }
   }
 
   found
+}
+
+// A row goes by just its first outlier, so that no row is in more than one further regression.
+fn Predictors.first_outlier(self, row: Size) -> Int? {
+  @kept_back.find_where(each => each is some(kept) and kept.is_outlier[row])
 }
 
 // Which of two sides each donor and each gap is on.
@@ -175,50 +181,47 @@ pub data Divide {
 // Returns the ways in which these rows might need different regressions: whether each column
 // applies, unless the step ignores that, whether a rule's other conditions hold, and whether a
 // value is kept back.
-pub fn Predictors.divides_for(
-  self,
-  evidence: Evidence,
-  donors: [Size],
-  gaps: [Size],
-) -> List<Divide> {
-  var divides = @inapplicable.map(values => divide_by(values, values, donors, gaps))
+pub fn Predictors.divides_for(self, evidence: Evidence, batch: Batch) -> List<Divide> {
+  var divides = @inapplicable.map(values => divide_by(values, values, batch))
   for column, blanks in @latest_blanks {
     if not evidence.ignored_blanks.has(column)
         and blanks is some(latest)
         and @settled_blanks[column] is some(settled) {
-      divides.push(divide_by(settled, latest, donors, gaps))
+      divides.push(divide_by(settled, latest, batch))
     }
   }
 
   for others in evidence.other_conditions {
     divides.push(Divide {
-      donors: donors.map(
-        row => others.all(other => @settled_fits[other.decider][other.index][row])
+      donors: batch.lenders.map(
+        lender => others.all(other => @settled_fits[other.decider][other.index][lender.row])
       ),
-      gaps: gaps.map(row => others.all(other => @latest_fits[other.decider][other.index][row])),
+      gaps: batch.gaps.map(
+        gap => others.all(other => @latest_fits[other.decider][other.index][gap.row])
+      ),
     })
   }
 
   for kept_back in @kept_back {
     kept = kept_back else continue
-    divides.push(kept_divide(kept.is_outlier, donors, gaps))
-    divides.push(kept_divide(kept.is_kept, donors, gaps))
+    divides.push(kept_divide(kept.is_outlier, batch))
+    divides.push(kept_divide(kept.is_kept, batch))
   }
 
   divides
 }
 
-fn kept_divide(sides: [Bool], donors: [Size], gaps: [Size]) -> Divide {
+fn kept_divide(sides: [Bool], batch: Batch) -> Divide {
   Divide {
-    donors: donors.map(row => sides[row]),
-    gaps: gaps.map(row => sides[row]),
+    donors: batch.lenders.map(lender => sides[lender.row]),
+    gaps: batch.gaps.map(gap => sides[gap.row]),
     needs_proof: true,
   }
 }
 
-fn divide_by(settled: [F64], latest: [F64], donors: [Size], gaps: [Size]) -> Divide {
+fn divide_by(settled: [F64], latest: [F64], batch: Batch) -> Divide {
   Divide {
-    donors: donors.map(row => settled[row] == 1.0),
-    gaps: gaps.map(row => latest[row] == 1.0),
+    donors: batch.lenders.map(lender => settled[lender.row] == 1.0),
+    gaps: batch.gaps.map(gap => latest[gap.row] == 1.0),
   }
 }

@@ -1,10 +1,8 @@
-import ../data/lists { indexes }
-import ./terms { of_donors, standardize }
+import ./terms { standardize }
 
 // The first rows are the donors, and the last one is a gap.
 fn predict_last(inputs: [List<F64>], target: [F64], edit rng: Rng) -> Predictions {
-  donors = indexes(target.size)
-  terms = inputs.filter_map(values => standardize(values, donors, [values[target.size]]))
+  terms = inputs.filter_map(values => standardize(values[..target.size], [values[target.size]]))
   predict(terms, target, 1, edit rng)
 }
 
@@ -36,7 +34,7 @@ test "with more terms than donors, the useful one is kept and the fit isn't perf
   expect 1e-5 < math.sum_of_pairs(target, guesses, (y, guess) => (y - mean - guess).powi(2)) < 1e-2
 }
 
-fn terms_of(inputs: [List<F64>]) -> List<Term> { inputs.filter_map(of_donors) }
+fn terms_of(inputs: [List<F64>]) -> List<Term> { inputs.filter_map(values => standardize(values)) }
 
 test "there's a coefficient for every two donors, and the strongest term goes first" {
   (size, sign) = (each(4, 5, 12, 60), each(1.0, -1.0))

@@ -192,8 +192,8 @@ fn is_lost_with(plan: Plan, other: Plan) -> Bool {
 // One odd value can hide any correlation, so those that are kept back are left out.
 fn are_close(plan: Plan, other: Plan) -> Bool {
   rows = plan.donors.filter(row => is_known(other, row) and not other.column.is_kept_back(row))
-  own = plan.inputs.filter_map(values => terms.standardize(values, rows, []))
-  others = other.inputs.filter_map(values => terms.standardize(values, rows, []))
+  own = plan.inputs.filter_map(values => terms.standardize(rows.map(row => values[row])))
+  others = other.inputs.filter_map(values => terms.standardize(rows.map(row => values[row])))
   own.any(a => others.any(b => math.dot(a.donors, b.donors).abs() > close_correlation))
 }
 

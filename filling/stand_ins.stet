@@ -7,14 +7,11 @@
 import random { Rng }
 import ../data/demands { whole_pool }
 import ../data/lists { indexes }
+import ./batches { Lender }
 import ./completing { Pick }
 import ./deciding { Situation }
 import ./planning { Plan, Pool }
 import ./scheduling { Step }
-
-// A row that a step learns from, and the donor that it lends, as an index into the step's pool. A
-// donor lends itself, and a stand-in lends what it borrowed.
-pub data Lender { row: Size, donor: Int }
 
 // Returns the gaps that may stand in: those where an ignored column is known, and those where an
 // observed value narrows the pool, even if its column isn't a predictor.
@@ -53,7 +50,7 @@ pub fn as_filled(step: Step, plan: Plan, picks: [Pick], is_skipped: [Bool]) -> L
 // Returns a pool's donors together with these stand-ins. Those only repeat the donors' values, so a
 // sample that's twice the pool's size will do.
 pub fn with_donors(stand_ins: [Lender], pool: Pool, edit rng: Rng) -> List<Lender> {
-  var lenders = List.filled_by(pool.rows.size, donor => Lender { row: pool.rows[donor], donor })
+  var lenders = List.filled_by(pool.rows.size, donor => pool.lender(donor))
   lenders.extend(stand_ins)
   if stand_ins.size > pool.rows.size { rng.sample(lenders, 2 * pool.rows.size) } else { lenders }
 }

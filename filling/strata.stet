@@ -8,7 +8,7 @@ import math
 import ../data/lists { indexes }
 import ./predictors { Divide }
 import ./regression
-import ./terms { Term, of_donors }
+import ./terms { Term, standardize }
 
 // Some of a step's donors and gaps, which are both numbered from 0.
 pub data Stratum { donors: List<Int>, gaps: List<Int> }
@@ -89,7 +89,7 @@ fn symptoms_of_misfit(terms: [Term], target: [F64]) -> List<Term> {
     errors,
     List.filled_by(target.size, i => errors[i] * best.guesses[i]),
     errors.map(error => error.abs()),
-  ].filter_map(of_donors)
+  ].filter_map(values => standardize(values))
 }
 
 // Returns how far apart the two sides' symptoms are, in standard errors.

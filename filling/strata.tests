@@ -5,7 +5,7 @@ const size = 2000
 // A hundred gaps are on the same sides as the first hundred donors.
 fn strata_for(sides: [List<Bool>], x: [F64], y: [F64]) -> List<Stratum> {
   divides = usable(sides.map(donors => Divide { donors, gaps: donors[..100] }))
-  term = of_donors(x) else panic("x varies")
+  term = standardize(x) else panic("x varies")
   find(divides, [term], y, 100)
 }
 
