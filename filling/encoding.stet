@@ -47,23 +47,6 @@ pub fn inputs(cells: [Cell], label_limit: Size) -> List<List<F64>> {
   lists
 }
 
-// A number that's this many times the others' size says no more by being larger, and could
-// overflow.
-const largest_input = 1e30
-
-// Returns the rows whose numbers are left out of `usual`, with those on the scale of its input.
-pub fn outlier_inputs(cells: [Cell], usual: [Cell]) -> List<(Size, F64)> {
-  exponent = scale_of(usual.filter_map(number_in)) else return []
-  var found = List<(Size, F64)>()
-  for row, cell in cells {
-    if cell is :number(x) and not usual[row].has_value() {
-      found.push((row, x.ldexp(-exponent).clamp(-largest_input, largest_input)))
-    }
-  }
-
-  found
-}
-
 // Returns an indicator for being inapplicable, or none if every cell applies.
 pub fn inapplicable_input(cells: [Cell]) -> List<F64>? {
   if not cells.has(:inapplicable) { return none }
@@ -95,7 +78,7 @@ fn scaled_numbers(cells: [Cell]) -> List<F64>? {
 
 // Returns the power of two that brings these numbers between -1 and 1, so that no sum of squares
 // overflows, or none if there aren't any.
-fn scale_of(numbers: [F64]) -> Int? {
+pub fn scale_of(numbers: [F64]) -> Int? {
   (_, exponent) = (try numbers.map(x => x.abs()).max()).frexp()
   exponent
 }

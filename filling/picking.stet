@@ -18,6 +18,7 @@ import random { Rng }
 import ../data/lists { indexes }
 import ./batches { Batch, Gap, Lender, Loan }
 import ./categories
+import ./keeping
 import ./matching
 import ./overlaps { Stage }
 import ./planning { Pool }
@@ -40,7 +41,7 @@ pub data Picker {
 pub fn Picker.pick(self, take gaps: List<Gap>, stand_ins: [Lender], edit rng: Rng) -> List<Loan> {
   everyone = Batch { gaps, lenders: with_donors(stand_ins, @pool, edit rng) }
   var loans = @pick_batch(everyone, edit rng)
-  for batch in @predictors.outlier_batches(everyone, @neighbors) {
+  for batch in keeping.outlier_batches(@predictors.plans, everyone, @neighbors) {
     loans.append(@pick_batch(batch, edit rng))
   }
 

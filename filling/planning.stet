@@ -62,10 +62,8 @@ pub type Plan {
   pub readonly decides: List<Size>,
   // What the column offers for predicting others. One whose gaps stay open offers nothing.
   pub readonly inputs: List<List<F64>>,
-  // If it's a predictor, the values that it keeps back. Its outliers are blanks in `inputs`, and
-  // what they offer for their own rows is listed apart.
+  // If it's a predictor, the values that it keeps back. Its outliers are blanks in `inputs`.
   pub readonly kept_back: KeptBack?,
-  pub readonly outlier_inputs: List<(Size, F64)>,
   // An indicator for the cells that the caller marked inapplicable.
   pub readonly inapplicable_input: List<F64>?,
   // With a skip rule, an indicator for the cells that are inapplicable for either reason.
@@ -163,7 +161,6 @@ fn Plan.new(input: Table, at: Size, is_left_unfilled: Bool, options: Options) ->
     decides: routing.decided_by(at),
     inputs,
     kept_back,
-    outlier_inputs: encoding.outlier_inputs(column.cells, usual),
     inapplicable_input,
     blank_input,
     conditions_met: routing.answers_asked_jointly_of(at)

@@ -2,8 +2,9 @@
 
 import ./batches { Batch }
 import ./deciding { Evidence }
-import ./keeping { KeptBack }
+import ./keeping
 import ./planning { Plan }
+import ./strata { Divide }
 import ./terms { Term, standardize }
 
 // Each column's encoded inputs, with its gaps as they're filled so far.
@@ -24,15 +25,11 @@ pub data Predictors {
   // Each plan's `conditions_met`, which follow its guesses too.
   latest_fits: List<List<List<Bool>>>,
   settled_fits: List<List<List<Bool>>>,
-  kept_back: List<KeptBack?>,
+  plans: [Plan],
 }
 
 pub fn Predictors.new(plans: [Plan]) -> Predictors {
-  var latest = plans.map(plan => copy plan.inputs)
-  for column, plan in plans {
-    for (row, value) in plan.outlier_inputs { latest[column][0][row] = value }
-  }
-
+  latest = plans.map(plan => plan.inputs.map(input => keeping.with_outliers(input, plan.kept_back)))
   blanks = plans.map(plan => copy plan.blank_input)
   fits = plans.map(plan => copy plan.conditions_met)
   Predictors {
@@ -52,7 +49,7 @@ pub fn Predictors.new(plans: [Plan]) -> Predictors {
     }),
     settled_fits: fits,
     latest_fits: fits,
-    kept_back: plans.map(plan => copy plan.kept_back),
+    plans,
   }
 }
 
@@ -100,9 +97,7 @@ pub fn Predictors.terms_for(self, evidence: Evidence, batch: Batch) -> List<Term
   for column, inputs in @latest {
     if evidence.ignored_values.has(column) { continue }
 
-    // Outliers may teach a regression that has no other rows for them to drown.
-    are_outliers =
-      @kept_back[column] is some(kept) and batch.lenders.all(lender => kept.is_outlier[lender.row])
+    are_outliers = keeping.are_all_outliers(@plans[column].kept_back, batch)
     for input, values in inputs {
       taught = if are_outliers { values[..] } else { @settled[column][input][..] }
       terms.push(standardize(batch.at_lenders(taught), batch.at_gaps(values)) else continue)
@@ -122,60 +117,7 @@ pub fn Predictors.terms_for(self, evidence: Evidence, batch: Batch) -> List<Term
     terms.push(standardize(batch.at_lenders(values), batch.at_gaps(values)) else continue)
   }
 
-  terms + @outlier_terms(evidence, batch)
-}
-
-// More rows than this would cost too many terms, and are enough to have a stratum of their own.
-const most_outlier_terms = 9
-
-// With its outlier as a blank, a donor would pass for an average row, and lend to average gaps. An
-// indicator for just its row takes it out of the fit, and predicts it by its own value.
-fn Predictors.outlier_terms(self, evidence: Evidence, batch: Batch) -> List<Term> {
-  var blanked = Set<Size>()
-  for column, kept_back in @kept_back {
-    kept = kept_back else continue
-    rows = batch.lenders.filter(lender => kept.is_outlier[lender.row]).map(lender => lender.row)
-    if not evidence.ignored_values.has(column) and rows.size < batch.lenders.size {
-      blanked.extend(rows)
-    }
-  }
-
-  if blanked.is_empty() or blanked.size > most_outlier_terms { return [] }
-
-  blanked.keys().filter_map(outlier => {
-    standardize(
-      batch.lenders.map(lender => F64(Int(lender.row == outlier))),
-      List.filled(batch.gaps.size, 0.0),
-    )
-  })
-}
-
-// A gap beside a kept-back outlier borrows from that column's other outliers' rows, if there are
-// enough of them. Otherwise it's predicted from its outlier by the usual rows' regression.
-pub fn Predictors.outlier_batches(self, batch: Batch, fewest_lenders: Int) -> List<Batch> {
-  if @kept_back.all(kept => kept is none) { return [] }
-
-  lenders_by_column = batch.lenders.group_by(lender => @first_outlier(lender.row))
-  var found = List<Batch>()
-  for column, gaps in batch.gaps.group_by(gap => @first_outlier(gap.row)) {
-    lenders = lenders_by_column.get(column) else continue
-    if column is not none and lenders.size >= fewest_lenders { found.push(Batch { gaps, lenders }) }
-  }
-
-  found
-}
-
-// A row goes by just its first outlier, so that no row is in more than one further regression.
-fn Predictors.first_outlier(self, row: Size) -> Int? {
-  @kept_back.find_where(each => each is some(kept) and kept.is_outlier[row])
-}
-
-// Which of two sides each donor and each gap is on.
-pub data Divide {
-  donors: List<Bool>,
-  gaps: List<Bool>,
-  // Whether the sides should lend to each other unless they plainly differ.
-  needs_proof: Bool = false,
+  terms + keeping.outlier_terms(@plans, evidence.ignored_values, batch)
 }
 
 // Returns the ways in which these rows might need different regressions: whether each column
@@ -202,21 +144,7 @@ pub fn Predictors.divides_for(self, evidence: Evidence, batch: Batch) -> List<Di
     })
   }
 
-  for kept_back in @kept_back {
-    kept = kept_back else continue
-    divides.push(kept_divide(kept.is_outlier, batch))
-    divides.push(kept_divide(kept.is_kept, batch))
-  }
-
-  divides
-}
-
-fn kept_divide(sides: [Bool], batch: Batch) -> Divide {
-  Divide {
-    donors: batch.lenders.map(lender => sides[lender.row]),
-    gaps: batch.gaps.map(gap => sides[gap.row]),
-    needs_proof: true,
-  }
+  divides + keeping.divides(@plans, batch)
 }
 
 fn divide_by(settled: [F64], latest: [F64], batch: Batch) -> Divide {

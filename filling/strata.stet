@@ -6,14 +6,21 @@
 
 import math
 import ../data/lists { indexes }
-import ./predictors { Divide }
 import ./regression
 import ./terms { Term, standardize }
 
 // Some of a step's donors and gaps, which are both numbered from 0.
 pub data Stratum { donors: List<Int>, gaps: List<Int> }
 
-const fewest_donors = 10
+// Which of two sides each donor and each gap is on.
+pub data Divide {
+  donors: List<Bool>,
+  gaps: List<Bool>,
+  // Whether the sides should lend to each other unless they plainly differ.
+  needs_proof: Bool = false,
+}
+
+pub const fewest_donors = 10
 
 // By chance, a misfit is above this about once in a thousand times.
 const plain_misfit = 4.0
