@@ -117,6 +117,6 @@ fn Chain.apply_skip_rules(edit self, decider: Size) {
 
   for at in [decider] + decided {
     @columns[at] = completing.complete_column(@plans[at], @picks[at], @routing.links[at], @columns)
-    @predictors.skip(at, @plans[at], @columns[at].is_skipped)
+    @predictors.skip(at, @columns[at].is_skipped)
   }
 }

@@ -47,14 +47,14 @@ pub fn inputs(cells: [Cell], label_limit: Size) -> List<List<F64>> {
   lists
 }
 
-// Returns an indicator for being inapplicable, or none if every cell applies.
-pub fn inapplicable_input(cells: [Cell]) -> List<F64>? {
+// Returns an indicator for being marked inapplicable, or none if no cell is.
+pub fn marks(cells: [Cell]) -> List<F64>? {
   if not cells.has(:inapplicable) { return none }
   indicator(cells, cell => cell is :inapplicable)
 }
 
 // Returns an indicator for being marked inapplicable or skipped.
-pub fn blank_input(cells: [Cell], is_skipped: [Bool]) -> List<F64> {
+pub fn blanks(cells: [Cell], is_skipped: [Bool]) -> List<F64> {
   List.filled_by(cells.size, row => if is_skipped[row] or cells[row] is :inapplicable {
     1.0
   } else {

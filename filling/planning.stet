@@ -64,10 +64,10 @@ pub type Plan {
   pub readonly inputs: List<List<F64>>,
   // If it's a predictor, the values that it keeps back. Its outliers are blanks in `inputs`.
   pub readonly kept_back: KeptBack?,
-  // An indicator for the cells that the caller marked inapplicable.
-  pub readonly inapplicable_input: List<F64>?,
-  // With a skip rule, an indicator for the cells that are inapplicable for either reason.
-  pub readonly blank_input: List<F64>?,
+  // If it's a predictor, an indicator for the cells that the caller marked inapplicable, and one
+  // for those that are either marked or skipped. Each is none if it could never be 1.
+  pub readonly marks: List<F64>?,
+  pub readonly blanks: List<F64>?,
   // For each condition that a rule with several of them puts on it, whether each row meets it.
   pub readonly conditions_met: List<List<Bool>>,
 }
@@ -144,12 +144,9 @@ fn Plan.new(input: Table, at: Size, is_left_unfilled: Bool, options: Options) ->
   kept_back = if can_predict { keeping.find(column, donors) } else { none }
   usual = keeping.without_outliers(column.cells, kept_back)
   inputs = if can_predict { encoding.inputs(usual, options.predictor_labels) } else { [] }
-  inapplicable_input = if can_predict { encoding.inapplicable_input(column.cells) } else { none }
-  blank_input = if can_predict and not column.skip_rule.is_empty() {
-    some(encoding.blank_input(column.cells, is_skipped))
-  } else {
-    none
-  }
+  marks = if can_predict { encoding.marks(column.cells) } else { none }
+  can_be_blank = marks is not none or (can_predict and not column.skip_rule.is_empty())
+  blanks = if can_be_blank { some(encoding.blanks(column.cells, is_skipped)) } else { none }
 
   Plan {
     column: Frozen.of(column),
@@ -161,8 +158,8 @@ fn Plan.new(input: Table, at: Size, is_left_unfilled: Bool, options: Options) ->
     decides: routing.decided_by(at),
     inputs,
     kept_back,
-    inapplicable_input,
-    blank_input,
+    marks,
+    blanks,
     conditions_met: routing.answers_asked_jointly_of(at)
       .map(answers => encoding.has_answer(column.cells, answers)),
   }
@@ -170,7 +167,12 @@ fn Plan.new(input: Table, at: Size, is_left_unfilled: Bool, options: Options) ->
 
 pub fn Plan.is_filled(self) -> Bool { not @gaps.is_empty() and not @is_left_unfilled }
 
-pub fn Plan.predicts(self) -> Bool { not @inputs.is_empty() or @blank_input is not none }
+pub fn Plan.has_rule(self) -> Bool { not @column.skip_rule.is_empty() }
+
+// Whether a guess in one of its gaps can change what the other columns are predicted from.
+pub fn Plan.predicts(self) -> Bool {
+  not @inputs.is_empty() or (@has_rule() and @blanks is not none)
+}
 
 pub fn Plan.is_gap(self, row: Size) -> Bool {
   @column.cells[row] is :missing and not @is_skipped[row]

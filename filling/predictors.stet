@@ -1,155 +1,163 @@
-// The table as its regressions see it.
+// The table as its regressions see it, with its gaps as they're filled so far.
 
 import ./batches { Batch }
-import ./deciding { Evidence }
+import ./deciding { Evidence, JointCondition }
 import ./keeping
 import ./planning { Plan }
 import ./strata { Divide }
 import ./terms { Term, standardize }
 
-// Each column's encoded inputs, with its gaps as they're filled so far.
-pub data Predictors {
-  // What gaps are predicted from. Only this has the outliers that are kept back.
-  latest: List<List<List<F64>>>,
+// An item for each of a column's rows, which follows the guesses in its gaps.
+type Series<T: Plain + Copy> {
+  // What gaps are predicted from.
+  latest: List<T>,
   // What regressions learn from. Halfway through a family of columns, a row's new values needn't
   // agree with its old ones, so they only arrive here once the row is done.
-  settled: List<List<List<F64>>>,
-  // For the columns with no skip rule, the indicators for being inapplicable. They're never
-  // guesses, so they're never ignored.
-  inapplicable: List<List<F64>>,
-  // For each column with a skip rule, an indicator that follows the guesses that decide it.
-  latest_blanks: List<List<F64>?>,
-  settled_blanks: List<List<F64>?>,
-  // For the same columns, an indicator for just the cells that the caller marked.
-  marks: List<List<F64>?>,
-  // Each plan's `conditions_met`, which follow its guesses too.
-  latest_fits: List<List<List<Bool>>>,
-  settled_fits: List<List<List<Bool>>>,
-  plans: [Plan],
+  settled: List<T>,
 }
 
-pub fn Predictors.new(plans: [Plan]) -> Predictors {
-  latest = plans.map(plan => plan.inputs.map(input => keeping.with_outliers(input, plan.kept_back)))
-  blanks = plans.map(plan => copy plan.blank_input)
-  fits = plans.map(plan => copy plan.conditions_met)
-  Predictors {
-    settled: plans.map(plan => copy plan.inputs),
-    latest,
-    inapplicable: plans.filter_map(plan => if plan.blank_input is none {
-      copy plan.inapplicable_input
-    } else {
-      none
+fn Series.new(items: [T]) -> Series<T> { Series { latest: items, settled: items } }
+
+fn Series.settle(edit self, rows: [Size]) {
+  for row in rows { @settled[row] = @latest[row] }
+}
+
+// One column's series. Each starts from the field of its plan that has the same name.
+type Predictor {
+  // Only their latest values have the outliers that are kept back.
+  inputs: List<Series<F64>>,
+  blanks: Series<F64>?,
+  conditions_met: List<Series<Bool>>,
+}
+
+fn Predictor.new(plan: Plan) -> Predictor {
+  Predictor {
+    inputs: plan.inputs.map(input => Series {
+      latest: keeping.with_outliers(input, plan.kept_back),
+      settled: input,
     }),
-    settled_blanks: blanks,
-    latest_blanks: blanks,
-    marks: plans.map(plan => if plan.blank_input is none {
-      none
-    } else {
-      copy plan.inapplicable_input
-    }),
-    settled_fits: fits,
-    latest_fits: fits,
-    plans,
+    blanks: if plan.blanks is some(blanks) { Series<F64>.new(blanks) } else { none },
+    conditions_met: plan.conditions_met.map(is_met => Series<Bool>.new(is_met)),
   }
+}
+
+pub type Predictors { pub readonly plans: [Plan], columns: List<Predictor> }
+
+pub fn Predictors.new(plans: [Plan]) -> Predictors {
+  Predictors { plans, columns: plans.map(plan => Predictor.new(plan)) }
 }
 
 pub fn Predictors.borrow(edit self, column: Int, gap: Size, donor: Size) {
-  for edit values in @latest[column] { values[gap] = values[donor] }
-  for edit fits in @latest_fits[column] { fits[gap] = fits[donor] }
+  edit predictor = @columns[column]
+  for edit input in predictor.inputs { input.latest[gap] = input.latest[donor] }
+  for edit is_met in predictor.conditions_met { is_met.latest[gap] = is_met.latest[donor] }
 }
 
 // Records which of a column's gaps its rule now skips. Those go back to a blank's values.
-pub fn Predictors.skip(edit self, column: Int, plan: Plan, is_skipped: [Bool]) {
-  for edit fits in @latest_fits[column] {
+pub fn Predictors.skip(edit self, column: Int, is_skipped: [Bool]) {
+  plan = @plans[column]
+  edit predictor = @columns[column]
+  if edit predictor.blanks is some(blanks) {
     for gap in plan.gaps {
-      if is_skipped[gap] { fits[gap] = false }
+      blanks.latest[gap] = if is_skipped[gap] { 1.0 } else { 0.0 }
     }
   }
 
-  edit blanks = @latest_blanks[column] else return
   for gap in plan.gaps {
-    blanks[gap] = if is_skipped[gap] { 1.0 } else { 0.0 }
     if not is_skipped[gap] { continue }
-    for input, values in plan.inputs { @latest[column][input][gap] = values[gap] }
+    for at, input in plan.inputs { predictor.inputs[at].latest[gap] = input[gap] }
+    for edit is_met in predictor.conditions_met { is_met.latest[gap] = false }
   }
 }
 
 pub fn Predictors.settle(edit self, column: Int, gaps: [Size]) {
-  for input, values in @latest[column] {
-    for gap in gaps { @settled[column][input][gap] = values[gap] }
-  }
-
-  for index, fits in @latest_fits[column] {
-    for gap in gaps { @settled_fits[column][index][gap] = fits[gap] }
-  }
-
-  if @latest_blanks[column] is some(latest) and edit @settled_blanks[column] is some(settled) {
-    for gap in gaps { settled[gap] = latest[gap] }
-  }
+  edit predictor = @columns[column]
+  for edit input in predictor.inputs { input.settle(gaps) }
+  for edit is_met in predictor.conditions_met { is_met.settle(gaps) }
+  if edit predictor.blanks is some(blanks) { blanks.settle(gaps) }
 }
 
-// Returns the terms that the columns offer in these rows, apart from those that the step ignores.
+// Returns the terms that the evidence offers in a batch's rows. Where two repeat each other, a
+// regression keeps the earlier, so the blanks that are never guesses go first.
 pub fn Predictors.terms_for(self, evidence: Evidence, batch: Batch) -> List<Term> {
-  var terms = @inapplicable.filter_map(values => {
-    standardize(batch.at_lenders(values), batch.at_gaps(values))
-  })
+  var terms = List<Term>()
+  for blanks in @blanks_in(evidence, :without_rule) {
+    add_term(edit terms, blanks.settled, blanks.latest, batch)
+  }
 
-  for column, inputs in @latest {
+  for column, predictor in @columns {
     if evidence.ignored_values.has(column) { continue }
 
     are_outliers = keeping.are_all_outliers(@plans[column].kept_back, batch)
-    for input, values in inputs {
-      taught = if are_outliers { values[..] } else { @settled[column][input][..] }
-      terms.push(standardize(batch.at_lenders(taught), batch.at_gaps(values)) else continue)
+    for input in predictor.inputs {
+      add_term(
+        edit terms,
+        if are_outliers { input.latest[..] } else { input.settled[..] },
+        input.latest,
+        batch,
+      )
     }
   }
 
-  for column, blanks in @latest_blanks {
-    if not evidence.ignored_blanks.has(column)
-        and blanks is some(values)
-        and @settled_blanks[column] is some(settled) {
-      terms.push(standardize(batch.at_lenders(settled), batch.at_gaps(values)) else continue)
-    }
+  for blanks in @blanks_in(evidence, :with_rule) {
+    add_term(edit terms, blanks.settled, blanks.latest, batch)
   }
 
   for column in evidence.heeded_marks {
-    values = @marks[column] else continue
-    terms.push(standardize(batch.at_lenders(values), batch.at_gaps(values)) else continue)
+    if @plans[column].marks is some(marks) { add_term(edit terms, marks, marks, batch) }
   }
 
-  terms + keeping.outlier_terms(@plans, evidence.ignored_values, batch)
+  terms.append(keeping.outlier_terms(@plans, evidence.ignored_values, batch))
+  terms
 }
 
-// Returns the ways in which these rows might need different regressions: whether each column
-// applies, unless the step ignores that, whether a rule's other conditions hold, and whether a
-// value is kept back.
+fn add_term(edit terms: List<Term>, for_lenders: [F64], for_gaps: [F64], batch: Batch) {
+  if standardize(batch.at_lenders(for_lenders), batch.at_gaps(for_gaps)) is some(term) {
+    terms.push(term)
+  }
+}
+
+// Returns the ways in which a batch's rows might need different regressions: whether each column
+// applies, whether a rule's other conditions hold, and whether a value is kept back.
 pub fn Predictors.divides_for(self, evidence: Evidence, batch: Batch) -> List<Divide> {
-  var divides = @inapplicable.map(values => divide_by(values, values, batch))
-  for column, blanks in @latest_blanks {
-    if not evidence.ignored_blanks.has(column)
-        and blanks is some(latest)
-        and @settled_blanks[column] is some(settled) {
-      divides.push(divide_by(settled, latest, batch))
+  var divides = List<Divide>()
+  for kind in ColumnKind.all {
+    for blanks in @blanks_in(evidence, kind) {
+      divides.push(Divide {
+        donors: batch.lenders.map(lender => blanks.settled[lender.row] == 1.0),
+        gaps: batch.gaps.map(gap => blanks.latest[gap.row] == 1.0),
+      })
     }
   }
 
-  for others in evidence.other_conditions {
+  for conditions in evidence.other_conditions {
     divides.push(Divide {
       donors: batch.lenders.map(
-        lender => others.all(other => @settled_fits[other.decider][other.index][lender.row])
+        lender => conditions.all(each => @is_met(each).settled[lender.row])
       ),
-      gaps: batch.gaps.map(
-        gap => others.all(other => @latest_fits[other.decider][other.index][gap.row])
-      ),
+      gaps: batch.gaps.map(gap => conditions.all(each => @is_met(each).latest[gap.row])),
     })
   }
 
-  divides + keeping.divides(@plans, batch)
+  divides.append(keeping.divides(@plans, batch))
+  divides
 }
 
-fn divide_by(settled: [F64], latest: [F64], batch: Batch) -> Divide {
-  Divide {
-    donors: batch.lenders.map(lender => settled[lender.row] == 1.0),
-    gaps: batch.gaps.map(gap => latest[gap.row] == 1.0),
+// Without a skip rule, a column's only blanks are its marks, so they're never guesses.
+type ColumnKind = without_rule | with_rule
+
+// Returns the blanks of one kind of column, apart from those that are ignored.
+fn Predictors.blanks_in(self, evidence: Evidence, kind: ColumnKind) -> List<read Series<F64>> {
+  var found = List<read Series<F64>>()
+  for column, predictor in @columns {
+    blanks = predictor.blanks else continue
+    is_of_kind = @plans[column].has_rule() == (kind is :with_rule)
+    if is_of_kind and not evidence.ignored_blanks.has(column) { found.push(blanks) }
   }
+
+  found
+}
+
+fn Predictors.is_met(self, condition: JointCondition) -> read Series<Bool> {
+  @columns[condition.decider].conditions_met[condition.index]
 }
