@@ -28,12 +28,3 @@ pub fn Batch.loans(self, picks: [Int]) -> List<Loan> {
 pub fn Batch.lent<T: Plain + Copy>(self, by_donor: [T]) -> List<T> {
   @lenders.map(lender => by_donor[lender.donor])
 }
-
-// Each of these returns the items in a batch's rows, from a list that has one for each row.
-pub fn Batch.at_lenders<T: Plain + Copy>(self, by_row: [T]) -> List<T> {
-  @lenders.map(lender => by_row[lender.row])
-}
-
-pub fn Batch.at_gaps<T: Plain + Copy>(self, by_row: [T]) -> List<T> {
-  @gaps.map(gap => by_row[gap.row])
-}

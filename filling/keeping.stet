@@ -72,8 +72,7 @@ fn outlier_inputs(numbers: [F64?], is_outlier: [Bool]) -> List<(Size, F64)> {
   outliers.map(((row, x)) => (row, x.ldexp(-exponent).clamp(-largest_input, largest_input)))
 }
 
-pub fn without_outliers(cells: [Cell], kept_back: KeptBack?) -> List<Cell> {
-  kept = kept_back else return copy cells
+pub fn without_outliers(cells: [Cell], kept: KeptBack) -> List<Cell> {
   List.filled_by(cells.size, row => if kept.is_outlier[row] {
     Cell.missing
   } else {
@@ -123,8 +122,8 @@ pub fn divides(plans: [Plan], batch: Batch) -> List<Divide> {
     kept = plan.kept_back else continue
     for sides in [kept.is_outlier[..], kept.is_kept[..]] {
       found.push(Divide {
-        donors: batch.at_lenders(sides),
-        gaps: batch.at_gaps(sides),
+        donors: batch.lenders.map(lender => sides[lender.row]),
+        gaps: batch.gaps.map(gap => sides[gap.row]),
         needs_proof: true,
       })
     }

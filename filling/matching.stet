@@ -18,7 +18,10 @@ pub fn pick_donors(predictions: Predictions, neighbors: Int, edit rng: Rng) -> L
   })
 
   ranked.sort_by(candidate => candidate.prediction)
-  ties = find_ties(ranked)
+
+  // The searches below wait mostly for memory, and this list takes half as much of it.
+  sorted = ranked.map(candidate => candidate.prediction)
+  ties = find_ties(sorted)
 
   // Moving a gap's prediction doesn't change which of the tied donors are nearest, so their values
   // would pass for the whole population. Resampling them first restores the doubt (Rubin and
@@ -28,27 +31,27 @@ pub fn pick_donors(predictions: Predictions, neighbors: Int, edit rng: Rng) -> L
   // In the same way, gaps that are close together share a few neighbors in every table. If they
   // always drew on those evenly, the tables would agree too well, most of all about a slope. So
   // each match weights the donors afresh (Rubin's Bayesian bootstrap, 1981).
-  var weight_before: List<F64> = [0.0]
+  var weight_before = List.filled(ranked.size + 1, 0.0)
   for at in 0..ranked.size {
-    weight_before.push(weight_before[at] + draw_weight(edit rng))
+    weight_before[at + 1] = weight_before[at] + draw_weight(edit rng)
   }
 
   count = min(neighbors, ranked.size)
 
   // Each search has a pass of its own, which lets its waits for memory overlap.
   gaps = predictions.gaps
-  nearest = gaps.map(prediction => start_of_nearest(ranked, prediction, count))
+  nearest = gaps.map(prediction => start_of_nearest(sorted, prediction, count))
 
   // Where the donors' predictions hardly differ, a shift can take a crowd of gaps past all of them.
   // Unless those gaps could reach back, they'd all borrow from the few donors at the edge.
   reach_starts = List.filled_by(gaps.size, gap => {
     low = gaps[gap] - predictions.shifts[gap].abs()
-    ranked.partition_point(candidate => candidate.prediction < low)
+    sorted.partition_point(prediction => prediction < low)
   })
 
   reach_ends = List.filled_by(gaps.size, gap => {
     high = gaps[gap] + predictions.shifts[gap].abs()
-    ranked.partition_point(candidate => candidate.prediction <= high)
+    sorted.partition_point(prediction => prediction <= high)
   })
 
   List.filled_by(gaps.size, gap => {
@@ -115,12 +118,12 @@ type Tie { start: Int, size: Int }
 fn Tie.pick(self, edit rng: Rng) -> Int { @start + rng.below(@size) }
 
 // Returns the run that each candidate is in.
-fn find_ties(ranked: [Candidate]) -> List<Tie> {
-  var ties = List<Tie>()
-  for end in 1..=ranked.size {
-    if end < ranked.size and ranked[end].prediction == ranked[end - 1].prediction { continue }
-    tie = Tie { start: ties.size, size: end - ties.size }
-    ties.grow_to(end, tie)
+fn find_ties(sorted: [F64]) -> List<Tie> {
+  var ties = List.filled(sorted.size, Tie { start: 0, size: 0 }), start = 0
+  for end in 1..=sorted.size {
+    if end < sorted.size and sorted[end] == sorted[end - 1] { continue }
+    for at in start..end { ties[at] = Tie { start, size: end - start } }
+    start = end
   }
 
   ties
@@ -128,19 +131,17 @@ fn find_ties(ranked: [Candidate]) -> List<Tie> {
 
 // The `count` candidates that are nearest to a prediction lie side by side. Returns where they
 // start.
-fn start_of_nearest(ranked: [Candidate], prediction: F64, count: Int) -> Int {
-  require 0 <= count <= ranked.size
+fn start_of_nearest(sorted: [F64], prediction: F64, count: Int) -> Int {
+  require 0 <= count <= sorted.size
 
-  claim 0 <= result <= ranked.size - count
+  claim 0 <= result <= sorted.size - count
 
   // Begin with the candidates below it, and move up for each one that a higher one would replace.
-  above = ranked.partition_point(candidate => candidate.prediction < prediction)
+  above = sorted.partition_point(other => other < prediction)
   lowest = max(above - count, 0)
   var start = lowest
-  for at in lowest..min(above, ranked.size - count) {
-    if ranked[at + count].prediction - prediction <= prediction - ranked[at].prediction {
-      start += 1
-    }
+  for at in lowest..min(above, sorted.size - count) {
+    if sorted[at + count] - prediction <= prediction - sorted[at] { start += 1 }
   }
 
   start

@@ -71,7 +71,7 @@ fn Picker.strata_of(self, batch: Batch) -> List<Batch>? {
   divides = strata.usable(@predictors.divides_for(@step.evidence, batch))
   if divides.is_empty() { return none }
 
-  terms = @terms_for(batch)
+  terms = @terms_for(Batch { gaps: [], lenders: batch.lenders })
   target = match @pool.target {
     :numbers(numbers) => batch.lent(numbers)
     :labels(codes) => categories.first_sides(categories.groups_of(batch.lent(codes)), terms)
@@ -197,10 +197,9 @@ fn Picker.may_pass_edges(self, batch: Batch) -> Bool {
 
 // Gives each wish a lender whose number is the nearest to it.
 fn grant(wishes: [Wish], lenders: [Lender], numbers: [F64], edit rng: Rng) -> List<Loan> {
-  batch = Batch { gaps: wishes.map(wish => wish.gap), lenders }
-  batch.loans(
-    matching.pick_by_value(batch.lent(numbers), wishes.map(wish => wish.number), edit rng)
-  )
+  lent = lenders.map(lender => numbers[lender.donor])
+  picks = matching.pick_by_value(lent, wishes.map(wish => wish.number), edit rng)
+  List.filled_by(wishes.size, i => Loan { gap: wishes[i].gap, lender: lenders[picks[i]] })
 }
 
 fn Picker.terms_for(self, batch: Batch) -> List<Term> {

@@ -142,8 +142,14 @@ fn Plan.new(input: Table, at: Size, is_left_unfilled: Bool, options: Options) ->
 
   can_predict = column.is_predictor and not is_left_unfilled
   kept_back = if can_predict { keeping.find(column, donors) } else { none }
-  usual = keeping.without_outliers(column.cells, kept_back)
-  inputs = if can_predict { encoding.inputs(usual, options.predictor_labels) } else { [] }
+  inputs = if kept_back is some(kept) {
+    encoding.inputs(keeping.without_outliers(column.cells, kept), options.predictor_labels)
+  } else if can_predict {
+    encoding.inputs(column.cells, options.predictor_labels)
+  } else {
+    []
+  }
+
   marks = if can_predict { encoding.marks(column.cells) } else { none }
   can_be_blank = marks is not none or (can_predict and not column.skip_rule.is_empty())
   blanks = if can_be_blank { some(encoding.blanks(column.cells, is_skipped)) } else { none }

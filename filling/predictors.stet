@@ -5,7 +5,7 @@ import ./deciding { Evidence, JointCondition }
 import ./keeping
 import ./planning { Plan }
 import ./strata { Divide }
-import ./terms { Term, standardize }
+import ./terms { Term, in_batch }
 
 // An item for each of a column's rows, which follows the guesses in its gaps.
 type Series<T: Plain + Copy> {
@@ -112,9 +112,7 @@ pub fn Predictors.terms_for(self, evidence: Evidence, batch: Batch) -> List<Term
 }
 
 fn add_term(edit terms: List<Term>, for_lenders: [F64], for_gaps: [F64], batch: Batch) {
-  if standardize(batch.at_lenders(for_lenders), batch.at_gaps(for_gaps)) is some(term) {
-    terms.push(term)
-  }
+  if in_batch(for_lenders, for_gaps, batch) is some(term) { terms.push(term) }
 }
 
 // Returns the ways in which a batch's rows might need different regressions: whether each column
