@@ -1,18 +1,20 @@
 // Picks the donors for one step's gaps, from the table as it's filled so far.
 //
-// First it settles who may lend to whom, in this order:
-// 1. The lenders are the step's pool, along with its stand-ins (stand_ins.stet).
-// 2. All of the gaps are one batch. Those beside a kept-back outlier may be picked again, in a
-//    batch of just such rows (keeping.stet).
-// 3. A batch is divided into strata, if one regression doesn't suit it (strata.stet).
+// First it settles who may lend to whom. Each of these narrows the one before, since a regression
+// can only be judged on the rows that it will learn from.
+// 1. `pick`: The lenders are the step's pool, along with its stand-ins (stand_ins.stet).
+// 2. `pick`: All of the gaps are one batch. Those beside a kept-back outlier may be picked again,
+//    in a batch of just such rows (keeping.stet).
+// 3. `pick_batch`: A batch is divided into strata, if one regression doesn't suit it (strata.stet).
 //
-// Then each stratum's gaps get lenders, in the first of these ways that applies:
-// 4. A number that's predicted from strangers is drawn, until the last rounds (overlaps.stet).
-// 5. Otherwise a gap is matched with a lender whose prediction is near its own: by label, by band
-//    and then by number, or just by number.
+// Then `pick_stratum` gives each stratum's gaps their lenders, in the first way that applies:
+// 4. `draw`: A number that's predicted from strangers is drawn, until the last rounds, because
+//    matching would slowly make their relation too strong (overlaps.stet).
+// 5. Otherwise a gap is matched with a lender whose prediction is near its own: a label by
+//    `match_labels`, a number beside a mark by `match_bands`, and any other by `match_numbers`.
 //
-// Last, if the batch was divided, and so has more lenders than any one stratum:
-// 6. A number that was matched at its stratum's edge borrows from the whole batch instead.
+// Last, back in `pick_batch`, since it needs all of the strata's lenders:
+// 6. `grant`: A number that was matched at its stratum's edge borrows from the whole batch instead.
 
 import random { Rng }
 import ../data/lists { indexes }
@@ -66,11 +68,12 @@ fn Picker.pick_batch(self, batch: Batch, edit rng: Rng) -> List<Loan> {
   loans
 }
 
-// Returns none if the batch isn't divided.
+// Returns none if the batch isn't divided. It then has no edges with lenders beyond them either.
 fn Picker.strata_of(self, batch: Batch) -> List<Batch>? {
   divides = strata.usable(@predictors.divides_for(@step.evidence, batch))
   if divides.is_empty() { return none }
 
+  // Only the lenders can show a misfit.
   terms = @terms_for(Batch { gaps: [], lenders: batch.lenders })
   target = match @pool.target {
     :numbers(numbers) => batch.lent(numbers)
