@@ -2,10 +2,11 @@
 
 import impute { Column, Pooled }
 import random { Rng }
-import ./support/studies {
-  Finding, Report, chances, few_tables, fill, findings, hiding, hiding_answers, mean, noisy,
-  normals, shuffled, uniform, whole,
+import ./support/analyses { Finding, findings, mean }
+import ./support/samples {
+  chances, fill_study, hiding, hiding_answers, noisy, normals, shuffled, uniform, whole,
 }
+import ./support/studies { Report, few_tables }
 
 // Returns the mean of the second score.
 fn dropouts(edit rng: Rng) -> List<Pooled> {
@@ -16,7 +17,7 @@ fn dropouts(edit rng: Rng) -> List<Pooled> {
     is_marked[row] or is_empty[row] or rng.chance(if first[row] > 0.0 { 0.6 } else { 0.1 })
   }).inapplicable_where(row => is_marked[row])
 
-  imputation = fill([hiding("first", first, row => is_empty[row]), second], edit rng)
+  imputation = fill_study([hiding("first", first, row => is_empty[row]), second], edit rng)
   [imputation.pool(completed => mean(completed, "second", _ => true))]
 }
 
@@ -51,7 +52,7 @@ fn any_dropouts(edit rng: Rng) -> List<Finding> {
     columns.push(column.inapplicable_where(row => is_marked[row]))
   }
 
-  answers = fill(shuffled(columns, edit rng), edit rng, few_tables).pool_each(completed => [
+  answers = fill_study(shuffled(columns, edit rng), edit rng, few_tables).pool_each(completed => [
     mean(completed, "first", _ => true),
     mean(completed, "later 0", _ => true),
   ])

@@ -3,10 +3,11 @@
 import impute { Column, Pooled }
 import math
 import random { Rng }
-import ./support/studies {
-  Finding, Report, chances, few_tables, fill, findings, hiding, hiding_answers, mean, noisy,
-  normals, shuffled, uniform,
+import ./support/analyses { Finding, findings, mean }
+import ./support/samples {
+  chances, fill_study, hiding, hiding_answers, noisy, normals, shuffled, uniform,
 }
+import ./support/studies { Report, few_tables }
 
 // Returns the share with a job.
 fn employment(has_marks: Bool, edit rng: Rng) -> List<Pooled> {
@@ -21,7 +22,7 @@ fn employment(has_marks: Bool, edit rng: Rng) -> List<Pooled> {
     .inapplicable_where(row => has_marks and not is_empty[row] and not has_job[row])
     .applies_when("job", :labels(["yes"]))
 
-  [fill([job, pay], edit rng).pool(completed => mean(completed, "job", _ => true))]
+  [fill_study([job, pay], edit rng).pool(completed => mean(completed, "job", _ => true))]
 }
 
 // Pay applies to those who have a job, or to those whose hours are above 0. That answer is lost by
@@ -66,7 +67,7 @@ fn any_questionnaire(edit rng: Rng) -> List<Finding> {
     )
   }
 
-  answers = fill(shuffled(columns, edit rng), edit rng, few_tables)
+  answers = fill_study(shuffled(columns, edit rng), edit rng, few_tables)
     .pool_each(completed => [mean(completed, "work", _ => true), mean(completed, "pay", _ => true)])
 
   findings(answers, [if has_labels { 0.5 } else { 0.0 }, (2.0 / math.pi).sqrt()])

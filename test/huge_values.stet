@@ -2,10 +2,9 @@
 
 import impute { Column, Pooled }
 import random { Rng }
-import ./support/studies {
-  Finding, Report, chances, few_tables, fill, findings, hiding, mean, noisy, shuffled, slope,
-  uniform,
-}
+import ./support/analyses { Finding, findings, mean, slope }
+import ./support/samples { chances, fill_study, hiding, noisy, shuffled, uniform }
+import ./support/studies { Report, few_tables }
 
 // Returns the slope of pay on age among all but row 0, who earns this much.
 fn one_high_earner(top_pay: F64, edit rng: Rng) -> List<Pooled> {
@@ -18,7 +17,7 @@ fn one_high_earner(top_pay: F64, edit rng: Rng) -> List<Pooled> {
     hiding("pay", pays, row => row > 0 and row % 3 == 0).kept_back_where(row => row == 0),
   ]
 
-  [fill(columns, edit rng).pool(completed => slope(completed, "pay", "age", row => row > 0))]
+  [fill_study(columns, edit rng).pool(completed => slope(completed, "pay", "age", row => row > 0))]
 }
 
 // The first rows, from one to a third of them, are unlike the rest. One or two columns have values
@@ -47,7 +46,7 @@ fn any_outliers(edit rng: Rng) -> List<Finding> {
     columns.push(hiding("other", noisy(x, 1.0, edit rng), _ => rng.chance(0.2)))
   }
 
-  answers = fill(shuffled(columns, edit rng), edit rng, few_tables).pool_each(completed => [
+  answers = fill_study(shuffled(columns, edit rng), edit rng, few_tables).pool_each(completed => [
     slope(completed, "y 0", "x", row => row >= odd_rows),
     mean(completed, "x", row => row >= odd_rows),
   ])

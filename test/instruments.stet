@@ -1,9 +1,9 @@
 // Answers come out right when any few instruments are seldom used on the same row.
 
 import random { Rng }
-import ./support/studies {
-  Finding, Report, few_tables, fill, findings, hiding, noisy, normals, shuffled, slope, uniform,
-}
+import ./support/analyses { Finding, findings, slope }
+import ./support/samples { fill_study, hiding, noisy, normals, shuffled, uniform }
+import ./support/studies { Report, few_tables }
 
 // Each row has one of two or three instruments, and about 100 to 300 rows have a second one as
 // well. That may depend on the first one's reading. There may be another column, with gaps of its
@@ -31,7 +31,7 @@ fn any_instruments(edit rng: Rng) -> List<Finding> {
     columns.push(hiding("other", noisy(x, 2.0, edit rng), _ => rng.chance(loss)))
   }
 
-  imputation = fill(shuffled(columns, edit rng), edit rng, few_tables)
+  imputation = fill_study(shuffled(columns, edit rng), edit rng, few_tables)
   findings([imputation.pool(completed => slope(completed, "1", "0", _ => true))], [1.0])
 }
 

@@ -2,10 +2,11 @@
 
 import impute { Column, Pooled }
 import random { Rng }
-import ./support/studies {
-  Finding, Report, few_tables, fill, findings, hiding, hiding_answers, noisy, normals, shuffled,
-  slope, uniform, whole,
+import ./support/analyses { Finding, findings, slope }
+import ./support/samples {
+  fill_study, hiding, hiding_answers, noisy, normals, shuffled, uniform, whole,
 }
+import ./support/studies { Report, few_tables }
 
 // Returns the slope of pay on y, and that of y on x among the rows that have no pay.
 fn half_paid(spread: F64, has_rule: Bool, edit rng: Rng) -> List<Pooled> {
@@ -21,7 +22,7 @@ fn half_paid(spread: F64, has_rule: Bool, edit rng: Rng) -> List<Pooled> {
     columns.push(pay.inapplicable_where(row => row >= 1000))
   }
 
-  fill(columns, edit rng).pool_each(completed => [
+  fill_study(columns, edit rng).pool_each(completed => [
     slope(completed, "pay", "y", row => row < 1000),
     slope(completed, "y", "x", row => row >= 1000),
   ])
@@ -67,7 +68,7 @@ fn any_design(edit rng: Rng) -> List<Finding> {
   for at in 0..rng.below(3) { columns.push(partial("follows y {at}", y, edit rng)) }
   for at in 0..rng.below(5) { columns.push(partial("follows x {at}", x, edit rng)) }
 
-  answers = fill(shuffled(columns, edit rng), edit rng, few_tables).pool_each(completed => {
+  answers = fill_study(shuffled(columns, edit rng), edit rng, few_tables).pool_each(completed => {
     pays = completed.column("pay").numbers()
     [
       slope(completed, "pay", "y", _ => true),
@@ -85,7 +86,7 @@ fn many_patterns(edit rng: Rng) -> List<Finding> {
   y = noisy(x, 1.0, edit rng)
   columns = [whole("x", x), hiding("y", y, _ => rng.chance(0.3))]
     + List.filled_by(4, at => partial("{at}", y, edit rng))
-  answers = fill(columns, edit rng, few_tables).pool_each(completed => [
+  answers = fill_study(columns, edit rng, few_tables).pool_each(completed => [
     slope(completed, "0", "y", _ => true),
     slope(completed, "y", "x", _ => true),
   ])

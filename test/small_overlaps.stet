@@ -2,10 +2,9 @@
 
 import impute { Column, Pooled }
 import random { Rng }
-import ./support/studies {
-  Finding, Report, few_tables, fill, findings, hiding, hiding_answers, noisy, normals, shuffled,
-  slope, uniform,
-}
+import ./support/analyses { Finding, findings, slope }
+import ./support/samples { fill_study, hiding, hiding_answers, noisy, normals, shuffled, uniform }
+import ./support/studies { Report, few_tables }
 
 // Returns the slope of y on x. After the overlap, odd rows have only x, and even rows only y.
 fn two_instruments(size: Size, overlap: Int, edit rng: Rng) -> List<Pooled> {
@@ -15,7 +14,7 @@ fn two_instruments(size: Size, overlap: Int, edit rng: Rng) -> List<Pooled> {
     hiding("y", noisy(x, 1.0, edit rng), row => row >= overlap and row % 2 == 1),
   ]
 
-  [fill(columns, edit rng).pool(completed => slope(completed, "y", "x", _ => true))]
+  [fill_study(columns, edit rng).pool(completed => slope(completed, "y", "x", _ => true))]
 }
 
 // A test says yes or no, and a score is higher by some amount where it says yes.
@@ -29,7 +28,7 @@ fn any_test_and_score(edit rng: Rng) -> List<Finding> {
     hiding("score", scores, row => row >= overlap and row % 2 == 1),
   ]
 
-  imputation = fill(shuffled(columns, edit rng), edit rng, few_tables)
+  imputation = fill_study(shuffled(columns, edit rng), edit rng, few_tables)
   findings(
     [imputation.pool(completed => slope(completed, "score", "test", _ => true))],
     [difference],

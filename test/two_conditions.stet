@@ -2,10 +2,11 @@
 
 import impute { Column, Pooled }
 import random { Rng }
-import ./support/studies {
-  Finding, Report, chances, few_tables, fill, findings, hiding, hiding_answers, mean, noisy,
-  normals, shuffled, uniform, whole,
+import ./support/analyses { Finding, findings, mean }
+import ./support/samples {
+  chances, fill_study, hiding, hiding_answers, noisy, normals, shuffled, uniform, whole,
 }
+import ./support/studies { Report, few_tables }
 
 // Returns the share of women among those of childbearing age, the older and the younger.
 fn pregnancies(edit rng: Rng) -> List<Pooled> {
@@ -22,7 +23,7 @@ fn pregnancies(edit rng: Rng) -> List<Pooled> {
       .applies_when("age", :range(15, 49)),
   ]
 
-  fill(columns, edit rng).pool_each(completed => [
+  fill_study(columns, edit rng).pool_each(completed => [
     mean(completed, "female", row => 15.0 <= ages[row] <= 49.0),
     mean(completed, "female", row => ages[row] > 49.0),
     mean(completed, "female", row => ages[row] < 15.0),
@@ -75,7 +76,7 @@ fn any_rule(edit rng: Rng) -> List<Finding> {
     )
   }
 
-  answers = fill(shuffled(columns, edit rng), edit rng, few_tables).pool_each(completed => {
+  answers = fill_study(shuffled(columns, edit rng), edit rng, few_tables).pool_each(completed => {
     filled = completed.column("age").numbers()
     fits =
       List.filled_by(size, row => is_local[row] and filled[row] is some(age) and low <= age <= high)

@@ -2,7 +2,8 @@
 
 import impute { Cell, Column, Completed, Estimate, Options, PoolError, Pooled, TableError }
 import random { Rng }
-import ./helpers { fill, hiding, whole }
+import ../test/support/analyses { coverage_of }
+import ../test/support/samples { fill, hiding, whole }
 
 fn pooled_mean(columns: List<Column>, options: Options = Options {}, seed: Int = 1) -> Pooled {
   fill(columns, options, seed).pool(completed => impute.mean(completed.column("y").numbers()))
@@ -91,27 +92,23 @@ fn sample(study: Study, edit rng: Rng) -> List<Column> {
 
 const trials = 400
 
-fn coverage<E>(study: Study, analyze: fn(List<Column>, Int) -> Pooled fails E) -> F64 fails E {
-  var rng = random.new(7), hits = 0
-  for trial in 0..trials {
-    (low, high) = analyze(sample(study, edit rng), trial).interval()
-    if low <= 0.0 <= high { hits += 1 }
-  }
-
-  F64(hits) / F64(trials)
+fn trial_coverage<E>(study: Study, analyze: fn(List<Column>, Int) -> Pooled fails E) -> F64
+    fails E {
+  var rng = random.new(7)
+  coverage_of(List.filled_by(trials, trial => analyze(sample(study, edit rng), trial)), 0.0)
 }
 
 test "95% intervals hold the truth about 95% of the time" {
   set_time_limit(120s)
   options = Options { tables: 8, rounds: 3 }
   expect 0.92
-    <= coverage(each(Study.all), (columns, seed) => pooled_mean(columns, options, seed))
+    <= trial_coverage(each(Study.all), (columns, seed) => pooled_mean(columns, options, seed))
     <= 0.98
 }
 
 test "they still do when a quarter of the rows are kept back" {
   set_time_limit(120s)
-  share = coverage(each(Study.all), (columns, seed) => {
+  share = trial_coverage(each(Study.all), (columns, seed) => {
     kept = columns.map(column => column.kept_back_where(row => row % 4 == 0))
     pooled_mean(kept, Options { tables: 8, rounds: 3 }, seed)
   })
@@ -121,7 +118,7 @@ test "they still do when a quarter of the rows are kept back" {
 
 test "so do the intervals for a label's share" {
   set_time_limit(120s)
-  share = coverage(:lost_when_x_is_high, (columns, seed) => {
+  share = trial_coverage(:lost_when_x_is_high, (columns, seed) => {
     bands = columns[1].cells.map(cell => if cell is :number(y) {
       Cell.label("{y.floor()}")
     } else {
@@ -148,7 +145,7 @@ test "so do the intervals for a label's share" {
 }
 
 test "dropping the incomplete rows does far worse on the same studies" {
-  share = coverage(:lost_when_x_is_high, (columns, _) => {
+  share = trial_coverage(:lost_when_x_is_high, (columns, _) => {
     y = columns[1]
     pooled_mean([y.inapplicable_where(row => y.cells[row] is :missing)], Options { tables: 2 })
   })

@@ -2,7 +2,8 @@
 
 import impute { Cell, Column, Completed, Estimate, Imputation, Options }
 import random
-import ./helpers { expect_truth, fill, hiding, values_of, whole }
+import ../test/support/samples { fill, hiding, whole }
+import ./helpers { expect_truth, values_of }
 
 const quick = Options { tables: 4, rounds: 3 }
 

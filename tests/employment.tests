@@ -2,7 +2,8 @@
 
 import impute { Cell, Column, Completed, Estimate, Options }
 import random { Rng }
-import ./helpers { expect_truth, fill, whole }
+import ../test/support/samples { fill, whole }
+import ./helpers { expect_truth }
 
 const true_share = 0.736
 const true_pay = 40.37

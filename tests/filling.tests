@@ -2,7 +2,7 @@
 
 import impute { Cell, Column, Estimate, Imputation, Options, Shortage, Table }
 import random
-import ./helpers { fill, hiding }
+import ../test/support/samples { fill, hiding }
 
 // The numbers from 0, of which only the first `observed` are known.
 fn counting(name: Str, observed: Int, size: Size) -> Column {

@@ -1,22 +1,7 @@
-import impute { Cell, Column, Completed, Imputation, Options, Pooled, Table }
-import math
-import random
+// Helpers that only the tests use. Those that the scripts use too are in test/support/.
 
-pub fn fill(columns: List<Column>, options: Options = Options {}, seed: Int = 1) -> Imputation {
-  var rng = random.new(seed)
-  impute.fill(Table.new(columns), edit rng, options)
-}
-
-// Makes a column of these values, with some of its rows missing.
-pub fn hiding(name: Str, values: [F64], is_hidden: fn(Int) -> Bool) -> Column {
-  Column.numbers(name, List.filled_by(values.size, row => if is_hidden(row) {
-    none
-  } else {
-    some(values[row])
-  }))
-}
-
-pub fn whole(name: Str, values: [F64]) -> Column { hiding(name, values, _ => false) }
+import impute { Cell, Column, Completed, Imputation, Pooled }
+import ../test/support/analyses { coverage_of }
 
 pub fn values_of(completed: Completed, name: Str) -> List<F64> {
   completed.column(name).numbers().map(value => value else panic("no cell is inapplicable"))
@@ -27,11 +12,6 @@ pub fn donors_of(imputation: Imputation, name: Str, row: Int) -> List<Size> {
   Set.of(imputation.tables.filter_map(completed => completed.column(name).donors[row]))
     .keys()
     .sorted()
-}
-
-pub fn centered(values: [F64]) -> List<F64> {
-  mean = math.sum(values) / F64(values.size)
-  values.map(value => value - mean)
 }
 
 // Makes a column from words, where ? is missing, - is inapplicable, and the rest are values.
@@ -51,8 +31,6 @@ pub fn pay_of(words: Str) -> Column { written("pay", words).applies_when("job", 
 // Expects many studies to average near the truth, and their 95% intervals to hold it about as
 // often.
 pub fn expect_truth(studies: [Pooled], truth: F64, tolerance: F64) {
-  count = F64(studies.size)
-  expect (studies.sum(pooled => pooled.value) / count).is_near(truth, tolerance)
-  hits = studies.map(pooled => pooled.interval()).count(((low, high)) => low <= truth <= high)
-  expect 0.92 <= F64(hits) / count <= 0.98
+  expect (studies.sum(pooled => pooled.value) / F64(studies.size)).is_near(truth, tolerance)
+  expect 0.92 <= coverage_of(studies, truth) <= 0.98
 }

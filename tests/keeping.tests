@@ -2,7 +2,8 @@
 
 import impute { Column, Imputation, Options, Shortage, Table }
 import random
-import ./helpers { cells_of, donors_of, fill, hiding, pay_of, values_of, whole, written }
+import ../test/support/samples { fill, hiding, whole }
+import ./helpers { cells_of, donors_of, pay_of, values_of, written }
 
 const two_donors = Options { tables: 200, min_donors: 2 }
 

@@ -2,7 +2,7 @@
 
 import impute { Cell, Column, Options }
 import random
-import ./helpers { fill, hiding, whole }
+import ../test/support/samples { fill, hiding, whole }
 
 const rows = 600
 

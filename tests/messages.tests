@@ -1,7 +1,8 @@
 // The words that a caller sees when something is reported or refused.
 
 import impute { Estimate, Table }
-import ./helpers { fill, pay_of, written }
+import ../test/support/samples { fill }
+import ./helpers { pay_of, written }
 
 fn failure_of<T, E: Shown>(call: fn() -> T fails E) -> Text {
   _ = call() catch e { return "{e}" }

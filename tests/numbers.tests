@@ -2,20 +2,21 @@
 
 import impute { Column, Imputation, Options }
 import random
-import ./helpers { fill, hiding, values_of, whole }
+import ../test/support/samples { fill, hiding, noisy, normals, whole }
+import ./helpers { values_of }
 
 const rows = 300
 const quick = Options { tables: 3 }
 
 fn noise(seed: Int) -> List<F64> {
   var rng = random.new(seed)
-  List.filled_by(rows, _ => rng.normal())
+  normals(rows, edit rng)
 }
 
 // The values, with a tenth as much noise added.
 fn near(values: [F64], seed: Int) -> List<F64> {
-  errors = noise(seed)
-  List.filled_by(rows, row => values[row] + 0.1 * errors[row])
+  var rng = random.new(seed)
+  noisy(values, 0.1, edit rng)
 }
 
 // The worst table's root mean squared error in y's gaps. With a spread of 1, guessing scores 1.4.

@@ -2,7 +2,7 @@
 
 import impute { Answers, Cell, Column, Condition, Options, Shortage, Table }
 import random { Rng }
-import ./helpers { fill }
+import ../test/support/samples { fill }
 
 fn position(columns: [Column], name: Str) -> Int {
   columns.find_where(column => column.name == name) else panic("every decider exists")

@@ -1,27 +1,17 @@
 // Completed tables have the relations that the table had before its values were lost.
 
 import impute { Column, Options }
-import math
 import random { Rng }
-import ./helpers { centered, fill, hiding, values_of }
+import ../test/support/analyses { correlation }
+import ../test/support/samples { fill, hiding, noisy, shuffled }
+import ./helpers { values_of }
 
 const rows = 4000
-
-fn noisy(values: [F64], spread: F64, edit rng: Rng) -> List<F64> {
-  values.map(value => value + spread * rng.normal())
-}
-
-fn correlation(first: [F64], second: [F64]) -> F64 {
-  (xs, ys) = (centered(first), centered(second))
-  math.dot(xs, ys) / (math.dot(xs, xs) * math.dot(ys, ys)).sqrt()
-}
 
 // Fills the columns, in a random order, and returns the most that any two columns' correlation has
 // moved from the truth in the average table.
 fn worst_shift(columns: [Column], truth: [List<F64>], edit rng: Rng) -> F64 {
-  var shuffled = copy columns
-  rng.shuffle(edit shuffled)
-  tables = fill(shuffled, Options { tables: 2 }).tables
+  tables = fill(shuffled(columns, edit rng), Options { tables: 2 }).tables
     .map(completed => columns.map(column => values_of(completed, column.name)))
 
   var worst = 0.0

@@ -1,25 +1,18 @@
 // Skip rules keep the relations among the columns around them.
 
 import impute { Cell, Column, Options }
-import math
 import random { Rng }
-import ./helpers { centered, fill, hiding, whole }
+import ../test/support/analyses { correlation, where_both }
+import ../test/support/samples { fill, hiding, noisy, shuffled, whole }
 
 const rows = 4000
 
-// The correlation in the rows where both columns apply.
-fn correlation(first: [F64?], second: [F64?]) -> F64 {
-  both = List
-    .filled_by(rows, row => row)
-    .filter(row => first[row] is not none and second[row] is not none)
-  xs = centered(both.filter_map(row => first[row]))
-  ys = centered(both.filter_map(row => second[row]))
-  math.dot(xs, ys) / (math.dot(xs, xs) * math.dot(ys, ys)).sqrt()
+fn correlation_where_both(first: [F64?], second: [F64?]) -> F64 {
+  (xs, ys) = where_both(first, second, _ => true)
+  correlation(xs, ys)
 }
 
-fn noisy(values: [F64], spread: F64, edit rng: Rng) -> List<F64?> {
-  values.map(value => some(value + spread * rng.normal()))
-}
+fn known(values: [F64]) -> List<F64?> { values.map(value => some(value)) }
 
 // Leaves out the values in the rows where the deciding one is negative or inapplicable.
 fn asked(values: [F64?], deciding: [F64?]) -> List<F64?> {
@@ -36,17 +29,15 @@ fn losing(name: Str, values: [F64?], is_lost: fn(Int) -> Bool) -> Column {
 
 // Fills the columns, in a random order, and checks the first few against the truth.
 fn expect_relations(columns: [Column], truth: [List<F64?>], edit rng: Rng) {
-  var shuffled = copy columns
-  rng.shuffle(edit shuffled)
-  tables = fill(shuffled, Options { tables: 2, rounds: 5 }).tables
+  tables = fill(shuffled(columns, edit rng), Options { tables: 2, rounds: 5 }).tables
     .map(completed => columns[..truth.size].map(column => completed.column(column.name).numbers()))
 
   for a in 0..truth.size {
     blanks = tables.sum(values => F64(values[a].count(value => value is none))) / 2.0
     expect blanks.is_near(F64(truth[a].count(value => value is none)), 0.02 * F64(rows))
     for b in 0..a {
-      found = tables.sum(values => correlation(values[a], values[b])) / 2.0
-      expect found.is_near(correlation(truth[a], truth[b]), 0.05)
+      found = tables.sum(values => correlation_where_both(values[a], values[b])) / 2.0
+      expect found.is_near(correlation_where_both(truth[a], truth[b]), 0.05)
     }
   }
 }
@@ -56,10 +47,10 @@ test "relations are kept down a chain that's lost together, even if its top isn'
   (is_predictor, loses_outcome) = (each(true, false), each(true, false))
   var rng = random.new(each(0..3))
   cause = List.filled_by(rows, _ => 0.7 + rng.normal())
-  top = noisy(cause, 0.8, edit rng)
-  middle = asked(noisy(cause, 0.8, edit rng), top)
-  bottom = asked(noisy(cause, 0.8, edit rng), middle)
-  outcome = noisy(cause, 0.8, edit rng)
+  top = known(noisy(cause, 0.8, edit rng))
+  middle = asked(known(noisy(cause, 0.8, edit rng)), top)
+  bottom = asked(known(noisy(cause, 0.8, edit rng)), middle)
+  outcome = known(noisy(cause, 0.8, edit rng))
 
   is_lost = cause.map(x => rng.chance(if x > 0.7 { 0.15 } else { 0.5 }))
   columns = [
@@ -79,7 +70,7 @@ test "a restated column still follows its row when one decider joins it to many 
   var rng = random.new(1)
   age = List.filled_by(rows, _ => some(2.0 + rng.normal()))
   x = List.filled_by(rows, _ => rng.normal())
-  inches = asked(noisy(x, 0.5, edit rng), age)
+  inches = asked(known(noisy(x, 0.5, edit rng)), age)
   lacks_height = x.map(_ => rng.chance(0.35))
 
   var answers: List<Column> = [
@@ -94,7 +85,7 @@ test "a restated column still follows its row when one decider joins it to many 
     + answers.map(column => column.applies_when("age", :range(0, none)))
     + [losing("age", age, row => row % 100 == 0)]
 
-  expect_relations(columns, [x.map(value => some(value)), inches], edit rng)
+  expect_relations(columns, [known(x), inches], edit rng)
 }
 
 test "a gap follows whether a column applies, when that's known and the two are lost together" {

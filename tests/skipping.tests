@@ -1,7 +1,8 @@
 // What a caller can rely on for a table with skip rules.
 
 import impute { Column, Options, Shortage }
-import ./helpers { cells_of, donors_of, fill, hiding, pay_of, written }
+import ../test/support/samples { fill, hiding }
+import ./helpers { cells_of, donors_of, pay_of, written }
 
 const two_donors = Options { tables: 200, min_donors: 2 }
 

@@ -1,19 +1,10 @@
 // A pooled slope is as uncertain as it says. In every study, y = x + noise, so the true slope is 1.
 
-import impute { Column, Completed, Estimate, Options, Pooled }
+import impute { Column, Options, Pooled }
 import math
 import random { Rng }
-import ./helpers { centered, fill, hiding, values_of, whole }
-
-// The least-squares slope of y on x.
-fn slope(completed: Completed) -> Estimate {
-  xs = centered(values_of(completed, "x"))
-  ys = centered(values_of(completed, "y"))
-  value = math.dot(xs, ys) / math.dot(xs, xs)
-  degrees_of_freedom = F64(xs.size - 2)
-  noise = math.sum_of_pairs(xs, ys, (x, y) => (y - value * x).powi(2)) / degrees_of_freedom
-  Estimate { value, variance: noise / math.dot(xs, xs), degrees_of_freedom }
-}
+import ../test/support/analyses { centered, coverage_of, slope }
+import ../test/support/samples { fill, hiding, whole }
 
 type Study = y_lost_when_x_is_high | x_lost_when_y_is_high | both_lost_at_random
 
@@ -45,14 +36,17 @@ fn pooled_slopes(study: Study) -> List<Pooled> {
   }
 
   var rng = random.new(7)
-  List.filled_by(trials, trial => fill(sample(study, edit rng), options, trial).pool(slope))
+  List.filled_by(trials, trial => fill(sample(study, edit rng), options, trial).pool(completed => {
+    estimate = slope(completed, "y", "x", _ => true)
+    expect estimate.degrees_of_freedom == 298.0  // No row was left out.
+    estimate
+  }))
 }
 
 test "a slope's 95% intervals hold the truth about 95% of the time" {
   set_time_limit(120s)
   slopes = pooled_slopes(each(Study.all))
-  hits = slopes.map(pooled => pooled.interval()).count(((low, high)) => low <= 1.0 <= high)
-  expect 0.93 <= F64(hits) / F64(trials) <= 0.97
+  expect 0.93 <= coverage_of(slopes, 1.0) <= 0.97
 
   // The variance that a study reports is about how much the slopes really vary between studies.
   errors = centered(slopes.map(pooled => pooled.value))
