@@ -1,7 +1,8 @@
 // Fills a large survey with one list of rows kept back in every column, and checks the donors.
 
-import impute { Column, Options, Table }
+import impute { Options, Table }
 import random
+import ./support/samples { wealth_survey }
 
 const rows = 100_000
 
@@ -9,15 +10,7 @@ fn is_kept(row: Int) -> Bool { row % 3 == 0 }
 
 fn main() {
   var rng = random.new(1)
-  wealth = List.filled_by(rows, _ => rng.normal())
-  var columns = List.filled_by(9, at => {
-    values = wealth.map(x => if rng.chance(0.2) { none } else { some(F64(at) + x + rng.normal()) })
-    Column.numbers("answer {at}", values).kept_back_where(is_kept)
-  })
-
-  bands = wealth.map(x => if rng.chance(0.2) { none } else { some("{(x + rng.normal()).sign()}") })
-  columns.push(Column.labels("band", bands).kept_back_where(is_kept))
-
+  columns = wealth_survey(rows, edit rng).map(column => column.kept_back_where(is_kept))
   imputation = impute.fill(Table.new(columns), edit rng, Options { tables: 4, rounds: 3 })
   for completed in imputation.tables {
     for column in completed.columns {

@@ -2,6 +2,7 @@
 
 import impute { Cell, Column, Completed, Estimate, Imputation, Options }
 import random
+import ../data/lists { indexes }
 import ../test/support/samples { fill, hiding, whole }
 import ./helpers { expect_truth, values_of }
 
@@ -20,8 +21,7 @@ fn with_gaps(name: Str, truth: [Text]) -> Column {
 fn shares(imputation: Imputation, name: Str, passes: fn(Int, Cell) -> Bool) -> List<F64> {
   imputation.tables.map(completed => {
     column = completed.column(name)
-    filled =
-      List.filled_by(column.donors.size, row => row).filter(row => column.donors[row] is not none)
+    filled = indexes(column.donors.size).filter(row => column.donors[row] is not none)
     F64(filled.count(row => passes(row, column.cell(row)))) / F64(filled.size)
   })
 }

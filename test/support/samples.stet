@@ -60,3 +60,18 @@ pub fn fill_study(
   if not imputation.unfilled.is_empty() { panic("a column was reported") }
   imputation
 }
+
+// Nine answers and a band that all follow a hidden wealth, each missing in a fifth of the rows. The
+// true mean of "answer 3" is 3, and so on.
+pub fn wealth_survey(rows: Size, edit rng: Rng) -> List<Column> {
+  wealth = normals(rows, edit rng)
+  var columns = List.filled_by(9, at => {
+    values = wealth.map(x => if rng.chance(0.2) { none } else { some(F64(at) + x + rng.normal()) })
+    Column.numbers("answer {at}", values)
+  })
+
+  bands =
+    wealth.map(x => if rng.chance(0.2) { none } else { some("band {(x + rng.normal()).sign()}") })
+  columns.push(Column.labels("band", bands))
+  columns
+}

@@ -1,8 +1,10 @@
-// Answers come out right when any few instruments are seldom used on the same row.
+// Answers come out right when columns are seldom observed together, in designs that are drawn at
+// random. The fixed ones are in small_overlaps.stet, so that each script is quick.
 
+import impute { Column }
 import random { Rng }
 import ./support/analyses { Finding, findings, slope }
-import ./support/samples { fill_study, hiding, noisy, normals, shuffled, uniform }
+import ./support/samples { fill_study, hiding, hiding_answers, noisy, normals, shuffled, uniform }
 import ./support/studies { Report, few_tables }
 
 // Each row has one of two or three instruments, and about 100 to 300 rows have a second one as
@@ -35,8 +37,27 @@ fn any_instruments(edit rng: Rng) -> List<Finding> {
   findings([imputation.pool(completed => slope(completed, "1", "0", _ => true))], [1.0])
 }
 
+// A test says yes or no, and a score is higher by some amount where it says yes.
+fn any_test_and_score(edit rng: Rng) -> List<Finding> {
+  (size, overlap) = (rng.between(1500, 3000), rng.between(100, 300))
+  answers = List.filled_by(size, _ => rng.chance(0.4))
+  difference = uniform(0.5, 3.0, edit rng)
+  scores = noisy(answers.map(is_yes => if is_yes { difference } else { 0.0 }), 1.0, edit rng)
+  columns: List<Column> = [
+    hiding_answers("test", answers, row => row >= overlap and row % 2 == 0),
+    hiding("score", scores, row => row >= overlap and row % 2 == 1),
+  ]
+
+  imputation = fill_study(shuffled(columns, edit rng), edit rng, few_tables)
+  findings(
+    [imputation.pool(completed => slope(completed, "score", "test", _ => true))],
+    [difference],
+  )
+}
+
 fn main() -> u8 {
   var report = Report.new()
   report.check_kind("any instruments", (edit rng) => any_instruments(edit rng))
+  report.check_kind("any test and score", (edit rng) => any_test_and_score(edit rng))
   report.exit_code()
 }
