@@ -1,8 +1,10 @@
 # impute
 
-Fills a table's gaps several ways, and pools your analyses so that the gaps widen the uncertainty. Statisticians call this multiple imputation by chained equations, with predictive mean matching and Rubin's rules.
+This package is for analyzing a table that has missing values. Dropping the incomplete rows wastes data and can bias the answer, while filling the gaps with averages makes the answer look more certain than it is. So the package fills the gaps several times over, each time with real values borrowed from similar rows. You run your analysis on each completed table, and it pools the results into one answer whose interval allows for the gaps.
 
-Add it to a Stet program with `stet add PATH_TO_THIS_FOLDER stats/impute`.
+## A first example
+
+Add the package to a Stet program with `stet add PATH_TO_THIS_FOLDER stats/impute`. This program builds a table, fills its gaps and estimates the mean pay.
 
 ```stet
 import random
@@ -26,35 +28,62 @@ fn main() {
 }
 ```
 
-demo/main.stet is a longer example, which compares filling the gaps with dropping them.
+It prints this:
 
-## Using it
+```text
+Mean pay is 39.4 (33.8 to 45.1)
+The gaps caused 8% of its variance
+```
 
-**Build a table** from `Column.numbers` and `Column.labels`, where a `none` is missing until `inapplicable_where` says otherwise. Or write `Column { name, cells }`, with each cell a `:number(x)`, `:label(text)`, `:missing` or `:inapplicable`. Rows count from 0.
+The numbers in parentheses are a 95% interval. Both columns have enough values to be filled, so the loop over `unfilled` prints nothing. demo/main.stet is a longer example, which compares filling the gaps with dropping them.
 
-**Keep a value back** if it belongs in your results but is nobody else's, as in `pay.kept_back_where(row => row == 2)`. It stays in place and helps to predict the rest of its row, but it isn't a donor, and its own column's regressions leave it out. If it's far from the column's other values, so do the regressions for other rows' gaps. Otherwise it's read like any observed value, by skip rules too. An equal value in another row still lends, and so do the row's other columns. Choices add up, and choosing a blank cell does nothing.
+Before you rely on an answer, read [what the method assumes](#what-the-method-assumes) and [its limits](#limits).
 
-**Fill it** with `impute.fill(table, edit rng, Options { … })`. The result has the completed `tables`, and lists in `unfilled` the columns that had too few donors, or whose skip rule names an unfilled column.
+## Building a table
 
-| Option | Default | Meaning |
+A table is a list of columns that have different names and the same size, and its rows count from 0. Each column holds either finite numbers or text labels. Make one with `Column.numbers` or `Column.labels`. You can also write `Column { name, cells }`, where each cell is a `:number(x)`, a `:label(text)`, `:missing` or `:inapplicable`.
+
+There are two kinds of blank cell. A *missing* cell has a value that nobody knows, so it's a gap to be filled. An *inapplicable* cell has no value to know, like the pay of someone who has retired, so it stays blank. Each `none` that you give is missing, until `inapplicable_where` marks it otherwise.
+
+Every column helps to predict the others. If one says nothing about them, such as a serial number, turn that off with `Column { ..serial, is_predictor: false }`.
+
+## Filling it
+
+Call `impute.fill(table, edit rng)`, where `rng` is a `random.Rng` that you can seed from any source. Each gap borrows a value that was observed in the same column, and the row that lends it is called its *donor*.
+
+The result has the completed tables in `tables`. Its `unfilled` lists the columns that were left with their gaps, because they had too few donors or because their skip rule names an unfilled column. To change a default, pass a third argument such as `Options { tables: 50 }`.
+
+| Option | Default | What it does |
 |-|-|-|
-| `tables` | 20 | How many completed tables to make. Pooling needs two or more |
-| `rounds` | 10 | How many times each table's columns are predicted in turn. Half as many again are added if two columns are seldom observed together |
-| `neighbors` | 5 | How many of the nearest donors a gap chooses among, at least. It adds any that are within the doubt about its prediction |
-| `min_donors` | 10 | A column with fewer observed values, not counting those kept back, is left unfilled |
-| `predictor_labels` | 50 | How many of a column's commonest labels are told apart when it predicts others |
+| `tables` | 20 | This many completed tables are made. Pooling needs two or more. |
+| `rounds` | 10 | Each table's columns are predicted in turn this many times. Half as many rounds again are added if two columns are seldom observed together. |
+| `neighbors` | 5 | A gap chooses among at least this many of the nearest donors. It adds any that are within the doubt about its prediction. |
+| `min_donors` | 10 | A column with gaps is left unfilled if it has fewer observed values than this, not counting those that are kept back. |
+| `predictor_labels` | 50 | This many of a column's commonest labels are told apart when it predicts others. |
 
-**Read a completed table** through its `columns`, or `column(name)`.
+Read a completed table through its `columns`, or find one of them with `column(name)`.
 
 | On a column | What you get |
 |-|-|
-| `numbers()`, `labels()` | Each row's value, or `none` where it's inapplicable. They fail on a column that was left unfilled |
-| `cells()`, `cell(row)` | The cells, including any that are still missing |
-| `donors[row]` | The row that a value was borrowed from, or `none` if the cell wasn't filled |
-| `is_skipped[row]` | Whether the cell was missing, and its skip rule made it inapplicable |
-| `original` | The column as you passed it in |
+| `numbers()`, `labels()` | These return each row's value, or `none` where it's inapplicable. They fail on a column that was left unfilled. |
+| `cells()`, `cell(row)` | These return the cells, including any that are still missing. |
+| `donors[row]` | This is the row that a value was borrowed from, or `none` if the cell wasn't filled. |
+| `is_skipped[row]` | This says whether the cell was missing, and its skip rule made it inapplicable. |
+| `original` | This is the column as you passed it in. |
 
-**Pool any analysis** that returns an `Estimate { value, variance, degrees_of_freedom }`, where the variance is the squared standard error. Use `imputation.pool(analysis)`, or `pool_each` if it returns a list of them, or `impute.pool(estimates)` if you've already made them. `impute.mean` is a ready-made analysis. The result has `value`, `standard_error()`, `interval(level)` and `p_value(expected)`. Its `share_from_gaps` is the share of its `variance` that the missing values caused, and `within_variance` is the rest.
+## Pooling an analysis
+
+An analysis is a function that takes one completed table and returns an `Estimate { value, variance, degrees_of_freedom }`, where the variance is the squared standard error. `impute.mean` makes such an estimate for a mean, and you can write any other yourself.
+
+`imputation.pool(analysis)` runs it on every table and pools the estimates. Use `pool_each` if your analysis returns a list of estimates, or `impute.pool(estimates)` if you've already made them.
+
+The result has a `value`, and the methods `standard_error()`, `interval(level)` and `p_value(expected)`. Its `share_from_gaps` is the share of its `variance` that the missing values caused, and `within_variance` is the rest.
+
+## Keeping a value back
+
+Keep a value back if it belongs in your results but is nobody else's, as in `pay.kept_back_where(row => row == 2)`. Choices add up, and choosing a blank cell does nothing.
+
+The value is never lent, and its own column's regressions leave it out. If it's far from the column's other values, so do the regressions for other rows' gaps. Otherwise it's like any observed value: it stays in place, helps to predict the rest of its row, and is read by skip rules. An equal value in another row still lends, and so do the row's other columns.
 
 ## Skip rules
 
@@ -82,14 +111,19 @@ fn main() {
 }
 ```
 
+It prints this:
+
+```text
+Row 5 has a pay in 11 of 20 tables
+```
+
 Each `applies_when` adds a condition to the column's `skip_rule`, and they all have to hold. A range includes its ends, and `none` leaves one open, as in `:range(16, none)`. A condition fails where the deciding cell is inapplicable. A deciding column may stand anywhere, and rules bind even if a column isn't a predictor.
 
-| The cell that you gave | What happens |
-|-|-|
-| Missing, where the rule already fails, directly or down a chain | It's inapplicable in every table, and isn't counted as a gap |
-| Any other missing cell | Each table goes by its own final values. It's filled where the rule holds, and is inapplicable, with no donor, where it fails |
-| A value | It shows that the rule holds, so the deciding gaps in its row borrow only values that fit, all the way up the chain |
-| Inapplicable | It stays blank even where the rule holds. It helps to predict a deciding column, by whether the rule's other conditions hold |
+What happens to a cell depends on how you gave it:
+- A missing cell whose rule already fails, directly or down a chain, is inapplicable in every table. It isn't counted as a gap.
+- For any other missing cell, each table goes by its own final values. The cell is filled where the rule holds, and is inapplicable, with no donor, where it fails.
+- A value shows that its rule holds, so the deciding gaps in its row borrow only values that fit, all the way up the chain.
+- An inapplicable cell stays blank even where the rule holds. It helps to predict a deciding column, by whether the rule's other conditions hold.
 
 A column with gaps is left unfilled if its rule names one that is, and all of its gaps stay missing. If it had enough donors itself, its report's `unfilled_decider` is the first such column in the table.
 
@@ -99,25 +133,64 @@ A column with gaps is left unfilled if its rule names one that is, and all of it
 - a condition gives labels for a column of numbers, or a range for a column of labels
 - no choice of donors could make the rules of a row's observed values all hold. This names the row too. A kept-back value isn't a donor, even if it's the only one that fits.
 
-## How it works
+## What's proved
 
-Each table starts with donors picked at random. Then each incomplete column is regressed on all of the others, and each gap borrows from one of the rows whose predictions are nearest to its own. The gaps' coefficients and the donors' weights are drawn at random, so the tables differ by as much as the data leave in doubt. A column of labels is predicted by splitting its labels in two, again and again. An inapplicable cell neither lends nor borrows, but being inapplicable helps to predict the other columns.
+The proofs say which cells are filled, where their values may come from, and that pooling keeps your analyses' own doubt. They don't say that a donor is a good match, or that an interval holds the truth. That's only tested, and the limits below are cases where it fails. They cover calls that finish without a panic.
 
-Incomplete columns that are highly correlated, or that tend to be missing together, form a family. Where a row lacks several of them, the first is predicted without the others, which then follow it. So a total and its parts, or one height in two units, can't just confirm each other's guesses.
+These are proved about building a table:
+- `Column.numbers` and `Column.labels` keep each value in its row, make each `none` missing, and keep nothing back.
+- `inapplicable_where` marks the chosen rows and changes nothing else. It fails exactly when one of them has a value.
+- `kept_back_where` adds the chosen rows that have a value to those already kept back, and changes nothing else.
+- `applies_when` adds its condition and changes nothing else.
+- `Table.new` keeps your columns as they are. It accepts them only if their names differ, their sizes match, and each holds only labels or only finite numbers, apart from blanks. It accepts every such table that has no skip rules.
+- `Table.new` refuses skip rules that form a circle, or name a column that isn't in the table. Its other decisions about rules are only tested.
 
-In the same way, a deciding gap is filled before the gaps that it decides, and without their guesses. A gap that's predicted without some columns learns from the donors, and also from the gaps that those columns helped to fill. So someone who answered nothing is filled like everyone who answered anything.
+These hold for every table that `fill` returns:
+- Observed cells never change, and inapplicable cells stay blank.
+- Every filled value is the one that was observed in the same column, in the row that's recorded as its donor. That cell is never one that you kept back.
+- A column with gaps is left unfilled if it has fewer than `min_donors` observed cells that aren't kept back, or if its skip rule names an unfilled column. Its gaps stay missing, and it's reported once, in the columns' order, with the right counts and `unfilled_decider`. No other column is reported.
+- A missing cell whose rule fails on the cells that you gave is inapplicable, and isn't counted as a gap.
+- In a column that isn't reported, a gap is inapplicable and has no donor where its rule fails in that table, and is filled everywhere else.
+- A missing cell becomes inapplicable only where its rule fails in that table.
+- No cell has a value where its rule fails. That's proved for filled cells. For observed ones it's checked on every call, which would panic rather than return such a table.
+- All of this holds whether you read a column by `cell`, `cells`, `numbers` or `labels`.
 
-Where a column applies to only some rows, one regression may not suit both kinds of row. They then get a regression and donors each. So do the rows where a rule's other conditions hold and those where they fail, and rows with kept-back values that plainly differ from the rest.
+These hold for every result of `imputation.pool`, `imputation.pool_each` and `impute.pool`:
+- Its `within_variance` is the average variance of the estimates from all of the tables, apart from rounding.
+- Its `variance` is at least that average plus its `between_variance`, which is never negative. So gaps never shrink the variance. That they widen it, and by the right amount, is only tested.
+- Its `share_from_gaps` is between 0 and 1. If `variance` is between 1e-50 and 1e50, it's within 1e-14 of `1 - within_variance / variance`.
 
-Two columns that are seldom observed together start from just the rows that have both, since the other rows only echo the last guess.
+`inapplicable_where`, `kept_back_where`, `imputation.pool` and `pool_each` take a function of yours. Their proofs (proved.stet) assume that its answer depends only on the row or table that it's given.
 
-With the defaults, 100,000 rows of 10 incomplete columns take about 6 seconds on four cores, and 420 MB. A family's columns take up to three times as long. A deciding column takes a regression for each different set of donors that fit its gaps, and more beside inapplicable cells, so 30 columns with a different range each took two to eight times as long as with no rules. Tables with inapplicable cells, kept-back values or very many gaps can take about twice as long as plainer ones of their size. Time grows with the rows, and with up to the cube of the columns, where each label that's told apart counts as a column.
+The compiler also checks that `fill` can't reach a clock, a file or another source of random numbers.
+
+## What's only tested
+
+Tests and simulations check the following, on the cases that they try.
+
+- Donors have similar predictions, and `rounds`, `neighbors`, `predictor_labels` and `is_predictor` do what they say.
+- Correlations survive when related columns are missing together, a label that another column gives away comes back right, and an unrelated column adds little doubt.
+- The same random numbers give the same tables, and a second call with the same generator gives new ones.
+- Pooling accepts valid estimates. Its value, variance between tables, total variance, degrees of freedom, intervals and p-values match the textbook formulas, and so does `impute.mean`.
+- In simulated studies, 95% intervals hold the truth 92% to 98% of the time for a mean and a label's share (120 rows), and 93% to 97% for a slope (300 rows). The table under the assumptions below comes from a separate, larger run.
+- With skip rules, they hold it 92% to 98% of the time for the share with a job and their mean pay, and for the mean and the shares of an age that decides by a range (300 rows).
+- A deciding gap borrows a value that fits its row's observed answers. It goes by prediction among those donors, and learns from the cells that you marked inapplicable.
+- `Table.new` refuses bad lists and ranges, conditions of the wrong kind and rows that no donors could fit, and accepts other skip rules. Random questionnaires are compared with a slow model that tries every choice of donors.
+- A kept-back value is left out of its own column's regressions, and still predicts its row's other columns. Equal values and the row's other columns still lend. With a quarter of the rows kept back, intervals for a mean hold the truth 92% to 98% of the time (120 rows).
+- In studies whose designs are drawn at random, intervals hold the truth 92% to 98% of the time, and the average error is under 0.3 standard errors. The scripts in test/ check that where columns apply to only some rows, some people answered nothing, columns are seldom observed together, a rule has several conditions, or huge values are kept back.
+- A refusal names the right reason, and a completed column's `is_skipped` is true for just the missing cells that its rule skipped.
+- This page's examples print what it shows.
+- Calls finish without a panic.
+
+Indexes in the arithmetic, an interval's level and a p-value's hypothesis are checked at run time.
 
 ## What the method assumes
 
-- What you observed explains which values are missing. If high earners keep quiet, and no other column shows who they are, the answer is biased.
+An interval can be trusted only as far as these hold.
+
+- What you observed explains which values are missing. If high earners keep quiet, and no other column shows who they are, the answer is biased. So include any column that helps to show whose values are missing.
 - A missing cell says nothing about whether its skip rule holds. If job is lost by itself, and you give every blank pay as missing, then a missing pay does hint at no job, and too many people are given one. So mark a cell inapplicable wherever you know that its question was skipped.
-- No gap is like the values that you kept back. If you keep back every high pay, no gap can get one.
+- No gap is like the values that you kept back. If you keep back every high pay, no gap can get one, and nothing warns you. So keep back only the values that are nobody else's.
 - Relations are roughly linear. Include every column that your analysis uses, and any product or square that it looks for.
 - Gaps have similar donors, since a filled value never lies outside the observed range. Where donors are scarce, slopes come out too flat, and more `neighbors` make that worse.
 - Columns that determine each other are filled as a family. That misses some that are neither correlated in pairs nor often missing together, and a large family's rarer patterns of gaps. Those gaps only predict each other, which weakens their relations to the rest of the row. So it's safest to work out a total after filling. If columns are just very close, use more `rounds`.
@@ -150,50 +223,24 @@ Nothing warns you of these. Each can give a biased answer, or an interval of the
 - **Intervals may be a little too wide.** With only an unrelated predictor and 2,000 rows, they held the truth 97% to 98% of the time, and the gaps were blamed for 49% of a mean's variance when 40% of the values were missing. That errs on the safe side.
 - **Estimates that differ by less than about 1e-160 get a variance of 0,** and so look exact. They aren't refused, so measure them in smaller units.
 
-## What's proved
+## How it works
 
-The proofs say which cells are filled, where their values may come from, and that pooling keeps your analyses' own doubt. They don't say that a donor is a good match, or that an interval holds the truth. That's only tested, and the limits above are cases where it fails. They cover calls that finish without a panic.
+Statisticians call this method multiple imputation by chained equations, with predictive mean matching and Rubin's rules.
 
-When you build a table:
-- `Column.numbers` and `Column.labels` keep each value in its row, make each `none` missing, and keep nothing back.
-- `inapplicable_where` marks the chosen rows and changes nothing else. It fails exactly when one of them has a value.
-- `kept_back_where` adds the chosen rows that have a value to those already kept back, and changes nothing else.
-- `applies_when` adds its condition and changes nothing else.
-- `Table.new` keeps your columns as they are. It accepts them only if their names differ, their sizes match, and each holds only labels or only finite numbers, apart from blanks. It accepts every such table that has no skip rules.
-- `Table.new` refuses skip rules that form a circle, or name a column that isn't in the table. Its other decisions about rules are only tested.
+Each table starts with donors picked at random. Then each incomplete column is regressed on all of the others, and each gap borrows from one of the rows whose predictions are nearest to its own. The gaps' coefficients and the donors' weights are drawn at random, so the tables differ by as much as the data leave in doubt. A column of labels is predicted by splitting its labels in two, again and again. An inapplicable cell neither lends nor borrows, but being inapplicable helps to predict the other columns.
 
-For every table that `fill` returns:
-- Observed cells never change, and inapplicable cells stay blank.
-- Every filled value is the one that was observed in the same column, in the row that's recorded as its donor. That cell is never one that you kept back.
-- A column with gaps is left unfilled if it has fewer than `min_donors` observed cells that aren't kept back, or if its skip rule names an unfilled column. Its gaps stay missing, and it's reported once, in the columns' order, with the right counts and `unfilled_decider`. No other column is reported.
-- A missing cell whose rule fails on the cells that you gave is inapplicable, and isn't counted as a gap.
-- In a column that isn't reported, a gap is inapplicable and has no donor where its rule fails in that table, and is filled everywhere else.
-- A missing cell becomes inapplicable only where its rule fails in that table.
-- No cell has a value where its rule fails. That's proved for filled cells. For observed ones it's checked on every call, which would panic rather than return such a table.
-- All of this holds whether you read a column by `cell`, `cells`, `numbers` or `labels`.
+Incomplete columns that are highly correlated, or that tend to be missing together, form a family. Where a row lacks several of them, the first is predicted without the others, which then follow it. So a total and its parts, or one height in two units, can't just confirm each other's guesses.
 
-For every result of `imputation.pool`, `imputation.pool_each` and `impute.pool`:
-- Its `within_variance` is the average variance of the estimates from all of the tables, apart from rounding.
-- Its `variance` is at least that average plus its `between_variance`, which is never negative. So gaps never shrink the variance. That they widen it, and by the right amount, is only tested.
-- Its `share_from_gaps` is between 0 and 1. If `variance` is between 1e-50 and 1e50, it's within 1e-14 of `1 - within_variance / variance`.
+In the same way, a deciding gap is filled before the gaps that it decides, and without their guesses. A gap that's predicted without some columns learns from the donors, and also from the gaps that those columns helped to fill. So someone who answered nothing is filled like everyone who answered anything.
 
-`inapplicable_where`, `kept_back_where`, `imputation.pool` and `pool_each` take a function of yours. Their proofs (proved.stet) assume that its answer depends only on the row or table that it's given.
+Where a column applies to only some rows, one regression may not suit both kinds of row. They then get a regression and donors each. So do the rows where a rule's other conditions hold and those where they fail, and rows with kept-back values that plainly differ from the rest.
 
-The compiler also checks that `fill` can't reach a clock, a file or another source of random numbers.
+Two columns that are seldom observed together start from just the rows that have both, since the other rows only echo the last guess.
 
-## What's only tested
+## Time and memory
 
-- Donors have similar predictions, and `rounds`, `neighbors`, `predictor_labels` and `is_predictor` do what they say.
-- Correlations survive when related columns are missing together, a label that another column gives away comes back right, and an unrelated column adds little doubt.
-- The same random numbers give the same tables, and a second call with the same generator gives new ones.
-- Pooling accepts valid estimates. Its value, variance between tables, total variance, degrees of freedom, intervals and p-values match the textbook formulas, and so does `impute.mean`.
-- In simulated studies, 95% intervals hold the truth 92% to 98% of the time for a mean and a label's share (120 rows), and 93% to 97% for a slope (300 rows). The table above comes from a separate, larger run.
-- With skip rules, they hold it 92% to 98% of the time for the share with a job and their mean pay, and for the mean and the shares of an age that decides by a range (300 rows).
-- A deciding gap borrows a value that fits its row's observed answers. It goes by prediction among those donors, and learns from the cells that you marked inapplicable.
-- `Table.new` refuses bad lists and ranges, conditions of the wrong kind and rows that no donors could fit, and accepts other skip rules. Random questionnaires are compared with a slow model that tries every choice of donors.
-- A kept-back value is left out of its own column's regressions, and still predicts its row's other columns. Equal values and the row's other columns still lend. With a quarter of the rows kept back, intervals for a mean hold the truth 92% to 98% of the time (120 rows).
-- In studies whose designs are drawn at random, intervals hold the truth 92% to 98% of the time, and the average error is under 0.3 standard errors. The scripts in test/ check that where columns apply to only some rows, some people answered nothing, columns are seldom observed together, a rule has several conditions, or huge values are kept back.
-- A refusal names the right reason.
-- Calls finish without a panic.
+With the defaults, 100,000 rows of 10 incomplete columns take about 6 seconds on four cores, and 420 MB. A family's columns take up to three times as long. A deciding column takes a regression for each different set of donors that fit its gaps, and more beside inapplicable cells, so 30 columns with a different range each took two to eight times as long as with no rules. Tables with inapplicable cells, kept-back values or very many gaps can take about twice as long as plainer ones of their size. Time grows with the rows, and with up to the cube of the columns, where each label that's told apart counts as a column.
 
-Indexes in the arithmetic, an interval's level and a p-value's hypothesis are checked at run time.
+## Working on the package
+
+AGENTS.md says where the code and the tests are, and follows one gap through the code to its donor. NOTES.md has the rules that must always hold, and the finer ones that this page leaves out.
