@@ -45,6 +45,7 @@ pub fn pick_donors(predictions: Predictions, neighbors: Int, edit rng: Rng) -> L
   // Where the donors' predictions hardly differ, a shift can take a crowd of gaps past all of them.
   // Unless those gaps could reach back, they'd all borrow from the few donors at the edge.
   reach_starts = List.filled_by(gaps.size, gap => {
+    if nearest[gap] == 0 { return 0 }  // With nothing to predict from, that's every gap.
     low = gaps[gap] - predictions.shifts[gap].abs()
     sorted.partition_point(prediction => prediction < low)
   })

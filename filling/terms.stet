@@ -1,6 +1,5 @@
 // A term is one input of a regression.
 
-import hint
 import math
 import ./batches { Batch }
 
@@ -20,8 +19,6 @@ pub fn standardize(take donors: List<F64>, take gaps: List<F64> = []) -> Term? {
 // The same, for a batch's rows in two lists that have a value for every row. Most of a large
 // table's terms come through here, so it reads each row just once.
 pub fn in_batch(for_lenders: [F64], for_gaps: [F64], batch: Batch) -> Term? {
-  hint.no_inline()  // Inside its caller, these loops run out of registers.
-
   origin = for_lenders[(try batch.lenders.first()).row]
   from_offsets(
     batch.lenders.map(lender => for_lenders[lender.row] - origin),
