@@ -1,5 +1,5 @@
 // Picks the donors for one completed table, by predicting each incomplete column from the others in
-// turn. Nothing here is proved, since completing.stet keeps the rules whatever is picked.
+// turn. Nothing here is proved, since completing.stet's claims hold whatever is picked.
 
 import random { Rng }
 import ../data/completed { CompletedColumn }

@@ -1,7 +1,7 @@
 // Picks the donors for one step's gaps, from the table as it's filled so far.
 //
-// First it settles who may lend to whom. Each of these narrows the one before, since a regression
-// can only be judged on the rows that it will learn from.
+// First it settles who may lend to whom. Strata come last, since a regression can only be judged on
+// the rows that it will learn from.
 // 1. `pick`: The lenders are the step's pool, along with its stand-ins (stand_ins.stet).
 // 2. `pick`: All of the gaps are one batch. Those beside a kept-back outlier may be picked again,
 //    in a batch of just such rows (keeping.stet).

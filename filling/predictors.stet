@@ -77,8 +77,8 @@ pub fn Predictors.settle(edit self, column: Int, gaps: [Size]) {
   if edit predictor.blanks is some(blanks) { blanks.settle(gaps) }
 }
 
-// Returns the terms that the evidence offers in a batch's rows. Where two repeat each other, a
-// regression keeps the earlier, so the blanks that are never guesses go first.
+// Returns the terms that the evidence offers in a batch's rows. If two are equally good, a
+// regression takes the earlier, so the blanks that are never guesses go first.
 pub fn Predictors.terms_for(self, evidence: Evidence, batch: Batch) -> List<Term> {
   var terms = List<Term>()
   for blanks in @blanks_in(evidence, :without_rule) {
