@@ -75,3 +75,20 @@ pub fn wealth_survey(rows: Size, edit rng: Rng) -> List<Column> {
   columns.push(Column.labels("band", bands))
   columns
 }
+
+// Answers that all follow a hidden number. In each column but the first, a cell is inapplicable with
+// this chance, and a fifth of the other cells are missing. Every true mean is 0.
+pub fn marked_survey(rows: Size, columns: Size, chance: F64, edit rng: Rng) -> List<Column> {
+  hidden = normals(rows, edit rng)
+  List.filled_by(columns, at => {
+    cells = hidden.map(x => if at > 0 and rng.chance(chance) {
+      Cell.inapplicable
+    } else if rng.chance(0.2) {
+      :missing
+    } else {
+      :number(x + rng.normal())
+    })
+
+    Column { name: "answer {at}", cells }
+  })
+}
