@@ -3,8 +3,8 @@
 
 import random
 import sim
-import ../data/tables { Column, Table }
-import ../test/support/samples { marked_survey }
+import ../data/tables { Cell, Column, Table }
+import ../test/support/samples { hiding, marked_survey }
 import ./planning { Options }
 
 const rows = 1000
@@ -24,4 +24,44 @@ test "a column's inapplicable cells take no more room than one number for each r
   plain = bytes_for(plans_for(marked_survey(rows, columns, 0.0, edit rng)))
   marked = bytes_for(plans_for(marked_survey(rows, columns, chance, edit rng)))
   expect marked - plain <= 8 * rows * (columns - 1)
+}
+
+// A column is asked only if the first `conditions` of the two deciders are positive.
+data Question {
+  has_labels: Bool,
+  has_marks: Bool,
+  keeps_back: Bool,
+  is_predictor: Bool,
+  conditions: ConditionCount,
+}
+
+type ConditionCount = Int where 0 <= it <= 2
+
+fn Question.column(self, name: Str) -> Column {
+  cells = List.filled_by(rows, row => match row % 5 {
+    0 => Cell.missing
+    1 if @has_marks => :inapplicable
+    _ if @has_labels => :label("{row % 3}")
+    else => :number(F64(row))
+  })
+
+  var column = Column { name, cells, is_predictor: @is_predictor }
+  for at in 0..@conditions {
+    column = column.applies_when("decider {at}", :range(1, none))
+  }
+
+  column.kept_back_where(row => @keeps_back and row < 20)
+}
+
+test "in any table, a row takes eight bytes for a number and one for a yes or no" (
+  questions: [Question; 3],
+) {
+  deciders =
+    List.filled_by(2, at => hiding("decider {at}", List.filled(rows, 1.0), row => row < 50))
+  plans = plans_for(deciders + List.filled_by(3, at => questions[at].column("{at}")))
+  numbers = plans.sum(plan => plan.inputs.size)
+  facts = plans.sum(plan => Int(plan.blanks is not none) + plan.conditions_met.size)
+
+  // Each has a latest and a settled value. One more byte a row covers the records around the lists.
+  expect bytes_for(plans) <= rows * (2 * (8 * numbers + facts) + 1)
 }
