@@ -47,19 +47,15 @@ pub fn inputs(cells: [Cell], label_limit: Size) -> List<List<F64>> {
   lists
 }
 
-// Returns an indicator for being marked inapplicable, or none if no cell is.
-pub fn marks(cells: [Cell]) -> List<F64>? {
+// Returns whether each cell is marked inapplicable, or none if no cell is.
+pub fn marks(cells: [Cell]) -> List<Bool>? {
   if not cells.has(:inapplicable) { return none }
-  indicator(cells, cell => cell is :inapplicable)
+  cells.map(cell => cell is :inapplicable)
 }
 
-// Returns an indicator for being marked inapplicable or skipped.
-pub fn blanks(cells: [Cell], is_skipped: [Bool]) -> List<F64> {
-  List.filled_by(cells.size, row => if is_skipped[row] or cells[row] is :inapplicable {
-    1.0
-  } else {
-    0.0
-  })
+// Returns whether each cell is marked inapplicable or skipped.
+pub fn blanks(cells: [Cell], is_skipped: [Bool]) -> List<Bool> {
+  List.filled_by(cells.size, row => is_skipped[row] or cells[row] is :inapplicable)
 }
 
 // Returns whether each cell has one of these answers. For a gap, that's replaced like an input.

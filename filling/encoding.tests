@@ -1,7 +1,7 @@
 test "an inapplicable cell gets the mean, and an indicator" {
   cells: List<Cell> = [:number(1.0), :inapplicable, :number(3.0)]
   expect inputs(cells, 50) == [[0.25, 0.5, 0.75]]
-  expect marks(cells) == some([0.0, 1.0, 0.0])
+  expect marks(cells) == some([false, true, false])
 }
 
 test "only the commonest of the repeated labels get indicators" {

@@ -64,10 +64,10 @@ pub type Plan {
   pub readonly inputs: List<List<F64>>,
   // If it's a predictor, the values that it keeps back. Its outliers are blanks in `inputs`.
   pub readonly kept_back: KeptBack?,
-  // If it's a predictor, an indicator for the cells that the caller marked inapplicable, and one
-  // for those that are either marked or skipped. Each is none if it could never be 1.
-  pub readonly marks: List<F64>?,
-  pub readonly blanks: List<F64>?,
+  // If it's a predictor, whether the caller marked each cell inapplicable, and whether each is
+  // either marked or skipped. A list is none if it could never be true.
+  pub readonly marks: List<Bool>?,
+  pub readonly blanks: List<Bool>?,
   // For each condition that a rule with several of them puts on it, whether each row meets it.
   pub readonly conditions_met: List<List<Bool>>,
 }

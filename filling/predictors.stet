@@ -5,9 +5,10 @@ import ./deciding { Evidence, JointCondition }
 import ./keeping
 import ./planning { Plan }
 import ./strata { Divide }
-import ./terms { Term, in_batch }
+import ./terms { Term, in_batch, indicator_in_batch }
 
-// An item for each of a column's rows, which follows the guesses in its gaps.
+// An item for each of a column's rows, which follows the guesses in its gaps. Regressions mostly
+// wait for memory as they read these, so a yes or no stays a Bool until it's made into a term.
 type Series<T: Plain + Copy> {
   // What gaps are predicted from.
   latest: List<T>,
@@ -26,7 +27,7 @@ fn Series.settle(edit self, rows: [Size]) {
 type Predictor {
   // Only their latest values have the outliers that are kept back.
   inputs: List<Series<F64>>,
-  blanks: Series<F64>?,
+  blanks: Series<Bool>?,
   conditions_met: List<Series<Bool>>,
 }
 
@@ -36,7 +37,7 @@ fn Predictor.new(plan: Plan) -> Predictor {
       latest: keeping.with_outliers(input, plan.kept_back),
       settled: input,
     }),
-    blanks: if plan.blanks is some(blanks) { Series<F64>.new(blanks) } else { none },
+    blanks: if plan.blanks is some(blanks) { Series<Bool>.new(blanks) } else { none },
     conditions_met: plan.conditions_met.map(is_met => Series<Bool>.new(is_met)),
   }
 }
@@ -58,9 +59,7 @@ pub fn Predictors.skip(edit self, column: Int, is_skipped: [Bool]) {
   plan = @plans[column]
   edit predictor = @columns[column]
   if edit predictor.blanks is some(blanks) {
-    for gap in plan.gaps {
-      blanks.latest[gap] = if is_skipped[gap] { 1.0 } else { 0.0 }
-    }
+    for gap in plan.gaps { blanks.latest[gap] = is_skipped[gap] }
   }
 
   for gap in plan.gaps {
@@ -82,7 +81,7 @@ pub fn Predictors.settle(edit self, column: Int, gaps: [Size]) {
 pub fn Predictors.terms_for(self, evidence: Evidence, batch: Batch) -> List<Term> {
   var terms = List<Term>()
   for blanks in @blanks_in(evidence, :without_rule) {
-    add_term(edit terms, blanks.settled, blanks.latest, batch)
+    add_indicator(edit terms, blanks.settled, blanks.latest, batch)
   }
 
   for column, predictor in @columns {
@@ -100,11 +99,11 @@ pub fn Predictors.terms_for(self, evidence: Evidence, batch: Batch) -> List<Term
   }
 
   for blanks in @blanks_in(evidence, :with_rule) {
-    add_term(edit terms, blanks.settled, blanks.latest, batch)
+    add_indicator(edit terms, blanks.settled, blanks.latest, batch)
   }
 
   for column in evidence.heeded_marks {
-    if @plans[column].marks is some(marks) { add_term(edit terms, marks, marks, batch) }
+    if @plans[column].marks is some(marks) { add_indicator(edit terms, marks, marks, batch) }
   }
 
   terms.append(keeping.outlier_terms(@plans, evidence.ignored_values, batch))
@@ -115,6 +114,10 @@ fn add_term(edit terms: List<Term>, for_lenders: [F64], for_gaps: [F64], batch: 
   if in_batch(for_lenders, for_gaps, batch) is some(term) { terms.push(term) }
 }
 
+fn add_indicator(edit terms: List<Term>, for_lenders: [Bool], for_gaps: [Bool], batch: Batch) {
+  if indicator_in_batch(for_lenders, for_gaps, batch) is some(term) { terms.push(term) }
+}
+
 // Returns the ways in which a batch's rows might need different regressions: whether each column
 // applies, whether a rule's other conditions hold, and whether a value is kept back.
 pub fn Predictors.divides_for(self, evidence: Evidence, batch: Batch) -> List<Divide> {
@@ -122,8 +125,8 @@ pub fn Predictors.divides_for(self, evidence: Evidence, batch: Batch) -> List<Di
   for kind in ColumnKind.all {
     for blanks in @blanks_in(evidence, kind) {
       divides.push(Divide {
-        donors: batch.lenders.map(lender => blanks.settled[lender.row] == 1.0),
-        gaps: batch.gaps.map(gap => blanks.latest[gap.row] == 1.0),
+        donors: batch.lenders.map(lender => blanks.settled[lender.row]),
+        gaps: batch.gaps.map(gap => blanks.latest[gap.row]),
       })
     }
   }
@@ -145,8 +148,8 @@ pub fn Predictors.divides_for(self, evidence: Evidence, batch: Batch) -> List<Di
 type ColumnKind = without_rule | with_rule
 
 // Returns the blanks of one kind of column, apart from those that are ignored.
-fn Predictors.blanks_in(self, evidence: Evidence, kind: ColumnKind) -> List<read Series<F64>> {
-  var found = List<read Series<F64>>()
+fn Predictors.blanks_in(self, evidence: Evidence, kind: ColumnKind) -> List<read Series<Bool>> {
+  var found = List<read Series<Bool>>()
   for column, predictor in @columns {
     blanks = predictor.blanks else continue
     is_of_kind = @plans[column].has_rule() == (kind is :with_rule)

@@ -37,8 +37,8 @@ data Question {
 
 type ConditionCount = Int where 0 <= it <= 2
 
-fn Question.column(self, name: Str) -> Column {
-  cells = List.filled_by(rows, row => match row % 5 {
+fn Question.column(self, name: Str, size: Size) -> Column {
+  cells = List.filled_by(size, row => match row % 5 {
     0 => Cell.missing
     1 if @has_marks => :inapplicable
     _ if @has_labels => :label("{row % 3}")
@@ -53,15 +53,18 @@ fn Question.column(self, name: Str) -> Column {
   column.kept_back_where(row => @keeps_back and row < 20)
 }
 
+fn plans_asking(questions: [Question], size: Size) -> List<Plan> {
+  deciders = List.filled_by(2, at => hiding("decider {at}", List.filled(size, 1.0), row => row < 9))
+  plans_for(deciders + List.filled_by(questions.size, at => questions[at].column("{at}", size)))
+}
+
 test "in any table, a row takes eight bytes for a number and one for a yes or no" (
   questions: [Question; 3],
 ) {
-  deciders =
-    List.filled_by(2, at => hiding("decider {at}", List.filled(rows, 1.0), row => row < 50))
-  plans = plans_for(deciders + List.filled_by(3, at => questions[at].column("{at}")))
+  (plans, longer) = (plans_asking(questions, rows), plans_asking(questions, 2 * rows))
   numbers = plans.sum(plan => plan.inputs.size)
   facts = plans.sum(plan => Int(plan.blanks is not none) + plan.conditions_met.size)
 
-  // Each has a latest and a settled value. One more byte a row covers the records around the lists.
-  expect bytes_for(plans) <= rows * (2 * (8 * numbers + facts) + 1)
+  // Each has a latest and a settled value.
+  expect bytes_for(longer) - bytes_for(plans) <= rows * 2 * (8 * numbers + facts)
 }

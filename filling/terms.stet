@@ -26,6 +26,15 @@ pub fn in_batch(for_lenders: [F64], for_gaps: [F64], batch: Batch) -> Term? {
   )
 }
 
+// The same again, for a yes or no, which counts as 1 or 0.
+pub fn indicator_in_batch(for_lenders: [Bool], for_gaps: [Bool], batch: Batch) -> Term? {
+  origin = Int(for_lenders[(try batch.lenders.first()).row])
+  from_offsets(
+    batch.lenders.map(lender => F64(Int(for_lenders[lender.row]) - origin)),
+    batch.gaps.map(gap => F64(Int(for_gaps[gap.row]) - origin)),
+  )
+}
+
 // The values are measured from the first donor's. That makes a constant exactly 0, however its mean
 // would round.
 fn from_offsets(take donors: List<F64>, take gaps: List<F64>) -> Term? {

@@ -76,8 +76,8 @@ pub fn wealth_survey(rows: Size, edit rng: Rng) -> List<Column> {
   columns
 }
 
-// Answers that all follow a hidden number. In each column but the first, a cell is inapplicable with
-// this chance, and a fifth of the other cells are missing. Every true mean is 0.
+// Answers that all follow a hidden number. In each column but the first, a cell is inapplicable
+// with this chance, and a fifth of the other cells are missing. Every true mean is 0.
 pub fn marked_survey(rows: Size, columns: Size, chance: F64, edit rng: Rng) -> List<Column> {
   hidden = normals(rows, edit rng)
   List.filled_by(columns, at => {
