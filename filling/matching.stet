@@ -31,10 +31,7 @@ pub fn pick_donors(predictions: Predictions, neighbors: Int, edit rng: Rng) -> L
   // In the same way, gaps that are close together share a few neighbors in every table. If they
   // always drew on those evenly, the tables would agree too well, most of all about a slope. So
   // each match weights the donors afresh (Rubin's Bayesian bootstrap, 1981).
-  var weight_before = List.filled(ranked.size + 1, 0.0)
-  for at in 0..ranked.size {
-    weight_before[at + 1] = weight_before[at] + draw_weight(edit rng)
-  }
+  weight_before = draw_running_weights(ranked.size, edit rng)
 
   count = min(neighbors, ranked.size)
 
@@ -110,8 +107,14 @@ fn pick_weighted(totals: [F64], edit rng: Rng) -> Int {
   totals[1..last].partition_point(total => total <= point)
 }
 
-// Draws from the exponential distribution.
-fn draw_weight(edit rng: Rng) -> F64 { -(1.0 - rng.float()).ln() }
+// Draws `count` weights from the exponential distribution, and returns their running totals, which
+// start with 0. The logarithms have a pass of their own, so that several are worked out at once.
+simd fn draw_running_weights(count: Size, edit rng: Rng) -> List<F64> {
+  var totals = List.filled_by(count + 1, at => if at == 0 { 0.0 } else { rng.float() })
+  for edit x in totals[1..] { x = -(1.0 - x).ln() }
+  for at in 0..count { totals[at + 1] += totals[at] }
+  totals
+}
 
 // A run of ranked candidates that have the same prediction.
 type Tie { start: Int, size: Int }

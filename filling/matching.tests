@@ -26,6 +26,14 @@ test "the nearest donors are weighted afresh for each call" {
   expect (shares.sum(share => (share - 0.2).powi(2)) / 2000.0).is_near(0.027, 0.003)
 }
 
+test "running weights are those that one draw at a time would give" (count: u8, seed: u8) {
+  var rng = random.new(seed), plain_rng = random.new(seed)
+  var totals: List<F64> = [0.0]
+  for at in 0..count { totals.push(totals[at] - (1.0 - plain_rng.float()).ln()) }
+  expect draw_running_weights(count, edit rng) == totals
+  expect rng.next() == plain_rng.next()
+}
+
 type Neighbors = Int where 1 <= it <= 8
 
 test "a pick is as near as sorting every distance says" (
